@@ -1,0 +1,79 @@
+// Exact decimal numbers. Floats would put 0.15 below the middle of a 0.1 grid, and could make two
+// different texture coordinates equal.
+import big { Integer, Nat }
+
+// Without a limit, a few bytes such as 1e999999999 could ask for gigabytes. A double stops at 324.
+pub const max_exponent = 999
+
+// A number is written with an exponent only if it would take more padding zeros than this.
+const max_padding = 8
+
+// The value is `units` / 10^`places`. The fraction never ends in 0, so `==` compares values.
+pub type Number { units: Integer, pub readonly places: Size }
+
+pub Number is Shown, FromText {
+  misfit = "must be a number"
+
+  fn text(self) -> Text {
+    sign = if @units.negative { "-" } else { "" }
+    sign + unsigned_text(@units.magnitude.decimal(), @places)
+  }
+
+  fn read(text: Str) -> Number? {
+    (mantissa, exponent_text) = text.cut(if text.has('E') { 'E' } else { 'e' })
+    exponent = try (exponent_text else "0").to_int()
+    if not (-max_exponent <= exponent <= max_exponent) { return none }
+
+    is_negative = mantissa.starts_with("-")
+    (whole, after_point) = mantissa.trim_prefix(if is_negative { "-" } else { "+" }).cut('.')
+    fraction = after_point else ""
+    digits = whole + fraction
+    magnitude = try Nat.parse_decimal(digits, max_digits: digits.size)
+    units = Integer.from_sign_and_magnitude(is_negative, magnitude)
+    places = fraction.size - exponent
+    if places >= 0 { Number(units, places) } else { Number(shifted(units, -places), 0) }
+  }
+}
+
+pub const zero = Number(Integer.from_int(0), 0)
+pub const one = Number(Integer.from_int(1), 0)
+const ten = Integer.from_int(10)
+
+// Returns `units` / 10^`places`.
+pub fn Number.new(take units: Integer, places: Size) -> Number {
+  var number = Number { units, places }
+  while number.places > 0 {
+    tenth = number.units.div_rem_truncated(ten) else panic("ten isn't zero")
+    if not tenth.remainder.is_zero() { break }
+    number = Number { units: tenth.quotient, places: number.places - 1 }
+  }
+
+  number
+}
+
+pub fn Number.is_positive(self) -> Bool { @units.sign() > 0 }
+
+// Returns the number as a whole count of 10^-`places`.
+pub fn Number.units_at(self, places: Size) -> Integer {
+  require places >= @places
+
+  shifted(@units, places - @places)
+}
+
+// Returns `units` * 10^`zeros`.
+fn shifted(units: Integer, zeros: Size) -> Integer {
+  if zeros == 0 { units } else { units.mul(ten.pow(zeros)) }
+}
+
+fn unsigned_text(digits: Str, places: Size) -> Text {
+  if places == 0 {
+    last = digits.bytes.find_last_where(digit => digit != '0') else return "0"
+    zeros = digits.size - last - 1
+    return if max_padding < zeros <= max_exponent { "{digits[..last + 1]}e{zeros}" } else { digits }
+  }
+
+  point = digits.size - places
+  if point > 0 { return "{digits[..point]}.{digits[point..]}" }
+  if -point > max_padding and places <= max_exponent { return "{digits}e-{places}" }
+  "0.{digits.pad_start(places, '0')}"
+}
