@@ -1,0 +1,65 @@
+// A model in memory. Its indexes are absolute, and count from 0.
+import ./number { Number }
+
+pub data Position { x: Number, y: Number, z: Number }
+
+// Numbers that are only compared and written, with spaces between them. Each value has a single
+// spelling, so two of these are equal just when their numbers are.
+pub type Numbers = Text
+
+// `extras` is the weight or the color that follows the position, and is usually empty.
+pub data Point { position: Position, extras: Numbers }
+
+pub data Corner { point: Size, texture: Size?, normal: Size? }
+
+pub table Shape | keyword: Str | min_corners: Size {
+  face          | "f"          | 3
+  line          | "l"          | 2
+  dots          | "p"          | 1
+}
+
+// Something that's drawn. The directives before it decide its material, group and so on.
+pub data Element { shape: Shape, corners: List<Corner>, directives_before: Size, line_number: Int }
+
+// A statement that holds no index, such as `usemtl steel`. It's kept as bytes, since exporters
+// write names in any encoding.
+pub data Directive { kind: DirectiveKind, statement: List<u8> }
+
+// The cases are named as OBJ's keywords. A setting holds until the next one of its kind.
+pub table DirectiveKind | is_setting: Bool {
+  mtllib                | false
+  maplib                | false
+  shadow_obj            | false
+  trace_obj             | false
+  usemtl                | true
+  usemap                | true
+  o                     | true
+  g                     | true
+  s                     | true
+  mg                    | true
+  lod                   | true
+  bevel                 | true
+  c_interp              | true
+  d_interp              | true
+}
+
+pub data Mesh {
+  points: List<Point> = [],
+  textures: List<Numbers> = [],
+  normals: List<Numbers> = [],
+  directives: List<Directive> = [],
+  elements: List<Element> = [],
+}
+
+// Each of the corner's indexes names a record.
+pub spec fn Mesh.resolves(self, corner: Corner) -> Bool {
+  corner.point < @points.size
+    and (if corner.texture is some(index) { index < @textures.size })
+    and (if corner.normal is some(index) { index < @normals.size })
+}
+
+pub spec fn Mesh.is_sound(self) -> Bool {
+  every element in @elements {
+    every corner in element.corners { @resolves(corner) }
+  }
+}

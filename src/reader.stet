@@ -1,0 +1,123 @@
+// Reads OBJ text as a mesh.
+import ./mesh { Corner, Directive, DirectiveKind, Element, Mesh, Numbers, Point, Position, Shape }
+import ./number { Number }
+import ./statements
+
+pub table Problem | message: Str {
+  unsupported     | "this kind of statement isn't supported, and may hold indexes to correct"
+  bad_number      | "expected a decimal number, with any exponent from -999 to 999"
+  bad_point       | "a point needs 3 numbers, which a weight or a color may follow"
+  bad_texture     | "a texture coordinate needs 1 to 3 numbers"
+  bad_normal      | "a normal needs 3 numbers"
+  bad_corner      | "expected a corner such as 1, 1/2, 1//3 or 1/2/3"
+  too_few_corners | "there are too few corners"
+  missing_record  | "an index names a record that doesn't exist"
+}
+
+pub data InvalidLine { line_number: Int, problem: Problem }
+
+pub fn read(text: [u8]) -> Mesh {
+  claim if succeeds { result.is_sound() }
+
+  var model = Mesh {}
+  statements.for_each(text, (statement, line_number) => {
+    add_statement(edit model, statement, line_number) catch problem {
+      fail InvalidLine { line_number, problem }
+    }
+  })
+
+  // A positive index may name a record further down, so it can't be checked any sooner.
+  if model.elements.first_where(element => not has_records_for(model, element)) is some(broken) {
+    fail InvalidLine { line_number: broken.line_number, problem: :missing_record }
+  }
+
+  model
+}
+
+fn has_records_for(model: Mesh, element: Element) -> Bool {
+  element.corners.all(corner => {
+    if corner.texture is some(index) and index >= model.textures.size { return false }
+    if corner.normal is some(index) and index >= model.normals.size { return false }
+    corner.point < model.points.size
+  })
+}
+
+fn add_statement(edit model: Mesh, statement: [u8], line_number: Int) {
+  before_comment = statement[..statement.find_or_end('#')].utf8_lossy()
+  words = before_comment.words().list()
+  keyword = words.first() else fail Problem.unsupported
+  arguments = words[1..]
+  if keyword == "v" {
+    model.points.push(read_point(arguments))
+  } else if keyword == "vt" {
+    model.textures.push(read_texture(arguments))
+  } else if keyword == "vn" {
+    model.normals.push(read_normal(arguments))
+  } else if Shape.all.first_where(each => each.keyword == keyword) is some(shape) {
+    corners = arguments.map(word => read_corner(word, model))
+    if corners.size < shape.min_corners { fail Problem.too_few_corners }
+    directives_before = model.directives.size
+    model.elements.push(Element { shape, corners, directives_before, line_number })
+  } else {
+    // The whole statement is kept, since a name may have a #, as in `usemtl Material #25`.
+    kind = DirectiveKind.from_name(keyword) else fail Problem.unsupported
+    model.directives.push(Directive { kind, statement })
+  }
+}
+
+fn read_point(words: [Str]) -> Point {
+  if words.size is not 3 | 4 | 6 | 7 { fail Problem.bad_point }
+  numbers = words.map(read_number)
+  has_default_weight = numbers.size == 4 and numbers[3] == number.one
+  Point {
+    position: Position { x: numbers[0], y: numbers[1], z: numbers[2] },
+    extras: if has_default_weight { "" } else { spelled(numbers[3..]) },
+  }
+}
+
+// v and w default to 0. Many loaders expect a v, so only w is left out.
+fn read_texture(words: [Str]) -> Numbers {
+  if not (1 <= words.size <= 3) { fail Problem.bad_texture }
+  var numbers = words.map(read_number)
+  numbers.grow_to(3, number.zero)
+  spelled(numbers.first_items(if numbers[2] == number.zero { 2 } else { 3 }))
+}
+
+fn read_normal(words: [Str]) -> Numbers {
+  if words.size != 3 { fail Problem.bad_normal }
+  spelled(words.map(read_number))
+}
+
+fn read_number(word: Str) -> Number { Number.read(word) else fail Problem.bad_number }
+
+fn spelled(numbers: [Number]) -> Numbers { numbers.map(value => "{value}").join(" ") }
+
+// `so_far` holds the records above the corner's line.
+fn read_corner(word: Str, so_far: Mesh) -> Corner {
+  (point, rest) = word.cut('/')
+  (texture, normal) = (rest else "").cut('/')
+  Corner {
+    point: read_index(point, so_far.points.size) else fail Problem.bad_corner,
+    texture: read_index(texture, so_far.textures.size),
+    normal: read_index(normal else "", so_far.normals.size),
+  }
+}
+
+// Returns none if the index is left out.
+fn read_index(text: Str, records_so_far: Size) -> Size? {
+  if text.is_empty() { return none }
+  written = text.to_int() else fail Problem.bad_corner
+  resolve(written, records_so_far) else fail Problem.missing_record
+}
+
+fn resolve(written: Int, records_so_far: Size) -> Size? {
+  // -1 is the latest record so far, and a negative index never reaches a later one.
+  claim if -records_so_far <= written < 0 {
+    result is some(index) and index == records_so_far + written and index < records_so_far
+  }
+
+  claim if written == 0 or written < -records_so_far { result is none }
+  claim if written > 0 and result is some(index) { index == written - 1 }
+
+  Size.of(if written < 0 { records_so_far + written } else { written - 1 })
+}

@@ -1,0 +1,66 @@
+const three_points = "v 0 0 0\nv 1 0 0\nv 0 1 0\n"
+
+fn points_named(text: Str) -> Text {
+  "{read(text).elements.map(element => element.corners.map(corner => corner.point))}"
+}
+
+test "a negative index counts back from its own line" {
+  text = "{three_points}f -3 -2 -1\n{three_points}f -3 -2 -6\nv 9 9 9\n"
+  expect points_named(text) == "[[0, 1, 2], [3, 4, 0]]"
+}
+
+test "each kind of record is counted separately" {
+  model = read("{three_points}vt 0 0\nvt 1 1\nvn 0 0 1\nf -1/-1/-1 1//1 2/1 3\nvt 2 2\nvn 1 0 0")
+  expect model.elements[0].corners == [
+    Corner { point: 2, texture: 1, normal: 0 },
+    Corner { point: 0, texture: none, normal: 0 },
+    Corner { point: 1, texture: 0, normal: none },
+    Corner { point: 2, texture: none, normal: none },
+  ]
+}
+
+test "only a positive index may name a later record" {
+  expect points_named("f 1 2 3\n{three_points}") == "[[0, 1, 2]]"
+  expect read("f -1 -2 -3\n{three_points}") fails InvalidLine {
+    line_number: 1,
+    problem: :missing_record,
+  }
+}
+
+test "a default value makes no difference to a record" {
+  model = read("v 1 2 3 1.0\nv 1 2 3 0.50\nv 1 2 3 1.0 0 0\nvt .5\nvt 0.5 0 0 # same\nvt .5 0 1")
+  expect model.points.map(point => point.extras) == ["", "0.5", "1 0 0"]
+  expect model.textures == ["0.5 0", "0.5 0", "0.5 0 1"]
+}
+
+test "a name keeps its bytes" {
+  statement = concat(["usemtl Gr", [0xfc], "n #25"])
+  expect read(statement).directives == [Directive { kind: :usemtl, statement }]
+}
+
+fn problem_with(line: Str) -> Problem? {
+  _ = read("{three_points}{line}\n") catch invalid {
+    expect invalid.line_number == 4
+    return invalid.problem
+  }
+
+  none
+}
+
+test "a mistake is reported with its line" {
+  for line in ["f 1 2 4", "f 0 1 2", "f 1 2 -4", "f 1/1 2 3", "f 1//1 2 3", "p 1/-1"] {
+    expect problem_with(line) == :missing_record
+  }
+
+  for line in ["p x", "p /1", "p 1///1", "p 1.0", "p 99999999999999999999"] {
+    expect problem_with(line) == :bad_corner
+  }
+
+  for line in ["f 1 2", "l 1", "p"] { expect problem_with(line) == :too_few_corners }
+  for line in ["v 1 2", "v 1 2 3 4 5"] { expect problem_with(line) == :bad_point }
+  for line in ["vt", "vt 1 2 3 4"] { expect problem_with(line) == :bad_texture }
+  expect problem_with("p -9223372036854775808") == :missing_record
+  expect problem_with("vn 1 2") == :bad_normal
+  expect problem_with("v 1 2 nan") == :bad_number
+  expect problem_with("curv 0 1 1 2") == :unsupported
+}
