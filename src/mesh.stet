@@ -3,6 +3,10 @@ import ./number { Number }
 
 pub data Position { x: Number, y: Number, z: Number }
 
+pub Position is Shown {
+  fn text(self) -> Text { "{@x} {@y} {@z}" }
+}
+
 // Numbers that are only compared and written, with spaces between them. Each value has a single
 // spelling, so two of these are equal just when their numbers are.
 pub type Numbers = Text

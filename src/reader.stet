@@ -3,7 +3,7 @@ import ./mesh { Corner, Directive, DirectiveKind, Element, Mesh, Numbers, Point,
 import ./number { Number }
 import ./statements
 
-pub table Problem | message: Str {
+pub table Problem | message: LogLine {
   unsupported     | "this kind of statement isn't supported, and may hold indexes to correct"
   bad_number      | "expected a decimal number, with any exponent from -999 to 999"
   bad_point       | "a point needs 3 numbers, which a weight or a color may follow"
