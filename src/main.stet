@@ -2,6 +2,7 @@
 import cli
 import io
 import ./reader
+import ./weld { weld }
 import ./writer
 
 const exit_bad_model: u8 = 1
@@ -39,7 +40,7 @@ fn main() -> u8 {
     return io.report(exit_bad_model, "meshtrim: line {e.line_number}: {e.problem.message}")
   }
 
-  output = writer.write(original)
+  output = writer.write(weld(original))
   io.save_or_print(options.out?.path(), add => add(output)) catch e {
     return io.report(exit_write_failed, "meshtrim: couldn't write the model: {e}")
   }
