@@ -1,8 +1,9 @@
 // The meshtrim command. This is the only module that reads or writes files.
 import cli
 import io
+import ./grid { Step }
 import ./reader
-import ./weld { weld }
+import ./trim { trim }
 import ./writer
 
 const exit_bad_model: u8 = 1
@@ -12,10 +13,11 @@ const exit_write_failed: u8 = 3
 // Rewrites an OBJ model as a smaller one. With no FILE, it reads standard input.
 data Options {
   file: cli.FileOrDash?,
+  grid: Step?,     // snap points to multiples of STEP, such as 0.01
   out: cli.File?,  // write the model here, and not to standard output
 }
 
-Options is cli.Cli { file as "FILE", out as "-o --out" }
+Options is cli.Cli { file as "FILE", grid as "-g --grid STEP", out as "-o --out" }
 
 // Trimming loses detail for good, so the original is never replaced.
 fn would_replace_input(options: Options) -> Bool {
@@ -40,7 +42,7 @@ fn main() -> u8 {
     return io.report(exit_bad_model, "meshtrim: line {e.line_number}: {e.problem.message}")
   }
 
-  output = writer.write(weld(original))
+  output = writer.write(trim(original, options.grid))
   io.save_or_print(options.out?.path(), add => add(output)) catch e {
     return io.report(exit_write_failed, "meshtrim: couldn't write the model: {e}")
   }

@@ -23,6 +23,15 @@ test "--out saves the model" with scenarios {
   })
 }
 
+test "--grid takes a positive number" with scenarios {
+  with_tool(() => {
+    expect run_command("in.obj --grid 0.1").stdout == "v 0 0 0\nv 1 0 0\nv 0 1 0\nf 1 2 3\n"
+    for step in ["0", "-1", "fine"] {
+      expect run_command("in.obj -g {step}") is CommandResult { exit_code: 2, stdout: "", .. }
+    }
+  })
+}
+
 test "the input is never replaced" with scenarios {
   with_tool(() => {
     refused = run_command("in.obj -o ./in.obj")

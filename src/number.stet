@@ -60,6 +60,16 @@ pub fn Number.units_at(self, places: Size) -> Integer {
   shifted(@units, places - @places)
 }
 
+// A tie goes away from 0, so that a mirrored model stays mirrored.
+pub fn Number.nearest_multiple(self, step: Number) -> Number {
+  require step.is_positive()
+
+  places = max(@places, step.places)
+  steps =
+    @units_at(places).div_rounded(step.units_at(places), :half_up) else panic("the step isn't zero")
+  Number(steps.mul(step.units), step.places)
+}
+
 // Returns `units` * 10^`zeros`.
 fn shifted(units: Integer, zeros: Size) -> Integer {
   if zeros == 0 { units } else { units.mul(ten.pow(zeros)) }
