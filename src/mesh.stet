@@ -55,6 +55,9 @@ pub data Mesh {
   elements: List<Element> = [],
 }
 
+pub fn Mesh.texture_at(self, corner: Corner) -> Str? { @textures[try corner.texture] }
+pub fn Mesh.normal_at(self, corner: Corner) -> Str? { @normals[try corner.normal] }
+
 // Each of the corner's indexes names a record.
 pub spec fn Mesh.resolves(self, corner: Corner) -> Bool {
   corner.point < @points.size

@@ -1,4 +1,5 @@
 // The stages of trimming, in order.
+import ./collapse
 import ./grid { Step }
 import ./mesh { Mesh }
 import ./weld { weld }
@@ -6,5 +7,5 @@ import ./weld { weld }
 pub fn trim(original: Mesh, step: Step?) -> Mesh {
   proved require original.is_sound()
 
-  weld(grid.snap_points(original, step))
+  weld(collapse.remove_collapsed(grid.snap_points(original, step)))
 }

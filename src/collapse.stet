@@ -1,0 +1,50 @@
+// Removes the elements that have nothing left to draw, and the corners that only repeat another.
+import ./geometry
+import ./mesh { Corner, Element, Mesh, Position }
+
+pub fn remove_collapsed(take model: Mesh) -> Mesh {
+  survivors = model.elements.filter(element => not is_collapsed(model, element))
+  elements =
+    survivors.map(element => Element { ..element, corners: needed_corners(model, element) })
+  Mesh { ..model, elements }
+}
+
+fn is_collapsed(model: Mesh, element: Element) -> Bool {
+  outline = element.corners.map(corner => model.points[corner.point].position)
+  match element.shape {
+    :face => geometry.are_collinear(outline) or retraces_itself(outline)
+    :line => outline.all(position => position == outline[0])
+    :dots => false
+  }
+}
+
+// Each side is also walked the other way, as when a quad's opposite corners meet. A test for zero
+// signed area would be shorter, but would also remove a twisted quad, which can be seen.
+fn retraces_itself(outline: [Position]) -> Bool {
+  if Set.of(outline).size == outline.size { return false }
+
+  var walks = Map<(Position, Position), Int>()
+  for index, from in outline { walks.increment((from, outline[(index + 1) % outline.size])) }
+  walks.all(((from, to), count) => walks.get((to, from)) == count)
+}
+
+fn needed_corners(model: Mesh, element: Element) -> List<Corner> {
+  var needed = List<Corner>()
+  for index, corner in element.corners {
+    if not repeats_next(model, element, index) { needed.push(corner) }
+  }
+
+  needed
+}
+
+// Only a face goes on from its last corner to its first.
+fn repeats_next(model: Mesh, element: Element, index: Size) -> Bool {
+  is_last = index == element.corners.size - 1
+  if is_last and element.shape != :face { return false }
+
+  corner = element.corners[index]
+  next = element.corners[if is_last { 0 } else { index + 1 }]
+  model.points[corner.point] == model.points[next.point]
+    and model.texture_at(corner) == model.texture_at(next)
+    and model.normal_at(corner) == model.normal_at(next)
+}

@@ -1,0 +1,45 @@
+import ./reader
+import ./writer
+
+// Points 1 to 4 are a square, 5 is the middle of its first side, and 6 is where 1 is.
+const records = "v 0 0 0\nv 1 0 0\nv 1 1 0\nv 0 1 0\nv 0.5 0 0\nv 0 0 0\nvt 0 0\nvt 1 1\nvn 0 0 1\n"
+
+fn left_of(statements: Str) -> Text {
+  output = writer.write(remove_collapsed(reader.read(records + statements))).utf8_lossy()
+  output.trim_prefix(records).trim()
+}
+
+test "an element with nothing to draw is removed" {
+  expect left_of(each("f 1 6 1", "f 1 6 2", "f 1 5 2", "f 1 2 6 4", "f 2 1 4 6", "l 1 6")) == ""
+}
+
+test "an element that can be seen is left alone" {
+  element = each("f 3 2 1", "f 1 5 2 3", "f 1 3 2 4", "l 1 5 2 1", "p 1")
+  expect left_of(element) == element
+}
+
+test "the thinnest triangle survives, in any plane" {
+  axes = each(("1 0 0", "2 1e-30 0"), ("0 1 0", "0 2 1e-30"), ("0 0 1", "1e-30 0 2"))
+  model = reader.read("v 0 0 0\nv {axes.0}\nv {axes.1}\nf 1 2 3")
+  expect remove_collapsed(model) == model
+}
+
+test "colors don't keep a face from collapsing" {
+  model = reader.read("v 0 0 0 1 0 0\nv 0 0 0 0 1 0\nv 1 1 1 0 0 1\nf 1 2 3")
+  expect remove_collapsed(model).elements.is_empty()
+}
+
+test "a quad that loses a side becomes a triangle, in the same order" {
+  expect left_of("f 3 2 1 6") == "f 3 2 6"
+  expect left_of("f 1 2 3 6") == "f 1 2 3"
+}
+
+test "corners that meet both stay if their texture coordinates or normals differ" {
+  face = each("f 1/1 6/2 2/1 3/1", "f 1//1 6 2 3")
+  expect left_of(face) == face
+}
+
+test "a survivor keeps a material that was chosen before a collapsed face" {
+  expect left_of("usemtl a\nf 1 1 1\nusemtl b\nf 2 2 2\ng lid\nf 1 2 3\nusemtl c\nf 3 3 3")
+    == "usemtl b\ng lid\nf 1 2 3"
+}
