@@ -1,6 +1,7 @@
 // Exact measurements of positions.
 import big { Integer }
 import ./mesh { Position }
+import ./number { Number }
 
 // Whole numbers of some unit, which is the same for vectors that are used together.
 data Vector { x: Integer, y: Integer, z: Integer }
@@ -15,6 +16,12 @@ fn offset(from: Position, to: Position, places: Size) -> Vector {
     y: to.y.units_at(places).sub(from.y.units_at(places)),
     z: to.z.units_at(places).sub(from.z.units_at(places)),
   }
+}
+
+pub fn squared_distance(from: Position, to: Position) -> Number {
+  places = max(places_in(from), places_in(to))
+  Vector { x, y, z } = offset(from, to, places)
+  Number(x.mul(x).add(y.mul(y)).add(z.mul(z)), 2 * places)
 }
 
 // The cross product is zero.

@@ -3,6 +3,7 @@ import cli
 import io
 import ./grid { Step }
 import ./reader
+import ./report
 import ./trim { trim }
 import ./writer
 
@@ -42,10 +43,13 @@ fn main() -> u8 {
     return io.report(exit_bad_model, "meshtrim: line {e.line_number}: {e.problem.message}")
   }
 
-  output = writer.write(trim(original, options.grid))
+  trimmed = trim(original, options.grid)
+  output = writer.write(trimmed)
   io.save_or_print(options.out?.path(), add => add(output)) catch e {
     return io.report(exit_write_failed, "meshtrim: couldn't write the model: {e}")
   }
 
+  io.print_error(report.sizes(original, trimmed, input.size, output.size))
+  io.print_error(report.largest_movement(original, options.grid))
   0
 }

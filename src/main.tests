@@ -23,6 +23,20 @@ test "--out saves the model" with scenarios {
   })
 }
 
+test "the report goes to standard error" with scenarios {
+  with_tool(() => {
+    expect run_command("in.obj -g 0.1").stderr == """
+      points: 3 -> 3
+      texture coordinates: 0 -> 0
+      normals: 0 -> 0
+      faces: 1 -> 1
+      bytes: 73 -> 32
+      largest movement: 0.04, from (1.04 0 0) to (1 0 0)
+
+      """
+  })
+}
+
 test "--grid takes a positive number" with scenarios {
   with_tool(() => {
     expect run_command("in.obj --grid 0.1").stdout == "v 0 0 0\nv 1 0 0\nv 0 1 0\nf 1 2 3\n"

@@ -53,6 +53,11 @@ pub fn Number.new(take units: Integer, places: Size) -> Number {
 
 pub fn Number.is_positive(self) -> Bool { @units.sign() > 0 }
 
+pub fn Number.exceeds(self, other: Number) -> Bool {
+  places = max(@places, other.places)
+  @units_at(places).compare(other.units_at(places)) > 0
+}
+
 // Returns the number as a whole count of 10^-`places`.
 pub fn Number.units_at(self, places: Size) -> Integer {
   require places >= @places
@@ -68,6 +73,19 @@ pub fn Number.nearest_multiple(self, step: Number) -> Number {
   steps =
     @units_at(places).div_rounded(step.units_at(places), :half_up) else panic("the step isn't zero")
   Number(steps.mul(step.units), step.places)
+}
+
+// Returns the square root, rounded up to that many significant digits.
+pub fn Number.sqrt_rounded_up(self, digits: Size) -> Number {
+  require not @units.negative
+
+  places = @places + digits
+  square = @units_at(2 * places).magnitude
+  floor = square.sqrt()
+  root = floor.to_integer().add_int(if floor.mul(floor) == square { 0 } else { 1 })
+  spare_digits = max(root.decimal().size - digits, 0)
+  rounded = root.div_rounded(ten.pow(spare_digits), :up) else panic("a power of ten isn't zero")
+  Number(shifted(rounded, spare_digits), places)
 }
 
 // Returns `units` * 10^`zeros`.
