@@ -51,5 +51,6 @@ fn main() -> u8 {
 
   io.print_error(report.sizes(original, trimmed, input.size, output.size))
   io.print_error(report.largest_movement(original, options.grid))
+  io.print_error(report.opened_edges(original, trimmed, options.grid))
   0
 }

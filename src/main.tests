@@ -32,6 +32,7 @@ test "the report goes to standard error" with scenarios {
       faces: 1 -> 1
       bytes: 73 -> 32
       largest movement: 0.04, from (1.04 0 0) to (1 0 0)
+      newly opened edges: 0
 
       """
   })

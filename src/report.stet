@@ -1,4 +1,5 @@
 // Tells the user what trimming did.
+import ./edges
 import ./geometry
 import ./grid { Step }
 import ./mesh { Mesh, Position, Shape }
@@ -45,4 +46,14 @@ pub fn largest_movement(original: Mesh, step: Step?) -> Text {
   from = farthest else return "largest movement: 0"
   distance = largest_square.sqrt_rounded_up(significant_digits)
   "largest movement: {distance}, from ({from}) to ({grid.snap(from, step)})"
+}
+
+pub fn opened_edges(original: Mesh, trimmed: Mesh, step: Step?) -> Text {
+  opened = edges.newly_opened(original, trimmed, step)
+  var text = "newly opened edges: {opened.size}"
+  for edge in opened {
+    text.add("\n  ({edge.from}) to ({edge.to}), of the face on input line {edge.line_number}")
+  }
+
+  text
 }

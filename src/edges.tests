@@ -1,0 +1,38 @@
+import ./number
+import ./reader
+import ./trim { trim }
+
+// Lists the edges that a grid of 1 opens.
+fn opened(text: Str) -> List<Text> {
+  original = reader.read(text)
+  edges = newly_opened(original, trim(original, number.one), number.one)
+  edges.map(edge => "{edge.from} to {edge.to}").sorted()
+}
+
+// A closed pyramid, whose face 1 5 2 is a sliver along one edge.
+fn pyramid(fifth_point: Str) -> Text {
+  "v 0 0 0\nv 4 0 0\nv 0 4 0\nv 0 0 4\nv {fifth_point}\n"
+    + "f 1 5 2\nf 2 5 3\nf 3 5 1\nf 1 2 4\nf 2 3 4\nf 3 1 4\n"
+}
+
+test "a flat sliver leaves a crack" {
+  expect opened(pyramid(each("2 0.1 0", "2 0 0")))
+    == ["0 0 0 to 2 0 0", "0 0 0 to 4 0 0", "4 0 0 to 2 0 0"]
+}
+
+test "an edge that shrinks to a point leaves the surface closed" {
+  expect opened(pyramid("0.1 0.1 0")).is_empty()
+}
+
+test "a border that only moves isn't new" {
+  expect opened("v 0 0 0\nv 4 0 0\nv 4 4.2 0\nv 0 0.1 0\nf 1 2 3\nf 1 3 4").is_empty()
+}
+
+test "a seam between duplicate points was closed" {
+  unwelded = pyramid("2 0.1 0").replace("f 1 2 4", "v 0 0 0\nv 4 0 0\nf -2 -1 4")
+  expect opened(unwelded).size == 3
+}
+
+test "a line or an empty face along a border didn't close it" {
+  expect opened("v 0 0 0\nv 1 0 0\nv 0 1 0\nf 1 2 3\nf 1 1 2\nl 1 2 3").is_empty()
+}
