@@ -1,0 +1,37 @@
+#!/bin/sh
+# Trims large models with the built program, $PROGRAM, which would hang if a stage were quadratic.
+set -eu
+
+expect_line() {
+  grep -qxF -- "$1" report || { echo "expected '$1', but got: $(head report)"; exit 1; }
+}
+
+# A sheet of 400 by 400 quads, each with its own four points. A grid of 2 leaves 200 by 200.
+awk 'BEGIN {
+  print "vt 0 0\nvt 1 0\nvt 1 1\nvt 0 1"
+  for (x = 0; x < 400; x++) for (y = 0; y < 400; y++) {
+    print "v", x, y, "0.5\nv", x + 1, y, "0.5\nv", x + 1, y + 1, "0.5\nv", x, y + 1, "0.5"
+    print "vn 0 0 1\nf -4/1/-1 -3/2/-1 -2/3/-1 -1/4/-1"
+  }
+}' > sheet.obj
+"$PROGRAM" sheet.obj --grid 2 > trimmed.obj 2> report
+expect_line 'points: 640000 -> 40401'
+expect_line 'texture coordinates: 4 -> 4'
+expect_line 'normals: 160000 -> 1'
+expect_line 'faces: 160000 -> 40000'
+expect_line 'largest movement: 1.5, from (1 1 0.5) to (2 2 0)'
+expect_line 'newly opened edges: 0'
+
+"$PROGRAM" trimmed.obj --grid 2 > again.obj 2> report
+cmp trimmed.obj again.obj
+
+# One face with 100,000 corners on continued lines, after as many materials.
+awk 'BEGIN {
+  for (i = 0; i < 100000; i++) print "v", i, i % 2, "0\nusemtl m" i
+  print "f \\"
+  for (i = 1; i <= 100000; i++) print i, "\\"
+  print 1
+}' > polygon.obj
+"$PROGRAM" polygon.obj > trimmed.obj 2> report
+expect_line 'faces: 1 -> 1'
+test "$(grep usemtl trimmed.obj)" = 'usemtl m99999'
