@@ -3,6 +3,8 @@ import ./geometry
 import ./mesh { Corner, Element, Mesh, Position }
 
 pub fn remove_collapsed(take model: Mesh) -> Mesh {
+  claim if (old model).is_sound() { result.is_sound() }
+
   survivors = model.elements.filter(element => not is_collapsed(model, element))
   elements =
     survivors.map(element => Element { ..element, corners: needed_corners(model, element) })
@@ -29,6 +31,8 @@ fn retraces_itself(outline: [Position]) -> Bool {
 }
 
 fn needed_corners(model: Mesh, element: Element) -> List<Corner> {
+  claim every corner in result { element.corners.has(corner) }
+
   var needed = List<Corner>()
   for index, corner in element.corners {
     if not repeats_next(model, element, index) { needed.push(corner) }

@@ -15,6 +15,8 @@ pub fn snap(position: Position, grid_step: Step?) -> Position {
 }
 
 pub fn snap_points(model: Mesh, step: Step?) -> Mesh {
+  claim if model.is_sound() { result.is_sound() }
+
   points = model.points.map(point => Point { ..point, position: snap(point.position, step) })
   Mesh { ..model, points }
 }

@@ -4,6 +4,16 @@ import ./mesh { Corner, Element, Mesh }
 
 pub fn weld(model: Mesh) -> Mesh {
   proved require model.is_sound()
+  claim result.is_sound()
+
+  // Only the indexes change, and each leads to the same values as before.
+  claim result.directives == model.directives and result.elements.size == model.elements.size
+  claim every at, element in model.elements {
+    is_same_element(model, element, result, result.elements[at])
+  }
+
+  // No duplicate record is left.
+  claim is_distinct(result.points) and is_distinct(result.textures) and is_distinct(result.normals)
 
   corners = model.elements.flat_map(element => element.corners)
   points = compact(model.points, corners.map(corner => corner.point))
@@ -28,6 +38,39 @@ pub fn weld(model: Mesh) -> Mesh {
   }
 }
 
+spec fn is_same_element(model: Mesh, element: Element, welded: Mesh, renumbered: Element) -> Bool {
+  renumbered.shape == element.shape
+    and renumbered.directives_before == element.directives_before
+    and renumbered.corners.size == element.corners.size
+    and every at, corner in element.corners {
+      is_same_record(model.points, corner.point, welded.points, renumbered.corners[at].point)
+        and is_same_record(
+          model.textures,
+          corner.texture,
+          welded.textures,
+          renumbered.corners[at].texture,
+        )
+        and is_same_record(
+          model.normals,
+          corner.normal,
+          welded.normals,
+          renumbered.corners[at].normal,
+        )
+    }
+}
+
+spec fn is_same_record<T: Exact + Equal>(before: [T], from: Size?, after: [T], to: Size?) -> Bool {
+  old_index = from else return to is none
+  new_index = to else return false
+  old_index < before.size and new_index < after.size and after[new_index] == before[old_index]
+}
+
+spec fn is_distinct<T: Exact + Equal>(records: [T]) -> Bool {
+  every later in 0..records.size {
+    every earlier in 0..later { records[earlier] != records[later] }
+  }
+}
+
 // `new_indexes` has an item for each of the old records, which is none if it wasn't used.
 type Compacted<T> { records: List<T>, new_indexes: List<Size?> }
 
@@ -37,11 +80,21 @@ fn Compacted.new_index(self, old_index: Size) -> Size {
 
 // Keeps one of each record that's used, in their original order.
 fn compact<T: Key + Copy>(records: [T], used: [Size]) -> Compacted<T> {
+  claim is_distinct(result.records)
+  claim every from, to in result.new_indexes {
+    to is none or is_same_record(records, from, result.records, to)
+  }
+
   var is_used = List.filled(records.size, false)
   for index in used { is_used[index] = true }
 
   var kept = Set<T>(), new_indexes = List<Size?>()
   for index, record in records {
+    invariant new_indexes.size == index
+    invariant every from, to in new_indexes {
+      if to is some(at) { at < kept.size and kept.key_at(at) == records[from] }
+    }
+
     if is_used[index] {
       kept.add(record)
       new_indexes.push(kept.position(record) else panic("it was just added"))
