@@ -5,6 +5,16 @@ import ./mesh { Corner, Element, Mesh, Position }
 pub fn remove_collapsed(take model: Mesh) -> Mesh {
   claim if (old model).is_sound() { result.is_sound() }
 
+  // The records and directives are left alone.
+  claim result == Mesh { ..old model, elements: result.elements }
+
+  // Just the collapsed elements go. The rest stay in order, under the same directives.
+  spec visible = (old model).elements.filter(element => not is_collapsed(old model, element))
+  claim result.elements.size == visible.size
+  claim every at, element in visible {
+    result.elements[at] == Element { ..element, corners: needed_corners(old model, element) }
+  }
+
   survivors = model.elements.filter(element => not is_collapsed(model, element))
   elements =
     survivors.map(element => Element { ..element, corners: needed_corners(model, element) })
@@ -33,6 +43,12 @@ fn retraces_itself(outline: [Position]) -> Bool {
 fn needed_corners(model: Mesh, element: Element) -> List<Corner> {
   claim every corner in result { element.corners.has(corner) }
 
+  // The corners that stay are in their old order.
+  claim result
+    == range_list(0, element.corners.size)
+      .filter(index => not repeats_next(model, element, index))
+      .map(index => element.corners[index])
+
   var needed = List<Corner>()
   for index, corner in element.corners {
     if not repeats_next(model, element, index) { needed.push(corner) }
@@ -43,6 +59,12 @@ fn needed_corners(model: Mesh, element: Element) -> List<Corner> {
 
 // Only a face goes on from its last corner to its first.
 fn repeats_next(model: Mesh, element: Element, index: Size) -> Bool {
+  // A corner only gives way to one with the same texture coordinates.
+  claim if result {
+    model.texture_at(element.corners[index])
+      == model.texture_at(element.corners[(index + 1) % element.corners.size])
+  }
+
   is_last = index == element.corners.size - 1
   if is_last and element.shape != :face { return false }
 

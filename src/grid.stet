@@ -5,7 +5,16 @@ import ./number { Number }
 pub type Step = Number where it.is_positive(), "must be more than 0"
 
 // With no step, nothing moves.
+spec fn is_snapped(from: Position, to: Position, grid_step: Step?) -> Bool {
+  step = grid_step else return to == from
+  to.x.is_nearest_multiple(from.x, step)
+    and to.y.is_nearest_multiple(from.y, step)
+    and to.z.is_nearest_multiple(from.z, step)
+}
+
 pub fn snap(position: Position, grid_step: Step?) -> Position {
+  claim is_snapped(position, result, grid_step)
+
   step = grid_step else return position
   Position {
     x: position.x.nearest_multiple(step),
@@ -16,6 +25,14 @@ pub fn snap(position: Position, grid_step: Step?) -> Position {
 
 pub fn snap_points(model: Mesh, step: Step?) -> Mesh {
   claim if model.is_sound() { result.is_sound() }
+
+  // Only positions change.
+  claim result == Mesh { ..model, points: result.points }
+    and result.points.size == model.points.size
+  claim every at, point in model.points {
+    result.points[at].extras == point.extras
+      and is_snapped(point.position, result.points[at].position, step)
+  }
 
   points = model.points.map(point => Point { ..point, position: snap(point.position, step) })
   Mesh { ..model, points }

@@ -39,10 +39,19 @@ pub const zero = Number(Integer.from_int(0), 0)
 pub const one = Number(Integer.from_int(1), 0)
 const ten = Integer.from_int(10)
 
+// The number times 10^`places`, which is exact if that's at least as many places as it has.
+pub spec fn Number.scaled(self, places: Int) -> Int {
+  @units.value() * big.power(10, places - @places)
+}
+
 // Returns `units` / 10^`places`.
 pub fn Number.new(take units: Integer, places: Size) -> Number {
+  claim result.places <= places and result.scaled(places) == (old units).value()
+
   var number = Number { units, places }
   while number.places > 0 {
+    invariant number.places <= places and number.scaled(places) == (old units).value()
+
     tenth = number.units.div_rem_truncated(ten) else panic("ten isn't zero")
     if not tenth.remainder.is_zero() { break }
     number = Number { units: tenth.quotient, places: number.places - 1 }
@@ -61,18 +70,35 @@ pub fn Number.exceeds(self, other: Number) -> Bool {
 // Returns the number as a whole count of 10^-`places`.
 pub fn Number.units_at(self, places: Size) -> Integer {
   require places >= @places
+  claim result.value() == @scaled(places)
 
   shifted(@units, places - @places)
+}
+
+// This number is a multiple of `step`, and at most half a step from `original`.
+pub spec fn Number.is_nearest_multiple(self, original: Number, step: Number) -> Bool {
+  places = max(original.places, step.places)
+  spacing = step.scaled(places)
+  @places <= places
+    and spacing > 0
+    and @scaled(places) % spacing == 0
+    and -spacing <= 2 * (@scaled(places) - original.scaled(places)) <= spacing
 }
 
 // A tie goes away from 0, so that a mirrored model stays mirrored.
 pub fn Number.nearest_multiple(self, step: Number) -> Number {
   require step.is_positive()
+  claim result.is_nearest_multiple(self, step)
 
   places = max(@places, step.places)
   steps =
     @units_at(places).div_rounded(step.units_at(places), :half_up) else panic("the step isn't zero")
-  Number(steps.mul(step.units), step.places)
+  nearest = Number(steps.mul(step.units), step.places)
+  prove nearest.scaled(places) == steps.value() * step.scaled(places) by {
+    big.exponents_add(10, step.places - nearest.places, places - step.places)
+  }
+
+  nearest
 }
 
 // Returns the square root, rounded up to that many significant digits.
