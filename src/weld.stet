@@ -15,10 +15,41 @@ pub fn weld(model: Mesh) -> Mesh {
   // No duplicate record is left.
   claim is_distinct(result.points) and is_distinct(result.textures) and is_distinct(result.normals)
 
+  // Nor is an unused one.
+  claim every at in 0..result.points.size {
+    any element in result.elements {
+      any corner in element.corners { corner.point == at }
+    }
+  }
+
+  claim every at in 0..result.textures.size {
+    any element in result.elements {
+      any corner in element.corners { corner.texture == at }
+    }
+  }
+
+  claim every at in 0..result.normals.size {
+    any element in result.elements {
+      any corner in element.corners { corner.normal == at }
+    }
+  }
+
   corners = model.elements.flat_map(element => element.corners)
   points = compact(model.points, corners.map(corner => corner.point))
   textures = compact(model.textures, corners.filter_map(corner => corner.texture))
   normals = compact(model.normals, corners.filter_map(corner => corner.normal))
+
+  prove every at in 0..textures.records.size {
+    any corner in corners {
+      corner.texture is some(from) and textures.new_indexes[from] == at
+    }
+  }
+
+  prove every at in 0..normals.records.size {
+    any corner in corners {
+      corner.normal is some(from) and normals.new_indexes[from] == at
+    }
+  }
 
   elements = model.elements.map(element => Element {
     ..element,
@@ -28,6 +59,22 @@ pub fn weld(model: Mesh) -> Mesh {
       normal: corner.normal.map(index => normals.new_index(index)),
     }),
   })
+
+  prove every corner in corners {
+    if corner.texture is some(from) {
+      any element in elements {
+        any new in element.corners { new.texture == textures.new_indexes[from] }
+      }
+    }
+  }
+
+  prove every corner in corners {
+    if corner.normal is some(from) {
+      any element in elements {
+        any new in element.corners { new.normal == normals.new_indexes[from] }
+      }
+    }
+  }
 
   Mesh {
     points: points.records,
@@ -81,16 +128,33 @@ fn Compacted.new_index(self, old_index: Size) -> Size {
 // Keeps one of each record that's used, in their original order.
 fn compact<T: Key + Copy>(records: [T], used: [Size]) -> Compacted<T> {
   claim is_distinct(result.records)
+  claim every at in 0..result.records.size {
+    any from in used { result.new_indexes[from] == at }
+  }
+
+  claim result.new_indexes.size == records.size and every from in used { from < records.size }
   claim every from, to in result.new_indexes {
     to is none or is_same_record(records, from, result.records, to)
   }
 
   var is_used = List.filled(records.size, false)
-  for index in used { is_used[index] = true }
+  for done, index in used {
+    invariant is_used.size == records.size
+    invariant every from in used[..done] { from < records.size }
+    invariant every from, is_marked in is_used {
+      if is_marked { used.has(from) }
+    }
+
+    is_used[index] = true
+  }
 
   var kept = Set<T>(), new_indexes = List<Size?>()
   for index, record in records {
     invariant new_indexes.size == index
+    invariant every at in 0..kept.size {
+      any from in used { from < index and new_indexes[from] == at }
+    }
+
     invariant every from, to in new_indexes {
       if to is some(at) { at < kept.size and kept.key_at(at) == records[from] }
     }
