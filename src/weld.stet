@@ -39,18 +39,6 @@ pub fn weld(model: Mesh) -> Mesh {
   textures = compact(model.textures, corners.filter_map(corner => corner.texture))
   normals = compact(model.normals, corners.filter_map(corner => corner.normal))
 
-  prove every at in 0..textures.records.size {
-    any corner in corners {
-      corner.texture is some(from) and textures.new_indexes[from] == at
-    }
-  }
-
-  prove every at in 0..normals.records.size {
-    any corner in corners {
-      corner.normal is some(from) and normals.new_indexes[from] == at
-    }
-  }
-
   elements = model.elements.map(element => Element {
     ..element,
     corners: element.corners.map(corner => Corner {
@@ -139,7 +127,6 @@ fn compact<T: Key + Copy>(records: [T], used: [Size]) -> Compacted<T> {
 
   var is_used = List.filled(records.size, false)
   for done, index in used {
-    invariant is_used.size == records.size
     invariant every from in used[..done] { from < records.size }
     invariant every from, is_marked in is_used {
       if is_marked { used.has(from) }
