@@ -19,3 +19,25 @@
 5. Every point lands on the grid, and moves at most half a step along each axis.
 6. No duplicate or unused record is left.
 7. The report never understates how far a point moved, and lists every newly opened edge.
+
+## Other rules
+- The grid passes through the origin. A tie goes away from 0, so mirrored halves stay mirrored.
+- Only positions are snapped. Texture coordinates, normals, colors and weights keep every digit.
+- Points with different colors or weights don't weld, but count as one place for collapsed faces
+  and open edges. So do duplicate points in the input.
+- Records keep their relative order. Each file is trimmed alone, so two frames of one animation may
+  end up with different points and faces.
+- A corner that equals the next in every way is dropped, so a quad may become a triangle.
+- `l` and `p` statements are kept and renumbered. A line goes if it shrinks to one place.
+- A positive index may name a record further down. Output indexes are all positive.
+- Comments are dropped, except on a statement such as `usemtl`, where # may be part of a name.
+- A `usemtl`, `o`, `g`, `s` or similar setting is dropped if nothing is drawn under it. `mtllib` is
+  always kept, and its file is never opened.
+- Curves, surfaces and unknown statements are refused, since their indexes can't be corrected.
+- Lines end in LF, CR LF or CR. A final backslash continues a line that has no #.
+- `nan`, `inf` and exponents beyond ±999 are refused. A number is written with an exponent only if
+  it would otherwise take more than 8 padding zeros.
+- The largest movement is a straight-line distance, rounded up to 6 significant digits. It covers
+  every point that the input draws with, even in a face that collapses.
+- A side that its own face also walks backward isn't an edge of that face.
+- `--out` can't be the file that's named as the input. It's replaced whole or not at all.

@@ -36,3 +36,8 @@ test "a seam between duplicate points was closed" {
 test "a line or an empty face along a border didn't close it" {
   expect opened("v 0 0 0\nv 1 0 0\nv 0 1 0\nf 1 2 3\nf 1 1 2\nl 1 2 3").is_empty()
 }
+
+test "an edge beside a crack in the input was open already" {
+  cracked = pyramid("2 0.1 0").replace("f 1 2 4", "v 3.999 0 0\nf 1 -1 4")
+  expect opened(cracked) == ["0 0 0 to 2 0 0", "4 0 0 to 2 0 0"]
+}

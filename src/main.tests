@@ -74,3 +74,44 @@ test "a file that can't be read or written has its own exit code" with scenarios
 test "whatever fails, the output file is the old one or the new one" with scenarios {
   with_tool(() => check_all_or_nothing("in.obj -o old.obj"))
 }
+
+const pyramid: [u8] = embed "../examples/pyramid.obj"
+
+test "the README's example" with scenarios {
+  with_tool(() => {
+    ran = run_command("--grid 0.1", input: pyramid.utf8_lossy())
+    expect ran.exit_code == 0
+    expect ran.stdout == """
+      mtllib show.mtl
+      v 0 0 0
+      v 1 0 0
+      v 0 1 0
+      v 0.5 0 0
+      v 0 0 1
+      vt 0 0
+      vt 1 0
+      vt 0 1
+      usemtl stone
+      f 2 4 3
+      f 3 4 1
+      usemtl gold
+      f 1/1 2/2 5/3
+      f 2/1 3/2 5/3
+      f 3/1 1/2 5/3
+
+      """
+    expect ran.stderr == """
+      points: 7 -> 5
+      texture coordinates: 4 -> 3
+      normals: 0 -> 0
+      faces: 6 -> 5
+      bytes: 481 -> 162
+      largest movement: 0.02, from (0.5 0.02 0) to (0.5 0 0)
+      newly opened edges: 3
+        (1 0 0) to (0.5 0 0), of the face on input line 14
+        (0 0 0) to (0.5 0 0), of the face on input line 15
+        (0 0 0) to (1 0 0), of the face on input line 19
+
+      """
+  })
+}
