@@ -1,4 +1,4 @@
-// Compares the whole job, from text to text, with a plain model that counts in whole numbers.
+// Compares the whole job, from text to text, with a plain model that counts in hundredths.
 import ./number { Number }
 import ./reader
 import ./report
@@ -6,16 +6,40 @@ import ./writer
 
 // There are few values, so that they often coincide.
 type Few = Int where 0 <= it <= 2
-type Coordinate = Int where -3 <= it <= 3
-type WholeStep = Int where 1 <= it <= 4
+type Whole = Int where -3 <= it <= 3
 type Place = (Int, Int, Int)
+
+// These give ties and near misses on the grids below, and differ in their number of digits.
+table Fraction | hundredths: Int {
+  half         | 50
+  quarter      | 25
+  under_half   | 49
+  tie_at_0_3   | 15
+}
+
+data Coordinate { whole: Whole, fraction: Fraction? }
+
+fn Coordinate.hundredths(self) -> Int { 100 * @whole + (@fraction?.hundredths else 0) }
+
+// With no grid, the model moves each coordinate to the hundredth where it already is.
+table Grid | written: Str? | hundredths: Int {
+  off      | none          | 1
+  quarter  | "0.25"        | 25
+  uneven   | "0.3"         | 30
+  half     | "5e-1"        | 50
+  one      | "1"           | 100
+  over_one | "1.50"        | 150
+  two      | "2"           | 200
+  three    | "3"           | 300
+  four     | "4"           | 400
+}
 
 // Picks one of the records so far.
 data Pick { choice: u8, is_negative: Bool }
 data PickedCorner { point: Pick, texture: Pick?, normal: Pick? }
 
 type Line =
-  | point(Coordinate, Coordinate, Few)
+  | point(Coordinate, Coordinate, Few, Fraction?)
   | texture(Few)
   | normal(Few)
   | material(Few)
@@ -33,14 +57,15 @@ fn Pick.written(self, count: Int) -> Text {
 // Returns the lines as OBJ text, and the faces that they mean.
 fn exported(lines: [Line]) -> (Text, List<PlainFace>) {
   var text = "v 0 0 0\nv 3 1 0\nv -3 0 0\nv 0 3 2\nvt 0 0\nvn 0 0 1\n"
-  var places: List<Place> = [(0, 0, 0), (3, 1, 0), (-3, 0, 0), (0, 3, 2)]
+  var places: List<Place> = [(0, 0, 0), (300, 100, 0), (-300, 0, 0), (0, 300, 200)]
   var textures: List<Int> = [0], normals: List<Int> = [0]
   var material: Int? = none, faces = List<PlainFace>()
   for line in lines {
     match line {
-      :point(x, y, z) => {
-        places.push((x, y, z))
-        text.add("v {x}.00 {y} {z}0e-1")
+      :point(x, y, whole, fraction) => {
+        place = (x.hundredths(), y.hundredths(), Coordinate { whole, fraction }.hundredths())
+        places.push(place)
+        text.add("v {(F64(place.0) / 100).to_fixed(2)} {F64(place.1) / 100} {place.2}e-2")
       }
       :texture(u) => {
         textures.push(u)
@@ -80,6 +105,14 @@ fn exported(lines: [Line]) -> (Text, List<PlainFace>) {
 
 fn whole(word: Str) -> Int { word.to_int() else panic("it's a whole number") }
 
+// Expects the shortest spelling of a number of hundredths.
+fn hundredths(word: Str) -> Int {
+  value = word.to_float() else panic("it's a number")
+  count = (value * 100).round().to_int() else panic("it's small")
+  expect word == "{F64(count) / 100}"
+  count
+}
+
 // Reads the output, and expects each of its records to be needed.
 fn imported(text: Str) -> List<PlainFace> {
   var places = List<Place>(), textures = List<Int>(), normals = List<Int>()
@@ -87,7 +120,7 @@ fn imported(text: Str) -> List<PlainFace> {
   for line in text.lines() {
     words = line.words().list()
     match words {
-      ["v", x, y, z] => places.push((whole(x), whole(y), whole(z)))
+      ["v", x, y, z] => places.push((hundredths(x), hundredths(y), hundredths(z)))
       ["vt", u, "0"] => textures.push(whole(u))
       ["vn", x, "0", "1"] => normals.push(whole(x))
       ["usemtl", name] => material = whole(name)
@@ -115,8 +148,8 @@ fn imported(text: Str) -> List<PlainFace> {
 }
 
 fn nearest(value: Int, step: Int) -> Int {
-  multiples = List.filled_by(9, index => (index - 4) * step)
-  multiples.min_by(each => ((each - value).abs(), -each.abs())) else panic("there are nine")
+  multiples = List.filled_by(3, index => (value / step + index - 1) * step)
+  multiples.min_by(each => ((each - value).abs(), -each.abs())) else panic("there are three")
 }
 
 fn moved(place: Place, step: Int) -> Place {
@@ -165,13 +198,14 @@ fn borders(faces: [PlainFace]) -> List<(Place, Place)> {
 
 // Reads a line such as "(0 0 0) to (1 0 0), of the face on input line 7".
 fn reported_edge(line: Str) -> (Place, Place) {
-  n = line.split_in(ascii_set(" ()")).filter_map(word => word.to_int())
+  n = line.split_in(ascii_set(" ()")).filter(word => word.to_float() is not none).map(hundredths)
   undirected((n[0], n[1], n[2]), (n[3], n[4], n[5]))
 }
 
-test "the model and the report match a plain model's" (lines: [Line; 24], step: WholeStep) {
+test "the model and the report match a plain model's" (lines: [Line; 24], grid_choice: Grid) {
   (text, faces) = exported(lines)
-  grid_step = Number.read("{step}") else panic("it's a number")
+  step = grid_choice.hundredths
+  grid_step: Step? = grid_choice.written.map(word => Number.read(word) else panic("it's a number"))
   original = reader.read(text)
   trimmed = trim(original, grid_step)
   output = writer.write(trimmed)
@@ -183,7 +217,8 @@ test "the model and the report match a plain model's" (lines: [Line; 24], step: 
     == borders(survivors).filter(edge => not old_borders.has(edge)).sorted()
 
   places = faces.flat_map(face => face.corners.map(corner => corner.place))
-  distance = F64(places.map(place => squared_length(place, moved(place, step))).max() else 0).sqrt()
+  largest_square = places.map(place => squared_length(place, moved(place, step))).max() else 0
+  distance = F64(largest_square).sqrt() / 100
   movement = report.largest_movement(original, grid_step)
   expect movement.trim_prefix("largest movement: ").cut(',').0.to_float() is some(reported)
     and distance <= reported <= distance * 1.00001
