@@ -34,73 +34,150 @@ table Grid | written: Str? | hundredths: Int {
   four     | "4"           | 400
 }
 
-// Picks one of the records so far.
+// What follows a position, and how the output should spell it.
+table Extras     | written: Str   | meant: Str {
+  default_weight | " 1.0"         | ""
+  weight         | " 0.50"        | "0.5"
+  red            | " 1.0 0 -0"    | "1 0 0"
+  red_again      | " 1 0.0 0"     | "1 0 0"
+  clear_red      | " 1 0 0 25e-2" | "1 0 0 0.25"
+}
+
+type Setting = usemtl | usemap | o | g | s | mg | lod | bevel | c_interp | d_interp
+
+// A negative index picks one of the records so far, and a positive one any record in the file.
 data Pick { choice: u8, is_negative: Bool }
 data PickedCorner { point: Pick, texture: Pick?, normal: Pick? }
 
 type Line =
-  | point(Coordinate, Coordinate, Few, Fraction?)
-  | texture(Few)
-  | normal(Few)
+  | point(Coordinate, Coordinate, Few, Fraction?, Extras?)
+  | texture(Few, is_padded: Bool)
+  | normal(Few, is_padded: Bool)
   | material(Few)
+  | setting(Setting, Few)
+  | filler(is_comment: Bool)
   | face([PickedCorner; 3], PickedCorner?, PickedCorner?)
+  | continued_face([PickedCorner; 4])
+  | line([PickedCorner; 2], PickedCorner?)
+  | dots(PickedCorner, PickedCorner?)
 
-data PlainCorner { place: Place, texture: Int?, normal: Int? }
-data PlainFace { material: Int?, corners: List<PlainCorner> }
+data PlainCorner { place: Place, extras: Text, texture: Int?, normal: Int? }
 
-fn Pick.item<T: Copy>(self, records: [T]) -> T { records[Int(@choice) % records.size] }
+// `settings` has the value of each one that's in force.
+data PlainElement { keyword: Text, settings: Map<Setting, Int>, corners: List<PlainCorner> }
 
-fn Pick.written(self, count: Int) -> Text {
-  "{Int(@choice) % count + if @is_negative { -count } else { 1 }}"
+// All the records of one kind in the file, and how many are above the current line.
+data Records<T> { all: List<T>, so_far: Size = 0 }
+
+// Returns the index as it's written, and the record that it means.
+fn Pick.among<T: Copy>(self, records: Records<T>) -> (Int, T) {
+  if @is_negative and records.so_far > 0 {
+    at = Int(@choice) % records.so_far
+    return (at - records.so_far, records.all[at])
+  }
+
+  at = Int(@choice) % records.all.size
+  (at + 1, records.all[at])
 }
 
-// Returns the lines as OBJ text, and the faces that they mean.
-fn exported(lines: [Line]) -> (Text, List<PlainFace>) {
-  var text = "v 0 0 0\nv 3 1 0\nv -3 0 0\nv 0 3 2\nvt 0 0\nvn 0 0 1\n"
-  var places: List<Place> = [(0, 0, 0), (300, 100, 0), (-300, 0, 0), (0, 300, 200)]
-  var textures: List<Int> = [0], normals: List<Int> = [0]
-  var material: Int? = none, faces = List<PlainFace>()
+fn point_on(line: Line) -> (Place, Extras?)? {
+  :point(x, y, whole, fraction, extras) = line else return none
+  ((x.hundredths(), y.hundredths(), Coordinate { whole, fraction }.hundredths()), extras)
+}
+
+fn element_on(line: Line) -> (Text, List<PickedCorner>)? {
+  match line {
+    :face(three, fourth, fifth) => ("f", three[..] + [fourth, fifth].filter_map(extra => extra))
+    :continued_face(four) => ("f", copy four[..])
+    :line(two, third) => ("l", two[..] + [third].filter_map(extra => extra))
+    :dots(first, second) => ("p", [some(first), second].filter_map(each => each))
+    else => none
+  }
+}
+
+fn whole_point(x: Whole, y: Whole, z: Few) -> Line {
+  :point(
+    Coordinate { whole: x, fraction: none },
+    Coordinate { whole: y, fraction: none },
+    z,
+    none,
+    none,
+  )
+}
+
+// These make sure that there's a record of each kind to name, and room for a face.
+const first_lines: List<Line> = [
+  whole_point(0, 0, 0),
+  whole_point(3, 1, 0),
+  whole_point(-3, 0, 0),
+  whole_point(0, 3, 2),
+]
+
+const last_lines: List<Line> = [:texture(0, false), :normal(0, false)]
+
+// Returns the lines as OBJ text, and the elements that they mean, by their line numbers.
+fn exported(drawn: [Line]) -> (Text, Map<Int, PlainElement>) {
+  lines = first_lines + drawn + last_lines
+  var points = Records { all: lines.filter_map(point_on) }
+  var textures = Records<Int> {
+    all: lines.filter_map(line => if line is :texture(u, _) { u } else { none }),
+  }
+
+  var normals = Records<Int> {
+    all: lines.filter_map(line => if line is :normal(x, _) { x } else { none }),
+  }
+
+  var text = "", settings = Map<Setting, Int>(), elements = Map<Int, PlainElement>()
   for line in lines {
     match line {
-      :point(x, y, whole, fraction) => {
-        place = (x.hundredths(), y.hundredths(), Coordinate { whole, fraction }.hundredths())
-        places.push(place)
-        text.add("v {(F64(place.0) / 100).to_fixed(2)} {F64(place.1) / 100} {place.2}e-2")
+      :point(..) => {
+        ((x, y, z), extras) = points.all[points.so_far]
+        points.so_far += 1
+        text.add("v {(F64(x) / 100).to_fixed(2)} {F64(y) / 100} {z}e-2{extras?.written else ""}")
       }
-      :texture(u) => {
-        textures.push(u)
-        text.add("vt {u} 0")
+      :texture(u, is_padded) => {
+        textures.so_far += 1
+        text.add(if is_padded { "vt {u}.0 0 0" } else { "vt {u} 0" })
       }
-      :normal(x) => {
-        normals.push(x)
-        text.add("vn {x} 0 1")
+      :normal(x, is_padded) => {
+        normals.so_far += 1
+        text.add(if is_padded { "vn {x}.0 -0 1.00" } else { "vn {x} 0 1" })
       }
       :material(name) => {
-        material = name
+        settings[:usemtl] = name
         text.add("usemtl {name}")
       }
-      :face(first_three, fourth, fifth) => {
+      :setting(setting, value) => {
+        settings[setting] = value
+        text.add("{setting.name} {value}")
+      }
+      :filler(is_comment) => if is_comment { text.add("# v 1 1 1") }
+      :face(..) | :continued_face(_) | :line(..) | :dots(..) => {
+        (keyword, picks) = element_on(line) else panic("it's an element")
+        line_number = text.count("\n") + 1
         var corners = List<PlainCorner>()
-        text.add("f")
-        for picked in first_three[..] + [fourth, fifth].filter_map(extra => extra) {
-          text.add(" {picked.point.written(places.size)}")
-          text.add("/{picked.texture?.written(textures.size) else ""}")
-          text.add("/{picked.normal?.written(normals.size) else ""}")
+        text.add(if line is :continued_face(_) { "{keyword} \\\n" } else { keyword })
+        for picked in picks {
+          (index, (place, extras)) = picked.point.among(points)
+          (texture, normal) = (picked.texture?.among(textures), picked.normal?.among(normals))
+          text.add(" {index}/{texture.map(pick => "{pick.0}") else ""}")
+          text.add("/{normal.map(pick => "{pick.0}") else ""}")
           corners.push(PlainCorner {
-            place: picked.point.item(places),
-            texture: picked.texture?.item(textures),
-            normal: picked.normal?.item(normals),
+            place,
+            extras: extras?.meant else "",
+            texture: texture.map(pick => pick.1),
+            normal: normal.map(pick => pick.1),
           })
         }
 
-        faces.push(PlainFace { material, corners })
+        elements[line_number] = PlainElement { keyword, settings, corners }
       }
     }
 
     text.add("\n")
   }
 
-  (text, faces)
+  (text, elements)
 }
 
 fn whole(word: Str) -> Int { word.to_int() else panic("it's a whole number") }
@@ -113,38 +190,49 @@ fn hundredths(word: Str) -> Int {
   count
 }
 
-// Reads the output, and expects each of its records to be needed.
-fn imported(text: Str) -> List<PlainFace> {
-  var places = List<Place>(), textures = List<Int>(), normals = List<Int>()
-  var material: Int? = none, faces = List<PlainFace>()
+// Reads the output, and expects each of its records and settings to be needed.
+fn imported(text: Str) -> List<PlainElement> {
+  var points = List<(Place, Text)>(), textures = List<Int>(), normals = List<Int>()
+  var settings = Map<Setting, Int>(), unused_settings = Set<Setting>()
+  var elements = List<PlainElement>()
   for line in text.lines() {
     words = line.words().list()
     match words {
-      ["v", x, y, z] => places.push((hundredths(x), hundredths(y), hundredths(z)))
+      ["v", x, y, z, ..] =>
+        points.push(((hundredths(x), hundredths(y), hundredths(z)), words[4..].join(" ")))
       ["vt", u, "0"] => textures.push(whole(u))
       ["vn", x, "0", "1"] => normals.push(whole(x))
-      ["usemtl", name] => material = whole(name)
-      ["f", ..] => {
+      ["f" | "l" | "p", ..] => {
         corners = words[1..].map(word => {
           indexes = "{word}//".split('/').map(part => part.to_int())
+          (place, extras) = points[(indexes[0] else panic("a corner has a point")) - 1]
           PlainCorner {
-            place: places[(indexes[0] else panic("a corner has a point")) - 1],
+            place,
+            extras,
             texture: indexes[1].map(index => textures[index - 1]),
             normal: indexes[2].map(index => normals[index - 1]),
           }
         })
 
-        faces.push(PlainFace { material, corners })
+        elements.push(PlainElement { keyword: words[0], settings, corners })
+        unused_settings.clear()
+      }
+      [keyword, value] => {
+        setting = Setting.from_name(keyword) else panic("it's a setting")
+        expect not unused_settings.has(setting)
+        unused_settings.add(setting)
+        settings[setting] = whole(value)
       }
       else => panic("there's no other kind of line")
     }
   }
 
-  used = faces.flat_map(face => face.corners)
-  expect places.size == Set.of(used.map(corner => corner.place)).size
+  used = elements.flat_map(element => element.corners)
+  expect points.size == Set.of(used.map(corner => (corner.place, corner.extras))).size
   expect textures.size == Set.of(used.filter_map(corner => corner.texture)).size
   expect normals.size == Set.of(used.filter_map(corner => corner.normal)).size
-  faces
+  expect unused_settings.is_empty()
+  elements
 }
 
 fn nearest(value: Int, step: Int) -> Int {
@@ -166,62 +254,92 @@ fn has_area(p: Place, q: Place, r: Place) -> Bool {
   4 * a * b != (a + b - c).pow(2)
 }
 
-fn PlainFace.sides(self) -> List<(PlainCorner, PlainCorner)> {
+fn PlainElement.sides(self) -> List<(PlainCorner, PlainCorner)> {
   List.filled_by(@corners.size, index => (@corners[index], @corners[(index + 1) % @corners.size]))
 }
 
-fn PlainFace.has_edge(self, a: Place, b: Place) -> Bool {
+fn PlainElement.has_edge(self, a: Place, b: Place) -> Bool {
   walks = @sides().map(((from, to)) => (from.place, to.place))
-  walks.count(walk => walk == (a, b)) != walks.count(walk => walk == (b, a))
+  @keyword == "f" and walks.count(walk => walk == (a, b)) != walks.count(walk => walk == (b, a))
 }
 
-fn PlainFace.trimmed(self, step: Int) -> PlainFace? {
-  corners = @corners.map(corner => PlainCorner { ..corner, place: moved(corner.place, step) })
-  face = PlainFace { ..self, corners }
+fn PlainElement.trimmed(self, step: Int) -> PlainElement? {
+  var corners = @corners.map(corner => PlainCorner { ..corner, place: moved(corner.place, step) })
+  if @keyword != "f" {
+    if @keyword == "l" and Set.of(corners.map(corner => corner.place)).size == 1 { return none }
+    corners.dedup()
+    return PlainElement { ..self, corners }
+  }
+
+  face = PlainElement { ..self, corners }
   sides = face.sides()
   if not sides.any(((a, b)) => corners.any(c => has_area(a.place, b.place, c.place))) {
     return none
   }
 
   if not sides.any(((a, b)) => face.has_edge(a.place, b.place)) { return none }
-  PlainFace { ..self, corners: sides.filter(((a, b)) => a != b).map(side => side.0) }
+  PlainElement { ..self, corners: sides.filter(((a, b)) => a != b).map(side => side.0) }
 }
 
 fn undirected(a: Place, b: Place) -> (Place, Place) {
   if a < b { (a, b) } else { (b, a) }
 }
 
-fn borders(faces: [PlainFace]) -> List<(Place, Place)> {
-  all = faces.flat_map(face => face.sides().map(((a, b)) => undirected(a.place, b.place)))
-  Set.of(all).keys().filter(((a, b)) => faces.count(face => face.has_edge(a, b)) == 1)
+// Returns each edge that just one face has, with that face's line number.
+fn borders(elements: Map<Int, PlainElement>) -> List<((Place, Place), Int)> {
+  all = elements.values()
+    .flat_map(each => each.sides().map(((a, b)) => undirected(a.place, b.place)))
+  Set.of(all).keys().filter_map(((a, b)) => {
+    [line_number] = elements.keys().filter(key => elements[key].has_edge(a, b)) else return none
+    ((a, b), line_number)
+  })
 }
 
-// Reads a line such as "(0 0 0) to (1 0 0), of the face on input line 7".
-fn reported_edge(line: Str) -> (Place, Place) {
-  n = line.split_in(ascii_set(" ()")).filter(word => word.to_float() is not none).map(hundredths)
-  undirected((n[0], n[1], n[2]), (n[3], n[4], n[5]))
+// Finds the two places in a line such as "(0 0 0) to (1 0 0), of the face on input line 7".
+fn places_in(line: Str) -> (Place, Place) {
+  n = line.split_in(ascii_set("()"))
+    .filter(part => part.words().all(word => word.to_float() is not none))
+    .flat_map(part => part.words().map(hundredths))
+  ((n[0], n[1], n[2]), (n[3], n[4], n[5]))
 }
 
-test "the model and the report match a plain model's" (lines: [Line; 24], grid_choice: Grid) {
-  (text, faces) = exported(lines)
+fn reported_edge(line: Str) -> ((Place, Place), Int) {
+  (from, to) = places_in(line)
+  (undirected(from, to), whole(line.cut_text(", of the face on input line ").1 else ""))
+}
+
+fn expect_movement(movement: Str, places: [Place], step: Int) {
+  largest_square = places.map(place => squared_length(place, moved(place, step))).max() else 0
+  if largest_square == 0 {
+    expect movement == "largest movement: 0"
+    return
+  }
+
+  distance = F64(largest_square).sqrt() / 100
+  expect movement.trim_prefix("largest movement: ").cut(',').0.to_float() is some(reported)
+    and distance <= reported <= distance * 1.00001
+
+  (from, to) = places_in(movement)
+  expect places.has(from) and to == moved(from, step) and squared_length(from, to) == largest_square
+}
+
+test "the model and the report match a plain model's" (lines: [Line; 32], grid_choice: Grid) {
+  (text, elements) = exported(lines)
   step = grid_choice.hundredths
   grid_step: Step? = grid_choice.written.map(word => Number.read(word) else panic("it's a number"))
   original = reader.read(text)
   trimmed = trim(original, grid_step)
   output = writer.write(trimmed)
-  survivors = faces.filter_map(face => face.trimmed(step))
-  expect imported(output.utf8_lossy()) == survivors
+  survivors =
+    Map.of_pairs(elements.filter_map((line, element) => (line, try element.trimmed(step))))
+  expect imported(output.utf8_lossy()) == survivors.values()
 
-  old_borders = borders(faces).map(((a, b)) => undirected(moved(a, step), moved(b, step)))
+  old_borders = borders(elements).map((((a, b), _)) => undirected(moved(a, step), moved(b, step)))
   expect report.opened_edges(original, trimmed, grid_step).lines()[1..].map(reported_edge).sorted()
-    == borders(survivors).filter(edge => not old_borders.has(edge)).sorted()
+    == borders(survivors).filter(((edge, _)) => not old_borders.has(edge)).sorted()
 
-  places = faces.flat_map(face => face.corners.map(corner => corner.place))
-  largest_square = places.map(place => squared_length(place, moved(place, step))).max() else 0
-  distance = F64(largest_square).sqrt() / 100
-  movement = report.largest_movement(original, grid_step)
-  expect movement.trim_prefix("largest movement: ").cut(',').0.to_float() is some(reported)
-    and distance <= reported <= distance * 1.00001
+  places = elements.values().flat_map(element => element.corners.map(corner => corner.place))
+  expect_movement(report.largest_movement(original, grid_step), places, step)
 
   // There's nothing left for a second run to do.
   expect writer.write(trim(reader.read(output), grid_step)) == output
