@@ -7,6 +7,18 @@ pub Position is Shown {
   fn text(self) -> Text { "{@x} {@y} {@z}" }
 }
 
+pub spec fn Position.coincides_with(self, other: Position) -> Bool {
+  @x.has_value_of(other.x) and @y.has_value_of(other.y) and @z.has_value_of(other.z)
+}
+
+pub proof fn Position.equals_by_value(self, other: Position) {
+  claim (self == other) == @coincides_with(other)
+
+  @x.equals_by_value(other.x)
+  @y.equals_by_value(other.y)
+  @z.equals_by_value(other.z)
+}
+
 // Numbers that are only compared and written, with spaces between them. Each value has a single
 // spelling, so two of these are equal just when their numbers are.
 pub type Numbers = Text

@@ -8,8 +8,10 @@ pub const max_exponent = 999
 // A number is written with an exponent only if it would take more padding zeros than this.
 const max_padding = 8
 
-// The value is `units` / 10^`places`. The fraction never ends in 0, so `==` compares values.
+// The value is `units` / 10^`places`.
 pub type Number { units: Integer, pub readonly places: Size }
+  // The fraction never ends in 0, so `==` compares values.
+  claim @places == 0 or @units.value() % 10 != 0
 
 pub Number is Shown, FromText {
   misfit = "must be a number"
@@ -44,20 +46,34 @@ pub spec fn Number.scaled(self, places: Int) -> Int {
   @units.value() * big.power(10, places - @places)
 }
 
+pub spec fn Number.has_value_of(self, other: Number) -> Bool {
+  places = max(@places, other.places)
+  @scaled(places) == other.scaled(places)
+}
+
+// A value has one form, so whatever compares, hashes or spells numbers goes by their values.
+pub proof fn Number.equals_by_value(self, other: Number) {
+  claim (self == other) == @has_value_of(other)
+
+  @units.equals_by_value(other.units)
+}
+
 // Returns `units` / 10^`places`.
 pub fn Number.new(take units: Integer, places: Size) -> Number {
   claim result.places <= places and result.scaled(places) == (old units).value()
 
-  var number = Number { units, places }
-  while number.places > 0 {
-    invariant number.places <= places and number.scaled(places) == (old units).value()
+  var places_left = places
+  while places_left > 0 {
+    invariant places_left <= places
+    invariant units.value() * big.power(10, places - places_left) == (old units).value()
 
-    tenth = number.units.div_rem_truncated(ten) else panic("ten isn't zero")
+    tenth = units.div_rem_truncated(ten) else panic("ten isn't zero")
     if not tenth.remainder.is_zero() { break }
-    number = Number { units: tenth.quotient, places: number.places - 1 }
+    units = tenth.quotient
+    places_left -= 1
   }
 
-  number
+  Number { units, places: places_left }
 }
 
 pub fn Number.is_positive(self) -> Bool { @units.sign() > 0 }

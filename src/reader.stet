@@ -92,6 +92,15 @@ fn read_number(word: Str) -> Number { Number.read(word) else fail Problem.bad_nu
 
 fn spelled(numbers: [Number]) -> Numbers { numbers.map(value => "{value}").join(" ") }
 
+// Texture coordinates, normals and colors weld by their text, so equal ones must get the same text.
+pub proof fn equal_values_are_spelled_alike(a: [Number], b: [Number]) {
+  require a.size == b.size, every at, value in a { value.has_value_of(b[at]) }
+  claim spelled(a) == spelled(b)
+
+  prove every at, value in a { value == b[at] } by { value.equals_by_value(b[at]) }
+  prove a == b
+}
+
 // `so_far` holds the records above the corner's line.
 fn read_corner(word: Str, so_far: Mesh) -> Corner {
   (point, rest) = word.cut('/')

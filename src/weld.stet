@@ -12,27 +12,8 @@ pub fn weld(model: Mesh) -> Mesh {
     is_same_element(model, element, result, result.elements[at])
   }
 
-  // No duplicate record is left.
-  claim is_distinct(result.points) and is_distinct(result.textures) and is_distinct(result.normals)
-
-  // Nor is an unused one.
-  claim every at in 0..result.points.size {
-    any element in result.elements {
-      any corner in element.corners { corner.point == at }
-    }
-  }
-
-  claim every at in 0..result.textures.size {
-    any element in result.elements {
-      any corner in element.corners { corner.texture == at }
-    }
-  }
-
-  claim every at in 0..result.normals.size {
-    any element in result.elements {
-      any corner in element.corners { corner.normal == at }
-    }
-  }
+  claim has_no_duplicate(result)
+  claim has_no_unused_record(result)
 
   corners = model.elements.flat_map(element => element.corners)
   points = compact(model.points, corners.map(corner => corner.point))
@@ -48,20 +29,37 @@ pub fn weld(model: Mesh) -> Mesh {
     }),
   })
 
+  prove every at, element in model.elements {
+    every index, corner in element.corners {
+      new = elements[at].corners[index]
+      new.point == points.new_indexes[corner.point]
+        and (if corner.texture is some(from) { new.texture == textures.new_indexes[from] })
+        and (if corner.normal is some(from) { new.normal == normals.new_indexes[from] })
+    }
+  }
+
+  prove every corner in corners {
+    points.new_indexes[corner.point] is some(to) and names_point(elements, to)
+  }
+
   prove every corner in corners {
     if corner.texture is some(from) {
-      any element in elements {
-        any new in element.corners { new.texture == textures.new_indexes[from] }
-      }
+      textures.new_indexes[from] is some(to) and names_texture(elements, to)
     }
   }
 
   prove every corner in corners {
     if corner.normal is some(from) {
-      any element in elements {
-        any new in element.corners { new.normal == normals.new_indexes[from] }
-      }
+      normals.new_indexes[from] is some(to) and names_normal(elements, to)
     }
+  }
+
+  prove every a in points.records {
+    every b in points.records {
+      (a.position == b.position) == a.position.coincides_with(b.position)
+    }
+  } by {
+    a.position.equals_by_value(b.position)
   }
 
   Mesh {
@@ -70,6 +68,39 @@ pub fn weld(model: Mesh) -> Mesh {
     normals: normals.records,
     directives: model.directives,
     elements,
+  }
+}
+
+// Positions are compared by value, so this doesn't depend on how a number is stored.
+pub spec fn has_no_duplicate(model: Mesh) -> Bool {
+  is_distinct(model.textures) and is_distinct(model.normals) and every at, later in model.points {
+    every earlier in model.points[..at] {
+      not earlier.position.coincides_with(later.position) or earlier.extras != later.extras
+    }
+  }
+}
+
+pub spec fn has_no_unused_record(model: Mesh) -> Bool {
+  (every at in 0..model.points.size { names_point(model.elements, at) })
+    and (every at in 0..model.textures.size { names_texture(model.elements, at) })
+    and (every at in 0..model.normals.size { names_normal(model.elements, at) })
+}
+
+spec fn names_point(elements: [Element], at: Int) -> Bool {
+  any element in elements {
+    any corner in element.corners { corner.point == at }
+  }
+}
+
+spec fn names_texture(elements: [Element], at: Int) -> Bool {
+  any element in elements {
+    any corner in element.corners { corner.texture == at }
+  }
+}
+
+spec fn names_normal(elements: [Element], at: Int) -> Bool {
+  any element in elements {
+    any corner in element.corners { corner.normal == at }
   }
 }
 
