@@ -1,4 +1,6 @@
 // Exact measurements of positions.
+part proofs/geometry
+
 import big { Integer }
 import ./mesh { Position }
 import ./number { Number }
@@ -7,10 +9,52 @@ import ./number { Number }
 data Vector { x: Integer, y: Integer, z: Integer }
 
 fn places_in(position: Position) -> Size {
+  claim fits_in(position, result)
+
   max(position.x.places, max(position.y.places, position.z.places))
 }
 
+// A Vector's value, for claims.
+spec data Arrow { x: Int, y: Int, z: Int }
+
+spec fn Vector.value(self) -> Arrow { Arrow { x: @x.value(), y: @y.value(), z: @z.value() } }
+
+// From one position to another, in units of 10^-`places`.
+spec fn arrow(from: Position, to: Position, places: Int) -> Arrow {
+  Arrow {
+    x: to.x.scaled(places) - from.x.scaled(places),
+    y: to.y.scaled(places) - from.y.scaled(places),
+    z: to.z.scaled(places) - from.z.scaled(places),
+  }
+}
+
+spec fn Arrow.is_parallel_to(self, other: Arrow) -> Bool {
+  @y * other.z == @z * other.y and @z * other.x == @x * other.z and @x * other.y == @y * other.x
+}
+
+spec fn fits_in(position: Position, places: Int) -> Bool {
+  position.x.places <= places and position.y.places <= places and position.z.places <= places
+}
+
+// The triangle with these corners has no area.
+pub spec fn are_in_line(a: Position, b: Position, c: Position) -> Bool {
+  opaque
+  places = max(places_in(a), max(places_in(b), places_in(c)))
+  arrow(a, b, places).is_parallel_to(arrow(a, c, places))
+}
+
+// No three of the positions make a triangle.
+pub spec fn lie_on_one_line(positions: [Position]) -> Bool {
+  every a in positions {
+    every b in positions {
+      every c in positions { are_in_line(a, b, c) }
+    }
+  }
+}
+
 fn offset(from: Position, to: Position, places: Size) -> Vector {
+  claim result.value() == arrow(from, to, places)
+
   Vector {
     x: to.x.units_at(places).sub(from.x.units_at(places)),
     y: to.y.units_at(places).sub(from.y.units_at(places)),
@@ -26,14 +70,24 @@ pub fn squared_distance(from: Position, to: Position) -> Number {
 
 // The cross product is zero.
 fn are_parallel(a: Vector, b: Vector) -> Bool {
+  claim result == a.value().is_parallel_to(b.value())
+
+  proof equal_integers_by_value()
   a.x.mul(b.y) == a.y.mul(b.x) and a.y.mul(b.z) == a.z.mul(b.y) and a.z.mul(b.x) == a.x.mul(b.z)
 }
 
+fn is_on_line(start: Position, second: Position, position: Position) -> Bool {
+  claim result == are_in_line(start, second, position)
+
+  places = max(places_in(start), max(places_in(second), places_in(position)))
+  are_parallel(offset(start, second, places), offset(start, position, places))
+}
+
 pub fn are_collinear(positions: [Position]) -> Bool {
+  claim result == lie_on_one_line(positions)
+
   start = positions.first() else return true
   second = positions.find_where(position => position != start) else return true
-  positions[second + 1..].all(position => {
-    places = max(places_in(start), max(places_in(positions[second]), places_in(position)))
-    are_parallel(offset(start, positions[second], places), offset(start, position, places))
-  })
+  proof one_line_through(start, positions[second], positions)
+  positions[second + 1..].all(position => is_on_line(start, positions[second], position))
 }

@@ -46,6 +46,13 @@ pub spec fn Number.scaled(self, places: Int) -> Int {
   @units.value() * big.power(10, places - @places)
 }
 
+pub proof fn Number.scaled_further(self, coarse: Int, fine: Int) {
+  require @places <= coarse <= fine
+  claim @scaled(fine) == @scaled(coarse) * big.power(10, fine - coarse)
+
+  big.exponents_add(10, coarse - @places, fine - coarse)
+}
+
 pub spec fn Number.has_value_of(self, other: Number) -> Bool {
   places = max(@places, other.places)
   @scaled(places) == other.scaled(places)
@@ -56,6 +63,15 @@ pub proof fn Number.equals_by_value(self, other: Number) {
   claim (self == other) == @has_value_of(other)
 
   @units.equals_by_value(other.units)
+}
+
+pub proof fn Number.equals_in_any_units(self, other: Number, places: Int) {
+  require @places <= places, other.places <= places
+  claim (self == other) == (@scaled(places) == other.scaled(places))
+
+  @equals_by_value(other)
+  @scaled_further(max(@places, other.places), places)
+  other.scaled_further(max(@places, other.places), places)
 }
 
 // Returns `units` / 10^`places`.

@@ -1,0 +1,131 @@
+// Lemmas for the claims in geometry.stet.
+part of geometry
+
+proof fn equal_integers_by_value() {
+  claim every a: Integer {
+    every b: Integer { (a == b) == (a.value() == b.value()) }
+  } by {
+    a.equals_by_value(b)
+  }
+}
+
+spec fn Arrow.times(self, factor: Int) -> Arrow {
+  Arrow { x: @x * factor, y: @y * factor, z: @z * factor }
+}
+
+proof fn arrow_in_finer_units(from: Position, to: Position, coarse: Int, fine: Int) {
+  require fits_in(from, coarse), fits_in(to, coarse), coarse <= fine
+  claim arrow(from, to, fine) == arrow(from, to, coarse).times(big.power(10, fine - coarse))
+
+  from.x.scaled_further(coarse, fine)
+  from.y.scaled_further(coarse, fine)
+  from.z.scaled_further(coarse, fine)
+  to.x.scaled_further(coarse, fine)
+  to.y.scaled_further(coarse, fine)
+  to.z.scaled_further(coarse, fine)
+}
+
+proof fn factor_cancels(factor: Int, a: Int, b: Int) {
+  require factor != 0
+  claim (factor * a == factor * b) == (a == b)
+}
+
+proof fn scaling_keeps_parallel(a: Arrow, b: Arrow, factor: Int) {
+  require factor > 0
+  claim a.times(factor).is_parallel_to(b.times(factor)) == a.is_parallel_to(b)
+
+  factor_cancels(factor * factor, a.x * b.y, a.y * b.x)
+  factor_cancels(factor * factor, a.y * b.z, a.z * b.y)
+  factor_cancels(factor * factor, a.z * b.x, a.x * b.z)
+}
+
+proof fn in_line_in_any_units(a: Position, b: Position, c: Position, places: Int) {
+  require fits_in(a, places), fits_in(b, places), fits_in(c, places)
+  claim are_in_line(a, b, c) == arrow(a, b, places).is_parallel_to(arrow(a, c, places))
+
+  fewest = max(places_in(a), max(places_in(b), places_in(c)))
+  arrow_in_finer_units(a, b, fewest, places)
+  arrow_in_finer_units(a, c, fewest, places)
+  scaling_keeps_parallel(arrow(a, b, fewest), arrow(a, c, fewest), big.power(10, places - fewest))
+}
+
+// One component of the cross product of b and c, if both are parallel to a vector that has
+// `along` as one of its components.
+proof fn cross_vanishes(
+  along: Int,
+  b_along: Int,
+  c_along: Int,
+  a1: Int,
+  a2: Int,
+  b1: Int,
+  b2: Int,
+  c1: Int,
+  c2: Int,
+) {
+  require along != 0
+  require along * b1 == a1 * b_along, along * b2 == a2 * b_along
+  require along * c1 == a1 * c_along, along * c2 == a2 * c_along
+  claim b1 * c2 == b2 * c1
+
+  prove (along * b1) * (along * c2) == (a1 * b_along) * (a2 * c_along)
+  prove (along * b2) * (along * c1) == (a2 * b_along) * (a1 * c_along)
+
+  factor_cancels(along * along, b1 * c2, b2 * c1)
+}
+
+proof fn parallel_is_transitive(a: Arrow, b: Arrow, c: Arrow) {
+  require a.x != 0 or a.y != 0 or a.z != 0
+  require a.is_parallel_to(b), a.is_parallel_to(c)
+  claim b.is_parallel_to(c)
+
+  (along, b_along, c_along) = if a.x != 0 {
+    (a.x, b.x, c.x)
+  } else if a.y != 0 {
+    (a.y, b.y, c.y)
+  } else {
+    (a.z, b.z, c.z)
+  }
+
+  cross_vanishes(along, b_along, c_along, a.x, a.y, b.x, b.y, c.x, c.y)
+  cross_vanishes(along, b_along, c_along, a.y, a.z, b.y, b.z, c.y, c.z)
+  cross_vanishes(along, b_along, c_along, a.z, a.x, b.z, b.x, c.z, c.x)
+}
+
+proof fn three_on_a_line(start: Position, end: Position, a: Position, b: Position, c: Position) {
+  require start != end
+  require are_in_line(start, end, a), are_in_line(start, end, b), are_in_line(start, end, c)
+  claim are_in_line(a, b, c)
+
+  places = places_in(start) + places_in(end) + places_in(a) + places_in(b) + places_in(c)
+  in_line_in_any_units(start, end, a, places)
+  in_line_in_any_units(start, end, b, places)
+  in_line_in_any_units(start, end, c, places)
+  in_line_in_any_units(a, b, c, places)
+  start.x.equals_in_any_units(end.x, places)
+  start.y.equals_in_any_units(end.y, places)
+  start.z.equals_in_any_units(end.z, places)
+  parallel_is_transitive(arrow(start, end, places), arrow(a, b, places), arrow(a, c, places))
+}
+
+// A triangle needs three different corners.
+pub proof fn two_are_in_line(a: Position, b: Position, c: Position) {
+  about are_in_line(a, b, c)
+  claim if a == b or b == c or c == a { are_in_line(a, b, c) }
+}
+
+proof fn one_line_through(start: Position, end: Position, positions: [Position]) {
+  require start != end
+  claim if every position in positions { are_in_line(start, end, position) } {
+    lie_on_one_line(positions)
+  }
+
+  if every position in positions { are_in_line(start, end, position) } {
+    prove every a in positions {
+      every b in positions {
+        every c in positions { are_in_line(a, b, c) }
+      }
+    } by {
+      three_on_a_line(start, end, a, b, c)
+    }
+  }
+}
