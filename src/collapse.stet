@@ -1,6 +1,21 @@
 // Removes the elements that have nothing left to draw, and the corners that only repeat another.
+part proofs/collapse
+
 import ./geometry
-import ./mesh { Corner, Element, Mesh, Position }
+import ./mesh { Corner, Element, Mesh, Position, Shape, Vertex, following, has_edge, sides }
+
+// The spec functions here share no code with the functions that they judge.
+spec fn has_collapsed(shape: Shape, outline: [Position]) -> Bool {
+  match shape {
+    :face => geometry.lie_on_one_line(outline) or has_no_edge(outline)
+    :line => every position in outline { position == outline[0] }
+    :dots => false
+  }
+}
+
+spec fn has_no_edge(outline: [Position]) -> Bool {
+  every side in sides(outline) { not has_edge(outline, side.0, side.1) }
+}
 
 pub fn remove_collapsed(take model: Mesh) -> Mesh {
   claim if (old model).is_sound() { result.is_sound() }
@@ -22,7 +37,10 @@ pub fn remove_collapsed(take model: Mesh) -> Mesh {
 }
 
 fn is_collapsed(model: Mesh, element: Element) -> Bool {
+  claim result == has_collapsed(element.shape, model.outline(element))
+
   outline = element.corners.map(corner => model.points[corner.point].position)
+  prove outline == model.outline(element)
   match element.shape {
     :face => geometry.are_collinear(outline) or retraces_itself(outline)
     :line => outline.all(position => position == outline[0])
@@ -33,10 +51,33 @@ fn is_collapsed(model: Mesh, element: Element) -> Bool {
 // Each side is also walked the other way, as when a quad's opposite corners meet. A test for zero
 // signed area would be shorter, but would also remove a twisted quad, which can be seen.
 fn retraces_itself(outline: [Position]) -> Bool {
-  if Set.of(outline).size == outline.size { return false }
+  proved require outline.size >= 3
+  claim result == has_no_edge(outline)
+
+  if Set.of(outline).size == outline.size {
+    proof pigeonhole(Set.of(outline).keys(), position => position, outline)
+    proof distinct_corners_make_an_edge(outline)
+    return false
+  }
 
   var walks = Map<(Position, Position), Int>()
-  for index, from in outline { walks.increment((from, outline[(index + 1) % outline.size])) }
+  for index, from in outline {
+    invariant every side: (Position, Position) {
+      (walks.get(side) else 0) == sides(outline)[..index].count_of(side)
+    }
+
+    invariant every _, count in walks { count > 0 }
+
+    prove sides(outline)[index] == (from, outline[(index + 1) % outline.size])
+    walks.increment((from, outline[(index + 1) % outline.size]))
+  }
+
+  prove every side: (Position, Position) {
+    (walks.get(side) else 0) == sides(outline).count_of(side)
+  }
+
+  prove every side in sides(outline) { walks.has(side) }
+  prove every side, _ in walks { sides(outline).has(side) }
   walks.all(((from, to), count) => walks.get((to, from)) == count)
 }
 

@@ -82,3 +82,39 @@ pub spec fn Mesh.is_sound(self) -> Bool {
     every corner in element.corners { @resolves(corner) }
   }
 }
+
+// The values that a corner's indexes lead to. Renumbering the records doesn't change these.
+pub spec data Vertex { point: Point, texture: Numbers?, normal: Numbers? }
+
+const origin = Position { x: number.zero, y: number.zero, z: number.zero }
+
+// A claim needs a value even for an index that names no record, which a sound model doesn't have.
+pub spec fn Mesh.vertex(self, corner: Corner) -> Vertex {
+  Vertex {
+    point: @points.get(corner.point) else Point { position: origin, extras: "" },
+    texture: if corner.texture is some(index) { @textures.get(index) } else { none },
+    normal: if corner.normal is some(index) { @normals.get(index) } else { none },
+  }
+}
+
+pub spec fn Mesh.vertices(self, element: Element) -> [Vertex] {
+  element.corners.map(corner => @vertex(corner))
+}
+
+pub spec fn Mesh.outline(self, element: Element) -> [Position] {
+  element.corners.map(corner => @vertex(corner).point.position)
+}
+
+// The index of the next corner around a face.
+pub spec fn following(index: Int, corner_count: Int) -> Int {
+  if index + 1 < corner_count { index + 1 } else { 0 }
+}
+
+pub spec fn sides(outline: [Position]) -> [(Position, Position)] {
+  range_list(0, outline.size).map(at => (outline[at], outline[following(at, outline.size)]))
+}
+
+// A side that the outline walks as often backward as forward bounds nothing, and isn't an edge.
+pub spec fn has_edge(outline: [Position], a: Position, b: Position) -> Bool {
+  sides(outline).count_of((a, b)) != sides(outline).count_of((b, a))
+}
