@@ -17,20 +17,68 @@ spec fn has_no_edge(outline: [Position]) -> Bool {
   every side in sides(outline) { not has_edge(outline, side.0, side.1) }
 }
 
+// The next corner has the same position, color, texture coordinates and normal.
+spec fn is_repeated(shape: Shape, vertices: [Vertex], at: Int) -> Bool {
+  0 <= at < vertices.size
+    and (shape == :face or at < vertices.size - 1)
+    and vertices[at] == vertices[following(at, vertices.size)]
+}
+
+spec fn without_repeats(shape: Shape, vertices: [Vertex]) -> [Vertex] {
+  range_list(0, vertices.size)
+    .filter(at => not is_repeated(shape, vertices, at))
+    .map(at => vertices[at])
+}
+
+pub spec fn visible_elements(model: Mesh) -> [Element] {
+  model.elements.filter(element => not has_collapsed(element.shape, model.outline(element)))
+}
+
+// Just the collapsed elements and the repeated corners are gone. The rest are in their old order,
+// under the same directives, and with the same values, however the records are numbered.
+pub spec fn draws_what_is_visible(before: Mesh, after: Mesh) -> Bool {
+  visible = visible_elements(before)
+  after.directives == before.directives
+    and after.elements.size == visible.size
+    and every at, element in visible {
+      after.elements[at] == Element { ..element, corners: after.elements[at].corners }
+        and after.vertices(after.elements[at])
+          == without_repeats(element.shape, before.vertices(element))
+    }
+}
+
+// Dropping repeated corners mustn't lose any of a survivor's values.
+pub spec fn keeps_every_vertex(before: Mesh, after: Mesh) -> Bool {
+  every at, element in visible_elements(before) {
+    at < after.elements.size and every vertex in before.vertices(element) {
+      after.vertices(after.elements[at]).has(vertex)
+    }
+  }
+}
+
+// Nor may it leave a face or a line that a loader would refuse, or that can't be seen.
+pub spec fn is_drawable(model: Mesh, element: Element) -> Bool {
+  outline = model.outline(element)
+  match element.shape {
+    :face => element.corners.size >= 3 and not geometry.lie_on_one_line(outline)
+    :line => element.corners.size >= 2 and any position in outline { position != outline[0] }
+    :dots => true
+  }
+}
+
 pub fn remove_collapsed(take model: Mesh) -> Mesh {
   claim if (old model).is_sound() { result.is_sound() }
+  claim draws_what_is_visible(old model, result)
+  claim keeps_every_vertex(old model, result) by { survivors_are_whole(old model, result) }
+  claim every element in result.elements { is_drawable(result, element) } by {
+    survivors_are_whole(old model, result)
+  }
 
   // The records and directives are left alone.
   claim result == Mesh { ..old model, elements: result.elements }
 
-  // Just the collapsed elements go. The rest stay in order, under the same directives.
-  spec visible = (old model).elements.filter(element => not is_collapsed(old model, element))
-  claim result.elements.size == visible.size
-  claim every at, element in visible {
-    result.elements[at] == Element { ..element, corners: needed_corners(old model, element) }
-  }
-
   survivors = model.elements.filter(element => not is_collapsed(model, element))
+  prove survivors == visible_elements(model)
   elements =
     survivors.map(element => Element { ..element, corners: needed_corners(model, element) })
   Mesh { ..model, elements }
@@ -84,14 +132,18 @@ fn retraces_itself(outline: [Position]) -> Bool {
 fn needed_corners(model: Mesh, element: Element) -> List<Corner> {
   claim every corner in result { element.corners.has(corner) }
 
-  // The corners that stay are in their old order.
-  claim result
-    == range_list(0, element.corners.size)
-      .filter(index => not repeats_next(model, element, index))
-      .map(index => element.corners[index])
+  claim result.map(corner => model.vertex(corner))
+    == without_repeats(element.shape, model.vertices(element))
 
   var needed = List<Corner>()
+  spec vertices = model.vertices(element)
   for index, corner in element.corners {
+    invariant every kept in needed { element.corners.has(kept) }
+    invariant needed.map(kept => model.vertex(kept))
+      == range_list(0, index)
+        .filter(at => not is_repeated(element.shape, vertices, at))
+        .map(at => vertices[at])
+
     if not repeats_next(model, element, index) { needed.push(corner) }
   }
 
@@ -100,11 +152,7 @@ fn needed_corners(model: Mesh, element: Element) -> List<Corner> {
 
 // Only a face goes on from its last corner to its first.
 fn repeats_next(model: Mesh, element: Element, index: Size) -> Bool {
-  // A corner only gives way to one with the same texture coordinates.
-  claim if result {
-    model.texture_at(element.corners[index])
-      == model.texture_at(element.corners[(index + 1) % element.corners.size])
-  }
+  claim result == is_repeated(element.shape, model.vertices(element), index)
 
   is_last = index == element.corners.size - 1
   if is_last and element.shape != :face { return false }
