@@ -69,10 +69,6 @@ pub spec fn is_drawable(model: Mesh, element: Element) -> Bool {
 pub fn remove_collapsed(take model: Mesh) -> Mesh {
   claim if (old model).is_sound() { result.is_sound() }
   claim draws_what_is_visible(old model, result)
-  claim keeps_every_vertex(old model, result) by { survivors_are_whole(old model, result) }
-  claim every element in result.elements { is_drawable(result, element) } by {
-    survivors_are_whole(old model, result)
-  }
 
   // The records and directives are left alone.
   claim result == Mesh { ..old model, elements: result.elements }

@@ -5,7 +5,7 @@ import ./number { Number }
 pub type Step = Number where it.is_positive(), "must be more than 0"
 
 // With no step, nothing moves.
-spec fn is_snapped(from: Position, to: Position, grid_step: Step?) -> Bool {
+pub spec fn is_snapped(from: Position, to: Position, grid_step: Step?) -> Bool {
   step = grid_step else return to == from
   to.x.is_nearest_multiple(from.x, step)
     and to.y.is_nearest_multiple(from.y, step)
@@ -23,16 +23,19 @@ pub fn snap(position: Position, grid_step: Step?) -> Position {
   }
 }
 
+// Each point is snapped, and nothing else has changed.
+pub spec fn is_snapped_model(model: Mesh, snapped: Mesh, step: Step?) -> Bool {
+  snapped == Mesh { ..model, points: snapped.points }
+    and snapped.points.size == model.points.size
+    and every at, point in model.points {
+      snapped.points[at].extras == point.extras
+        and is_snapped(point.position, snapped.points[at].position, step)
+    }
+}
+
 pub fn snap_points(model: Mesh, step: Step?) -> Mesh {
   claim if model.is_sound() { result.is_sound() }
-
-  // Only positions change.
-  claim result == Mesh { ..model, points: result.points }
-    and result.points.size == model.points.size
-  claim every at, point in model.points {
-    result.points[at].extras == point.extras
-      and is_snapped(point.position, result.points[at].position, step)
-  }
+  claim is_snapped_model(model, result, step)
 
   points = model.points.map(point => Point { ..point, position: snap(point.position, step) })
   Mesh { ..model, points }

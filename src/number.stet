@@ -107,14 +107,17 @@ pub fn Number.units_at(self, places: Size) -> Integer {
   shifted(@units, places - @places)
 }
 
-// This number is a multiple of `step`, and at most half a step from `original`.
+// This number is a multiple of `step`, and at most half a step from `original`. If it's exactly
+// half a step away, it's the one that's farther from 0.
 pub spec fn Number.is_nearest_multiple(self, original: Number, step: Number) -> Bool {
   places = max(original.places, step.places)
   spacing = step.scaled(places)
+  moved = @scaled(places) - original.scaled(places)
+  moved_outward = if original.scaled(places) < 0 { -moved } else { moved }
   @places <= places
     and spacing > 0
     and @scaled(places) % spacing == 0
-    and -spacing <= 2 * (@scaled(places) - original.scaled(places)) <= spacing
+    and -spacing < 2 * moved_outward <= spacing
 }
 
 // A tie goes away from 0, so that a mirrored model stays mirrored.

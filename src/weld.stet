@@ -9,9 +9,11 @@ pub fn weld(model: Mesh) -> Mesh {
   // Only the indexes change, and each leads to the same values as before.
   claim result.directives == model.directives and result.elements.size == model.elements.size
   claim every at, element in model.elements {
-    is_same_element(model, element, result, result.elements[at])
+    result.elements[at] == Element { ..element, corners: result.elements[at].corners }
+      and result.vertices(result.elements[at]) == model.vertices(element)
   }
 
+  claim every point in result.points { model.points.has(point) }
   claim has_no_duplicate(result)
   claim has_no_unused_record(result)
 
@@ -62,13 +64,21 @@ pub fn weld(model: Mesh) -> Mesh {
     a.position.equals_by_value(b.position)
   }
 
-  Mesh {
+  welded = Mesh {
     points: points.records,
     textures: textures.records,
     normals: normals.records,
     directives: model.directives,
     elements,
   }
+
+  prove every at, element in model.elements {
+    every index, corner in element.corners {
+      welded.vertex(welded.elements[at].corners[index]) == model.vertex(corner)
+    }
+  }
+
+  welded
 }
 
 // Positions are compared by value, so this doesn't depend on how a number is stored.
@@ -102,27 +112,6 @@ spec fn names_normal(elements: [Element], at: Int) -> Bool {
   any element in elements {
     any corner in element.corners { corner.normal == at }
   }
-}
-
-spec fn is_same_element(model: Mesh, element: Element, welded: Mesh, renumbered: Element) -> Bool {
-  renumbered.shape == element.shape
-    and renumbered.directives_before == element.directives_before
-    and renumbered.corners.size == element.corners.size
-    and every at, corner in element.corners {
-      is_same_record(model.points, corner.point, welded.points, renumbered.corners[at].point)
-        and is_same_record(
-          model.textures,
-          corner.texture,
-          welded.textures,
-          renumbered.corners[at].texture,
-        )
-        and is_same_record(
-          model.normals,
-          corner.normal,
-          welded.normals,
-          renumbered.corners[at].normal,
-        )
-    }
 }
 
 spec fn is_same_record<T: Exact + Equal>(before: [T], from: Size?, after: [T], to: Size?) -> Bool {
