@@ -62,7 +62,28 @@ fn offset(from: Position, to: Position, places: Size) -> Vector {
   }
 }
 
+spec fn Arrow.squared_length(self) -> Int { @x * @x + @y * @y + @z * @z }
+
+// The straight line between the positions is no longer than `distance`.
+pub spec fn is_within(from: Position, to: Position, distance: Number) -> Bool {
+  opaque
+  places = max(distance.places, max(places_in(from), places_in(to)))
+  length = distance.scaled(places)
+  length >= 0 and arrow(from, to, places).squared_length() <= length * length
+}
+
+// The same, for a distance that's known by its square.
+pub spec fn is_within_root(from: Position, to: Position, square: Number) -> Bool {
+  opaque
+  places = max(square.places, max(places_in(from), places_in(to)))
+  arrow(from, to, places).squared_length() <= square.scaled(2 * places)
+}
+
 pub fn squared_distance(from: Position, to: Position) -> Number {
+  claim is_within_root(from, to, result) by {
+    within_root_in_any_units(from, to, result, max(places_in(from), places_in(to)))
+  }
+
   places = max(places_in(from), places_in(to))
   Vector { x, y, z } = offset(from, to, places)
   Number(x.mul(x).add(y.mul(y)).add(z.mul(z)), 2 * places)

@@ -12,6 +12,19 @@ pub spec fn is_snapped(from: Position, to: Position, grid_step: Step?) -> Bool {
     and to.z.is_nearest_multiple(from.z, step)
 }
 
+pub proof fn snaps_to_one_place(from: Position, to: Position, grid_step: Step?) {
+  require is_snapped(from, to, grid_step)
+  claim every other: Position {
+    if is_snapped(from, other, grid_step) { other == to }
+  } by {
+    if grid_step is some(step) {
+      from.x.has_one_nearest_multiple(step, to.x, other.x)
+      from.y.has_one_nearest_multiple(step, to.y, other.y)
+      from.z.has_one_nearest_multiple(step, to.z, other.z)
+    }
+  }
+}
+
 pub fn snap(position: Position, grid_step: Step?) -> Position {
   claim is_snapped(position, result, grid_step)
 

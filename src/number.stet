@@ -1,5 +1,7 @@
 // Exact decimal numbers. Floats would put 0.15 below the middle of a 0.1 grid, and could make two
 // different texture coordinates equal.
+part proofs/number
+
 import big { Integer, Nat }
 
 // Without a limit, a few bytes such as 1e999999999 could ask for gigabytes. A double stops at 324.
@@ -46,13 +48,6 @@ pub spec fn Number.scaled(self, places: Int) -> Int {
   @units.value() * big.power(10, places - @places)
 }
 
-pub proof fn Number.scaled_further(self, coarse: Int, fine: Int) {
-  require @places <= coarse <= fine
-  claim @scaled(fine) == @scaled(coarse) * big.power(10, fine - coarse)
-
-  big.exponents_add(10, coarse - @places, fine - coarse)
-}
-
 pub spec fn Number.has_value_of(self, other: Number) -> Bool {
   places = max(@places, other.places)
   @scaled(places) == other.scaled(places)
@@ -63,15 +58,6 @@ pub proof fn Number.equals_by_value(self, other: Number) {
   claim (self == other) == @has_value_of(other)
 
   @units.equals_by_value(other.units)
-}
-
-pub proof fn Number.equals_in_any_units(self, other: Number, places: Int) {
-  require @places <= places, other.places <= places
-  claim (self == other) == (@scaled(places) == other.scaled(places))
-
-  @equals_by_value(other)
-  @scaled_further(max(@places, other.places), places)
-  other.scaled_further(max(@places, other.places), places)
 }
 
 // Returns `units` / 10^`places`.
@@ -94,7 +80,14 @@ pub fn Number.new(take units: Integer, places: Size) -> Number {
 
 pub fn Number.is_positive(self) -> Bool { @units.sign() > 0 }
 
+pub spec fn Number.is_at_most(self, other: Number) -> Bool {
+  places = max(@places, other.places)
+  @scaled(places) <= other.scaled(places)
+}
+
 pub fn Number.exceeds(self, other: Number) -> Bool {
+  claim result == not @is_at_most(other)
+
   places = max(@places, other.places)
   @units_at(places).compare(other.units_at(places)) > 0
 }
@@ -136,17 +129,33 @@ pub fn Number.nearest_multiple(self, step: Number) -> Number {
   nearest
 }
 
+pub spec fn Number.is_at_least_root_of(self, square: Number) -> Bool {
+  places = max(@places, square.places)
+  @scaled(places) >= 0 and @scaled(places) * @scaled(places) >= square.scaled(2 * places)
+}
+
 // Returns the square root, rounded up to that many significant digits.
 pub fn Number.sqrt_rounded_up(self, digits: Size) -> Number {
   require not @units.negative
+  claim result.is_at_least_root_of(self)
 
   places = @places + digits
-  square = @units_at(2 * places).magnitude
-  floor = square.sqrt()
-  root = floor.to_integer().add_int(if floor.mul(floor) == square { 0 } else { 1 })
+  square = @units_at(2 * places)
+
+  // This adds 1 at most. It's a loop so that the claim needn't trust `sqrt`, which isn't proved.
+  var root = square.magnitude.sqrt().to_integer()
+  while root.mul(root).compare(square) < 0 {
+    invariant root.value() >= 0
+
+    root = root.add_int(1)
+  }
+
   spare_digits = max(root.decimal().size - digits, 0)
   rounded = root.div_rounded(ten.pow(spare_digits), :up) else panic("a power of ten isn't zero")
-  Number(shifted(rounded, spare_digits), places)
+  rounded_root = Number(shifted(rounded, spare_digits), places)
+  prove rounded_root.scaled(places) >= root.value()
+  proof rounded_root.root_in_any_units(self, places)
+  rounded_root
 }
 
 // Returns `units` * 10^`zeros`.

@@ -1,11 +1,8 @@
 // Tells the user what trimming did.
 import ./edges
-import ./geometry
 import ./grid { Step }
-import ./mesh { Mesh, Position, Shape }
-import ./number
-
-const significant_digits = 6
+import ./mesh { Mesh, Shape }
+import ./movement
 
 pub fn sizes(original: Mesh, trimmed: Mesh, bytes_in: Size, bytes_out: Size) -> Text {
   var rows: List<(Str, Int, Int)> = [
@@ -30,22 +27,9 @@ table plural(shape: Shape) -> Str {
   :dots => "point lists"
 }
 
-// A collapsed face's points count, since their movement changed the picture. Unused ones don't.
 pub fn largest_movement(original: Mesh, step: Step?) -> Text {
-  var seen = List.filled(original.points.size, false)
-  var farthest: Position? = none, largest_square = number.zero
-  for element in original.elements {
-    for corner in element.corners {
-      if replace(edit seen[corner.point], true) { continue }
-      position = original.points[corner.point].position
-      square = geometry.squared_distance(position, grid.snap(position, step))
-      if square.exceeds(largest_square) { (farthest, largest_square) = (position, square) }
-    }
-  }
-
-  from = farthest else return "largest movement: 0"
-  distance = largest_square.sqrt_rounded_up(significant_digits)
-  "largest movement: {distance}, from ({from}) to ({grid.snap(from, step)})"
+  largest = movement.largest(original, step) else return "largest movement: 0"
+  "largest movement: {largest.distance}, from ({largest.from}) to ({largest.to})"
 }
 
 pub fn opened_edges(original: Mesh, trimmed: Mesh, step: Step?) -> Text {

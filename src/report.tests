@@ -1,3 +1,4 @@
+import ./number
 import ./reader
 
 fn movement_in(text: Str) -> Text {

@@ -129,3 +129,83 @@ proof fn one_line_through(start: Position, end: Position, positions: [Position])
     }
   }
 }
+
+proof fn length_in_finer_units(from: Position, to: Position, coarse: Int, fine: Int) {
+  require fits_in(from, coarse), fits_in(to, coarse), coarse <= fine
+
+  spec factor = big.power(10, fine - coarse)
+  claim arrow(from, to, fine).squared_length()
+    == arrow(from, to, coarse).squared_length() * (factor * factor)
+
+  arrow_in_finer_units(from, to, coarse, fine)
+}
+
+proof fn same_bound_in_finer_units(
+  from: Position,
+  to: Position,
+  square: Number,
+  coarse: Int,
+  fine: Int,
+) {
+  require fits_in(from, coarse), fits_in(to, coarse), square.places <= 2 * coarse, coarse <= fine
+  claim (arrow(from, to, fine).squared_length() <= square.scaled(2 * fine))
+    == (arrow(from, to, coarse).squared_length() <= square.scaled(2 * coarse))
+
+  factor = big.power(10, fine - coarse)
+  length_in_finer_units(from, to, coarse, fine)
+  square.square_scaled_further(coarse, fine)
+  number.factor_keeps_order(
+    factor * factor,
+    arrow(from, to, coarse).squared_length(),
+    square.scaled(2 * coarse),
+  )
+}
+
+proof fn within_root_in_any_units(from: Position, to: Position, square: Number, places: Int) {
+  require fits_in(from, places), fits_in(to, places), square.places <= 2 * places
+  claim is_within_root(from, to, square)
+    == (arrow(from, to, places).squared_length() <= square.scaled(2 * places))
+
+  usual = max(square.places, max(places_in(from), places_in(to)))
+  same_bound_in_finer_units(from, to, square, min(places, usual), max(places, usual))
+}
+
+pub proof fn within_larger_root(from: Position, to: Position, square: Number, larger: Number) {
+  require is_within_root(from, to, square), square.is_at_most(larger)
+  claim is_within_root(from, to, larger)
+
+  places = places_in(from) + places_in(to) + square.places + larger.places
+  within_root_in_any_units(from, to, square, places)
+  within_root_in_any_units(from, to, larger, places)
+  square.order_in_any_units(larger, 2 * places)
+}
+
+pub proof fn within_rounded_root(from: Position, to: Position, square: Number, root: Number) {
+  require is_within_root(from, to, square), root.is_at_least_root_of(square)
+  claim is_within(from, to, root)
+
+  usual = max(root.places, max(places_in(from), places_in(to)))
+  places = usual + square.places
+  factor = big.power(10, places - usual)
+  within_root_in_any_units(from, to, square, places)
+  root.root_in_any_units(square, places)
+  length_in_finer_units(from, to, usual, places)
+  root.scaled_further(usual, places)
+  number.factor_keeps_order(factor, 0, root.scaled(usual))
+  number.factor_keeps_order(
+    factor * factor,
+    arrow(from, to, usual).squared_length(),
+    root.scaled(usual) * root.scaled(usual),
+  )
+}
+
+pub proof fn within_zero_is_equal(from: Position, to: Position) {
+  require is_within_root(from, to, number.zero)
+  claim from == to
+
+  places = max(places_in(from), places_in(to))
+  within_root_in_any_units(from, to, number.zero, places)
+  from.x.equals_in_any_units(to.x, places)
+  from.y.equals_in_any_units(to.y, places)
+  from.z.equals_in_any_units(to.z, places)
+}
