@@ -1,13 +1,37 @@
 // Finds open edges, which are those that just one face has. An edge is known by the positions of
 // its ends, so a seam between duplicate points is closed.
+part proofs/edges
+
 import ./grid { Step }
-import ./mesh { Element, Mesh, Position }
+import ./mesh { Element, Mesh, Position, has_edge, sides }
 
 // `line_number` is where the edge's one face is in the input.
 pub data OpenEdge { from: Position, to: Position, line_number: Int }
 
+spec fn OpenEdge.joins(self, a: Position, b: Position) -> Bool {
+  @from == a and @to == b or @from == b and @to == a
+}
+
+spec fn is_edge_of(model: Mesh, element: Element, a: Position, b: Position) -> Bool {
+  opaque
+  element.shape == :face and has_edge(model.outline(element), a, b)
+}
+
+spec fn is_open(model: Mesh, a: Position, b: Position) -> Bool {
+  opaque
+  model.elements.count(element => is_edge_of(model, element, a, b)) == 1
+}
+
+spec fn names_its_face(model: Mesh, edge: OpenEdge) -> Bool {
+  any face in model.elements {
+    face.line_number == edge.line_number and is_edge_of(model, face, edge.from, edge.to)
+  }
+}
+
 // Leaves out the edges that an open edge of the original was snapped onto.
 pub fn newly_opened(original: Mesh, trimmed: Mesh, step: Step?) -> List<OpenEdge> {
+  proved require original.is_sound() and trimmed.is_sound()
+
   var was_open = Set<(Position, Position)>()
   for edge in open_edges(original) {
     was_open.add((grid.snap(edge.from, step), grid.snap(edge.to, step)))
@@ -24,35 +48,130 @@ type Edge = (Int, Int)
 data Users { faces: Int, first_line_number: Int }
 
 fn open_edges(model: Mesh) -> List<OpenEdge> {
-  var positions = Set<Position>()
-  position_ids = model.points.map(point => {
-    positions.add(point.position)
-    positions.position(point.position) else panic("it was just added")
+  proved require model.is_sound()
+  claim every edge in result {
+    is_open(model, edge.from, edge.to) and names_its_face(model, edge)
+  }
+
+  claim every a: Position {
+    every b: Position {
+      if is_open(model, a, b) {
+        any edge in result { edge.joins(a, b) }
+      }
+    }
+  }
+
+  (positions, position_ids) = number_positions(model)
+  users_by_edge = count_users(model.elements, position_ids)
+  open = users_by_edge.filter_map(((from, to), users) => {
+    if users.faces > 1 { return none }
+    OpenEdge { from: positions[from], to: positions[to], line_number: users.first_line_number }
   })
 
+  prove every edge, users in users_by_edge { is_real(model, positions, edge, users) } by {
+    counted_edge_is_real(model, positions, position_ids, edge, users)
+  }
+
+  prove every edge, users in users_by_edge {
+    if users.faces == 1 {
+      any listed in open {
+        listed.from == positions[edge.0] and listed.to == positions[edge.1]
+      }
+    }
+  }
+
+  prove every a: Position {
+    every b: Position {
+      if is_open(model, a, b) {
+        any edge, users in users_by_edge { users.faces == 1 and has_ends(edge, positions, a, b) }
+      }
+    }
+  } by {
+    open_edge_is_counted(model, positions, position_ids, users_by_edge, a, b)
+  }
+
+  open
+}
+
+// Returns each different position, and for each point, the index of its position in that list.
+fn number_positions(model: Mesh) -> (List<Position>, List<Int>) {
+  claim is_numbering(model, result.0, result.1)
+
+  var positions = Set<Position>(), position_ids = List<Int>()
+  for done, point in model.points {
+    invariant position_ids.size == done
+    invariant every at, id in position_ids {
+      0 <= id < positions.size and positions.key_at(id) == model.points[at].position
+    }
+
+    positions.add(point.position)
+    position_ids.push(positions.position(point.position) else panic("it was just added"))
+  }
+
+  (positions.into_list(), position_ids)
+}
+
+fn count_users(elements: [Element], position_ids: [Int]) -> Map<Edge, Users> {
+  claim every edge: Edge {
+    faces_at(result, edge) == faces_with(elements, position_ids, edge)
+  }
+
+  claim every edge, users in result { has_first_user(elements, position_ids, edge, users) }
+
   var users_by_edge = Map<Edge, Users>()
-  for element in model.elements {
+  for done, element in elements {
+    invariant every edge: Edge {
+      faces_at(users_by_edge, edge) == faces_with(elements[..done], position_ids, edge)
+    }
+
+    invariant every edge, users in users_by_edge {
+      has_first_user(elements, position_ids, edge, users)
+    }
+
     if element.shape != :face { continue }
     no_users = Users { faces: 0, first_line_number: element.line_number }
-    for edge in edges_of(element, position_ids) {
+    edges = edges_of(element, position_ids)
+    spec before = users_by_edge
+    for edges_done, edge in edges {
+      invariant every any_edge: Edge {
+        faces_at(users_by_edge, any_edge)
+          == faces_at(before, any_edge) + Int(edges[..edges_done].has(any_edge))
+      }
+
+      invariant every known, users in users_by_edge {
+        has_first_user(elements, position_ids, known, users)
+      }
+
       users_by_edge.get_or_insert(edge, no_users).faces += 1
     }
   }
 
-  users_by_edge.filter_map(((from, to), users) => {
-    if users.faces > 1 { return none }
-    line_number = users.first_line_number
-    OpenEdge { from: positions.key_at(from), to: positions.key_at(to), line_number }
-  })
+  users_by_edge
 }
 
 // A side that the face also walks the other way doesn't bound it, and so can't close a gap.
 fn edges_of(face: Element, position_ids: [Int]) -> List<Edge> {
+  claim result.all_distinct(edge => edge)
+  claim every edge: Edge {
+    result.has(edge)
+      == (edge.0 < edge.1 and has_edge(id_outline(face, position_ids), edge.0, edge.1))
+  }
+
+  spec walked = sides(id_outline(face, position_ids))
   var net_walks = Map<Edge, Int>()
   for index, corner in face.corners {
+    invariant every edge: Edge {
+      (net_walks.get(edge) else 0) == net_walks_along(walked[..index], edge)
+    }
+
     from = position_ids[corner.point]
     to = position_ids[face.corners[(index + 1) % face.corners.size].point]
+    prove walked[index] == (from, to)
     net_walks.get_or_insert((min(from, to), max(from, to)), 0) += (to - from).sign()
+  }
+
+  prove every edge: Edge {
+    (net_walks.get(edge) else 0) == net_walks_along(walked, edge)
   }
 
   net_walks.filter_map((edge, net) => if net == 0 { none } else { edge })

@@ -110,11 +110,11 @@ pub spec fn following(index: Int, corner_count: Int) -> Int {
   if index + 1 < corner_count { index + 1 } else { 0 }
 }
 
-pub spec fn sides(outline: [Position]) -> [(Position, Position)] {
+pub spec fn sides<T: Exact>(outline: [T]) -> [(T, T)] {
   range_list(0, outline.size).map(at => (outline[at], outline[following(at, outline.size)]))
 }
 
 // A side that the outline walks as often backward as forward bounds nothing, and isn't an edge.
-pub spec fn has_edge(outline: [Position], a: Position, b: Position) -> Bool {
+pub spec fn has_edge<T: Exact + Equal>(outline: [T], a: T, b: T) -> Bool {
   sides(outline).count_of((a, b)) != sides(outline).count_of((b, a))
 }

@@ -33,6 +33,8 @@ pub fn largest_movement(original: Mesh, step: Step?) -> Text {
 }
 
 pub fn opened_edges(original: Mesh, trimmed: Mesh, step: Step?) -> Text {
+  proved require original.is_sound() and trimmed.is_sound()
+
   opened = edges.newly_opened(original, trimmed, step)
   var text = "newly opened edges: {opened.size}"
   for edge in opened {
