@@ -28,13 +28,59 @@ spec fn names_its_face(model: Mesh, edge: OpenEdge) -> Bool {
   }
 }
 
-// Leaves out the edges that an open edge of the original was snapped onto.
+// No open edge of the original was snapped onto this one.
+spec fn is_new(original: Mesh, step: Step?, a: Position, b: Position) -> Bool {
+  opaque
+  every from: Position {
+    every to: Position {
+      not (is_open(original, from, to)
+        and grid.is_snapped(from, a, step)
+        and grid.is_snapped(to, b, step))
+    }
+  }
+}
+
+spec fn lists_each_once(edges: [OpenEdge]) -> Bool {
+  every later, edge in edges {
+    every earlier in 0..later { not edges[earlier].joins(edge.from, edge.to) }
+  }
+}
+
 pub fn newly_opened(original: Mesh, trimmed: Mesh, step: Step?) -> List<OpenEdge> {
   proved require original.is_sound() and trimmed.is_sound()
 
+  // No newly opened edge is missed.
+  claim every a: Position {
+    every b: Position {
+      if is_open(trimmed, a, b) and is_new(original, step, a, b) {
+        any edge in result { edge.joins(a, b) }
+      }
+    }
+  }
+
+  // There's no false alarm, and each edge comes with the input line of its one face.
+  claim every edge in result {
+    is_open(trimmed, edge.from, edge.to)
+      and is_new(original, step, edge.from, edge.to)
+      and names_its_face(trimmed, edge)
+  }
+
+  claim lists_each_once(result)
+
+  old_edges = open_edges(original)
   var was_open = Set<(Position, Position)>()
-  for edge in open_edges(original) {
+  for done, edge in old_edges {
+    invariant are_snapped_edges(old_edges[..done], was_open, step)
+
     was_open.add((grid.snap(edge.from, step), grid.snap(edge.to, step)))
+  }
+
+  prove every a: Position {
+    every b: Position {
+      is_new(original, step, a, b) == (not was_open.has((a, b)) and not was_open.has((b, a)))
+    }
+  } by {
+    new_unless_in_set(original, step, old_edges, was_open, a, b)
   }
 
   open_edges(trimmed).filter(edge => {
@@ -60,6 +106,8 @@ fn open_edges(model: Mesh) -> List<OpenEdge> {
       }
     }
   }
+
+  claim lists_each_once(result)
 
   (positions, position_ids) = number_positions(model)
   users_by_edge = count_users(model.elements, position_ids)

@@ -186,3 +186,70 @@ proof fn open_edge_is_counted(
     prove faces_at(users_by_edge, edge) == 1
   }
 }
+
+spec fn snaps_onto(edge: OpenEdge, ends: (Position, Position), step: Step?) -> Bool {
+  grid.is_snapped(edge.from, ends.0, step) and grid.is_snapped(edge.to, ends.1, step)
+}
+
+spec fn are_snapped_edges(
+  edges: [OpenEdge],
+  snapped: Set<(Position, Position)>,
+  step: Step?,
+) -> Bool {
+  (every edge in edges {
+    any ends in snapped { snaps_onto(edge, ends, step) }
+  })
+    and (every ends in snapped {
+      any edge in edges { snaps_onto(edge, ends, step) }
+    })
+}
+
+proof fn snapped_edge_is_in_set(
+  edges: [OpenEdge],
+  snapped: Set<(Position, Position)>,
+  step: Step?,
+  edge: OpenEdge,
+  a: Position,
+  b: Position,
+) {
+  require are_snapped_edges(edges, snapped, step), edges.has(edge)
+  claim if snaps_onto(edge, (a, b), step) { snapped.has((a, b)) }
+
+  if snaps_onto(edge, (a, b), step) {
+    grid.snaps_to_one_place(edge.from, a, step)
+    grid.snaps_to_one_place(edge.to, b, step)
+  }
+}
+
+proof fn new_unless_in_set(
+  model: Mesh,
+  step: Step?,
+  edges: [OpenEdge],
+  snapped: Set<(Position, Position)>,
+  a: Position,
+  b: Position,
+) {
+  require are_snapped_edges(edges, snapped, step)
+  require every edge in edges { is_open(model, edge.from, edge.to) }
+  require every from: Position {
+    every to: Position {
+      if is_open(model, from, to) {
+        any edge in edges { edge.joins(from, to) }
+      }
+    }
+  }
+
+  claim is_new(model, step, a, b) == (not snapped.has((a, b)) and not snapped.has((b, a)))
+
+  prove every edge in edges { is_open(model, edge.to, edge.from) } by {
+    open_both_ways(model, edge.from, edge.to)
+  }
+
+  prove every edge in edges {
+    (if snaps_onto(edge, (a, b), step) { snapped.has((a, b)) })
+      and (if snaps_onto(edge, (b, a), step) { snapped.has((b, a)) })
+  } by {
+    snapped_edge_is_in_set(edges, snapped, step, edge, a, b)
+    snapped_edge_is_in_set(edges, snapped, step, edge, b, a)
+  }
+}
