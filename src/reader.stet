@@ -43,6 +43,18 @@ fn has_records_for(model: Mesh, element: Element) -> Bool {
 }
 
 fn add_statement(edit model: Mesh, statement: [u8], line_number: Int) {
+  // Nothing that has been read is changed or moved, so an index goes on meaning what it did.
+  claim (old model).points.is_prefix_of(model.points)
+    and (old model).textures.is_prefix_of(model.textures)
+    and (old model).normals.is_prefix_of(model.normals)
+    and (old model).directives.is_prefix_of(model.directives)
+    and (old model).elements.is_prefix_of(model.elements)
+
+  // A new element comes under all the directives so far.
+  claim every element in model.elements[(old model).elements.size..] {
+    element.directives_before == (old model).directives.size and element.line_number == line_number
+  }
+
   before_comment = statement[..statement.find_or_end('#')].utf8_lossy()
   words = before_comment.words().list()
   keyword = words.first() else fail Problem.unsupported
@@ -101,8 +113,23 @@ pub proof fn equal_values_are_spelled_alike(a: [Number], b: [Number]) {
   prove a == b
 }
 
+// `index` is what that part of a corner such as 1/2/3 means, after that many records of its kind.
+spec fn is_meant(index: Size?, word: Str, part: Int, records_so_far: Int) -> Bool {
+  text = word.bytes.parts('/').get(part) else return index is none
+  if text.size == 0 { return index is none }
+  written = parsed_int(text) else return false
+  index is some(at) and at == if written < 0 { records_so_far + written } else { written - 1 }
+}
+
 // `so_far` holds the records above the corner's line.
 fn read_corner(word: Str, so_far: Mesh) -> Corner {
+  // Each of the three indexes counts among the records of its own kind.
+  claim if succeeds {
+    is_meant(result.point, word, 0, so_far.points.size)
+      and is_meant(result.texture, word, 1, so_far.textures.size)
+      and is_meant(result.normal, word, 2, so_far.normals.size)
+  }
+
   (point, rest) = word.cut('/')
   (texture, normal) = (rest else "").cut('/')
   Corner {
