@@ -28,6 +28,23 @@ fn would_replace_input(options: Options) -> Bool {
 }
 
 fn main() -> u8 {
+  // The model that's written is the one that was read, trimmed with the user's grid.
+  claim before trim(model, step) {
+    reader.read returned model
+      and any cli.read<Options>(_, _, _, _, _) returned chosen { step == chosen.grid }
+  }
+
+  claim before writer.write(model) { trim returned model }
+
+  // The report is about that same job, and no successful run skips it.
+  claim before report.largest_movement(model, step) { trim(model, step) returned _ }
+  claim before report.opened_edges(model, smaller, step) { trim(model, step) returned smaller }
+  claim if result == 0 {
+    after reader.read(_) returned _ {
+      writer.write called and report.largest_movement called and report.opened_edges called
+    }
+  }
+
   options = cli.read<Options>("meshtrim") catch e { return cli.report(e) }
   input = {
     if would_replace_input(options) {
