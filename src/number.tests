@@ -41,3 +41,36 @@ test "two spellings are equal just when their values are" (a: i16, b: i16, expon
   expect first == Number.read("{a}00.0e{Int(exponent) - 2}")
   expect (first == Number.read("{b}e{Int(exponent) - 1}")) == (Int(a) * 10 == b)
 }
+
+// The claim says that a root is never too small. This shows that it isn't too large either.
+test "a square root is the least number of 6 digits that's large enough" (units: u64, places: u8) {
+  square = Number(Nat.from_u64(units).to_integer(), places)
+  root = square.sqrt_rounded_up(6)
+  if units == 0 {
+    expect root == zero
+    return
+  }
+
+  // With 6 zeros added, the root has more than 6 digits.
+  root_places = root.places + 6
+  root_units = root.units_at(root_places)
+  sixth_digit = ten.pow(root_units.decimal().size - 6)
+  expect root_units.div_rem_floor(sixth_digit)?.remainder == Integer.from_int(0)
+
+  just_below = root_units.sub(sixth_digit)
+  expect square.exceeds(Number(just_below.mul(just_below), 2 * root_places))
+  expect not square.exceeds(Number(root_units.mul(root_units), 2 * root_places))
+}
+
+// Texture coordinates weld by their text, so two that differ must never be spelled alike.
+test "a long, huge or tiny number reads back the same" (
+  digits: [u64; 2],
+  exponent: i16,
+  is_negative: Bool,
+) {
+  sign = if is_negative { "-" } else { "" }
+  text = "{sign}{digits[0]}.{digits[1]}e{Int(exponent) % (max_exponent + 1)}"
+  number = Number.read(text) else panic("it's a number")
+  expect Number.read("{number}") == number
+  expect "{number}".to_float() == text.to_float() or number == zero
+}
