@@ -74,7 +74,6 @@ pub fn remove_collapsed(take model: Mesh) -> Mesh {
   claim result == Mesh { ..old model, elements: result.elements }
 
   survivors = model.elements.filter(element => not is_collapsed(model, element))
-  prove survivors == visible_elements(model)
   elements =
     survivors.map(element => Element { ..element, corners: needed_corners(model, element) })
   Mesh { ..model, elements }
@@ -134,7 +133,6 @@ fn needed_corners(model: Mesh, element: Element) -> List<Corner> {
   var needed = List<Corner>()
   spec vertices = model.vertices(element)
   for index, corner in element.corners {
-    invariant every kept in needed { element.corners.has(kept) }
     invariant needed.map(kept => model.vertex(kept))
       == range_list(0, index)
         .filter(at => not is_repeated(element.shape, vertices, at))

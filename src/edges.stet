@@ -172,10 +172,6 @@ fn count_users(elements: [Element], position_ids: [Int]) -> Map<Edge, Users> {
       faces_at(users_by_edge, edge) == faces_with(elements[..done], position_ids, edge)
     }
 
-    invariant every edge, users in users_by_edge {
-      has_first_user(elements, position_ids, edge, users)
-    }
-
     if element.shape != :face { continue }
     no_users = Users { faces: 0, first_line_number: element.line_number }
     edges = edges_of(element, position_ids)

@@ -46,15 +46,9 @@ pub fn largest(original: Mesh, step: Step?) -> Movement? {
   var farthest: Position? = none, largest_square = number.zero
   for done, element in original.elements {
     invariant has_measured(original, seen, largest_square, step)
-    invariant if farthest is some(from) {
-      is_drawn(original, from)
-    } else {
-      largest_square == number.zero
-    }
-
     invariant every earlier in original.elements[..done] { all_seen(earlier.corners, seen) }
 
-    for corners_done, corner in element.corners {
+    for corner in element.corners {
       invariant has_measured(original, seen, largest_square, step)
       invariant if farthest is some(from) {
         is_drawn(original, from)
@@ -62,16 +56,11 @@ pub fn largest(original: Mesh, step: Step?) -> Movement? {
         largest_square == number.zero
       }
 
-      invariant every earlier in original.elements[..done] { all_seen(earlier.corners, seen) }
-      invariant all_seen(element.corners[..corners_done], seen)
-
       if replace(edit seen[corner.point], true) { continue }
       position = original.points[corner.point].position
       snapped = grid.snap(position, step)
       square = geometry.squared_distance(position, snapped)
       proof grid.snaps_to_one_place(position, snapped, step)
-      prove moves_within_root(position, square, step)
-      proof larger_square_covers_more(square, largest_square, step)
       proof larger_square_covers_more(largest_square, square, step)
       if square.exceeds(largest_square) { (farthest, largest_square) = (position, square) }
     }

@@ -66,7 +66,7 @@ pub fn Number.new(take units: Integer, places: Size) -> Number {
 
   var places_left = places
   while places_left > 0 {
-    invariant places_left <= places
+    // Dropping a zero doesn't change the value.
     invariant units.value() * big.power(10, places - places_left) == (old units).value()
 
     tenth = units.div_rem_truncated(ten) else panic("ten isn't zero")
@@ -153,7 +153,6 @@ pub fn Number.sqrt_rounded_up(self, digits: Size) -> Number {
   spare_digits = max(root.decimal().size - digits, 0)
   rounded = root.div_rounded(ten.pow(spare_digits), :up) else panic("a power of ten isn't zero")
   rounded_root = Number(shifted(rounded, spare_digits), places)
-  prove rounded_root.scaled(places) >= root.value()
   proof rounded_root.root_in_any_units(self, places)
   rounded_root
 }

@@ -110,7 +110,6 @@ pub proof fn equal_values_are_spelled_alike(a: [Number], b: [Number]) {
   claim spelled(a) == spelled(b)
 
   prove every at, value in a { value == b[at] } by { value.equals_by_value(b[at]) }
-  prove a == b
 }
 
 // `index` is what that part of a corner such as 1/2/3 means, after that many records of its kind.

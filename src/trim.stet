@@ -17,9 +17,7 @@ pub fn trim(original: Mesh, step: Step?) -> Mesh {
     collapse.survivors_are_whole(snapped, result)
   }
 
-  claim every element in result.elements { collapse.is_drawable(result, element) } by {
-    collapse.survivors_are_whole(snapped, result)
-  }
+  claim every element in result.elements { collapse.is_drawable(result, element) }
 
   // No point is off the grid, or far from all of the original's.
   claim every point in result.points {

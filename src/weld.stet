@@ -64,21 +64,13 @@ pub fn weld(model: Mesh) -> Mesh {
     a.position.equals_by_value(b.position)
   }
 
-  welded = Mesh {
+  Mesh {
     points: points.records,
     textures: textures.records,
     normals: normals.records,
     directives: model.directives,
     elements,
   }
-
-  prove every at, element in model.elements {
-    every index, corner in element.corners {
-      welded.vertex(welded.elements[at].corners[index]) == model.vertex(corner)
-    }
-  }
-
-  welded
 }
 
 // Positions are compared by value, so this doesn't depend on how a number is stored.

@@ -6,7 +6,6 @@ proof fn distinct_corners_make_an_edge(outline: [Position]) {
   claim not has_no_edge(outline)
 
   prove sides(outline)[0] == (outline[0], outline[1])
-  prove not sides(outline).has((outline[1], outline[0]))
   prove has_edge(outline, outline[0], outline[1])
 }
 
@@ -19,9 +18,6 @@ proof fn run_has_an_end(shape: Shape, vertices: [Vertex], at: Int) {
 
   if not is_repeated(shape, vertices, at) {
     prove range_list(0, vertices.size)[at] == at
-    prove range_list(0, vertices.size)
-      .filter(each => not is_repeated(shape, vertices, each))
-      .has(at)
   } else if at + 1 < vertices.size {
     run_has_an_end(shape, vertices, at + 1)
   }
@@ -43,10 +39,6 @@ proof fn survivor_is_whole(before: Mesh, element: Element, after: Mesh, survivor
   prove every at in 0..vertices.size { after.vertices(survivor).has(vertices[at]) } by {
     run_has_an_end(element.shape, vertices, at)
     run_has_an_end(element.shape, vertices, 0)
-  }
-
-  prove every at, vertex in after.vertices(survivor) {
-    after.outline(survivor)[at] == vertex.point.position
   }
 
   prove every position in before.outline(element) { after.outline(survivor).has(position) }

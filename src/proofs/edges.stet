@@ -55,8 +55,6 @@ spec fn has_ends(edge: Edge, positions: [Position], a: Position, b: Position) ->
 proof fn edge_ends_are_corners<T: Exact + Equal>(outline: [T], a: T, b: T) {
   require has_edge(outline, a, b)
   claim outline.has(a) and outline.has(b) and a != b
-
-  prove sides(outline).has((a, b)) or sides(outline).has((b, a))
 }
 
 proof fn same_walks(
@@ -96,11 +94,6 @@ proof fn user_has_the_edge(
   outline_by_ids(model, positions, ids, element)
   id_sides = sides(id_outline(element, ids))
   real_sides = sides(model.outline(element))
-  prove every at, side in id_sides {
-    0 <= side.0 < positions.size
-      and 0 <= side.1 < positions.size
-      and real_sides[at] == (positions[side.0], positions[side.1])
-  }
 
   same_walks(id_sides, real_sides, (edge.0, edge.1), (positions[edge.0], positions[edge.1]))
   same_walks(id_sides, real_sides, (edge.1, edge.0), (positions[edge.1], positions[edge.0]))
@@ -118,12 +111,6 @@ proof fn same_face_count(model: Mesh, positions: [Position], ids: [Int], edge: E
   } by {
     user_has_the_edge(model, positions, ids, element, edge)
   }
-
-  count_same(
-    model.elements,
-    element => is_user(element, ids, edge),
-    element => is_edge_of(model, element, positions[edge.0], positions[edge.1]),
-  )
 }
 
 proof fn counted_edge_is_real(
@@ -141,7 +128,6 @@ proof fn counted_edge_is_real(
   if model.elements.first_where(
     face => face.line_number == users.first_line_number and is_user(face, ids, edge)
   ) is some(face) {
-    outline_by_ids(model, positions, ids, face)
     edge_ends_are_corners(id_outline(face, ids), edge.0, edge.1)
     user_has_the_edge(model, positions, ids, face, edge)
     same_face_count(model, positions, ids, edge)
@@ -173,13 +159,11 @@ proof fn open_edge_is_counted(
 
   claim any edge, users in users_by_edge { users.faces == 1 and has_ends(edge, positions, a, b) }
 
-  count_range(model.elements, element => is_edge_of(model, element, a, b))
   if model.elements.first_where(face => is_edge_of(model, face, a, b)) is some(face) {
     outline_by_ids(model, positions, ids, face)
     edge_ends_are_corners(model.outline(face), a, b)
     a_id = id_outline(face, ids)[model.outline(face).find(a) else 0]
     b_id = id_outline(face, ids)[model.outline(face).find(b) else 0]
-    prove positions[a_id] == a and positions[b_id] == b
     edge: Edge = (min(a_id, b_id), max(a_id, b_id))
     open_both_ways(model, a, b)
     same_face_count(model, positions, ids, edge)

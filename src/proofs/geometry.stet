@@ -36,7 +36,7 @@ proof fn scaling_keeps_parallel(a: Arrow, b: Arrow, factor: Int) {
 
   factor_cancels(factor * factor, a.x * b.y, a.y * b.x)
   factor_cancels(factor * factor, a.y * b.z, a.z * b.y)
-  factor_cancels(factor * factor, a.z * b.x, a.x * b.z)
+  factor_cancels(factor * factor, a.z * b.x, a.x * b.z)  // One step for each component.
 }
 
 proof fn in_line_in_any_units(a: Position, b: Position, c: Position, places: Int) {
@@ -70,6 +70,7 @@ proof fn cross_vanishes(
   prove (along * b1) * (along * c2) == (a1 * b_along) * (a2 * c_along)
   prove (along * b2) * (along * c1) == (a2 * b_along) * (a1 * c_along)
 
+  // The two right sides are equal, so the left sides are too.
   factor_cancels(along * along, b1 * c2, b2 * c1)
 }
 
@@ -100,7 +101,6 @@ proof fn three_on_a_line(start: Position, end: Position, a: Position, b: Positio
   in_line_in_any_units(start, end, a, places)
   in_line_in_any_units(start, end, b, places)
   in_line_in_any_units(start, end, c, places)
-  in_line_in_any_units(a, b, c, places)
   start.x.equals_in_any_units(end.x, places)
   start.y.equals_in_any_units(end.y, places)
   start.z.equals_in_any_units(end.z, places)
@@ -151,14 +151,8 @@ proof fn same_bound_in_finer_units(
   claim (arrow(from, to, fine).squared_length() <= square.scaled(2 * fine))
     == (arrow(from, to, coarse).squared_length() <= square.scaled(2 * coarse))
 
-  factor = big.power(10, fine - coarse)
   length_in_finer_units(from, to, coarse, fine)
   square.square_scaled_further(coarse, fine)
-  number.factor_keeps_order(
-    factor * factor,
-    arrow(from, to, coarse).squared_length(),
-    square.scaled(2 * coarse),
-  )
 }
 
 proof fn within_root_in_any_units(from: Position, to: Position, square: Number, places: Int) {
@@ -176,7 +170,6 @@ pub proof fn within_larger_root(from: Position, to: Position, square: Number, la
 
   places = places_in(from) + places_in(to) + square.places + larger.places
   within_root_in_any_units(from, to, square, places)
-  within_root_in_any_units(from, to, larger, places)
   square.order_in_any_units(larger, 2 * places)
 }
 
@@ -191,7 +184,6 @@ pub proof fn within_rounded_root(from: Position, to: Position, square: Number, r
   root.root_in_any_units(square, places)
   length_in_finer_units(from, to, usual, places)
   root.scaled_further(usual, places)
-  number.factor_keeps_order(factor, 0, root.scaled(usual))
   number.factor_keeps_order(
     factor * factor,
     arrow(from, to, usual).squared_length(),

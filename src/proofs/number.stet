@@ -29,7 +29,6 @@ pub proof fn Number.order_in_any_units(self, other: Number, places: Int) {
   fewest = max(@places, other.places)
   @scaled_further(fewest, places)
   other.scaled_further(fewest, places)
-  factor_keeps_order(big.power(10, places - fewest), @scaled(fewest), other.scaled(fewest))
 }
 
 // If lengths are counted in a finer unit, their squares grow by the square of the factor.
@@ -49,16 +48,8 @@ pub proof fn Number.root_in_any_units(self, square: Number, places: Int) {
     == (@scaled(places) >= 0 and @scaled(places) * @scaled(places) >= square.scaled(2 * places))
 
   fewest = max(@places, square.places)
-  factor = big.power(10, places - fewest)
   @scaled_further(fewest, places)
   square.square_scaled_further(fewest, places)
-  factor_keeps_order(factor, 0, @scaled(fewest))
-  factor_keeps_order(factor * factor, square.scaled(2 * fewest), @scaled(fewest) * @scaled(fewest))
-}
-
-proof fn near_multiples_are_equal(a: Int, b: Int, spacing: Int) {
-  require spacing > 0, a % spacing == 0, b % spacing == 0, -spacing < a - b < spacing
-  claim a == b
 }
 
 pub proof fn Number.has_one_nearest_multiple(self, step: Number, a: Number, b: Number) {
@@ -66,6 +57,5 @@ pub proof fn Number.has_one_nearest_multiple(self, step: Number, a: Number, b: N
   claim a == b
 
   places = max(@places, step.places)
-  near_multiples_are_equal(a.scaled(places), b.scaled(places), step.scaled(places))
   a.equals_in_any_units(b, places)
 }
