@@ -72,5 +72,5 @@ test "a long, huge or tiny number reads back the same" (
   text = "{sign}{digits[0]}.{digits[1]}e{Int(exponent) % (max_exponent + 1)}"
   number = Number.read(text) else panic("it's a number")
   expect Number.read("{number}") == number
-  expect "{number}".to_float() == text.to_float() or number == zero
+  expect "{number}".to_float() == text.to_float()
 }
