@@ -42,6 +42,14 @@ fn has_records_for(model: Mesh, element: Element) -> Bool {
   })
 }
 
+spec fn statement_count(model: Mesh) -> Int {
+  model.points.size
+    + model.textures.size
+    + model.normals.size
+    + model.directives.size
+    + model.elements.size
+}
+
 fn add_statement(edit model: Mesh, statement: [u8], line_number: Int) {
   // Nothing that has been read is changed or moved, so an index goes on meaning what it did.
   claim (old model).points.is_prefix_of(model.points)
@@ -49,6 +57,9 @@ fn add_statement(edit model: Mesh, statement: [u8], line_number: Int) {
     and (old model).normals.is_prefix_of(model.normals)
     and (old model).directives.is_prefix_of(model.directives)
     and (old model).elements.is_prefix_of(model.elements)
+
+  // No statement is skipped or counted twice, which would shift the indexes after it.
+  claim if succeeds { statement_count(model) == statement_count(old model) + 1 }
 
   // A new element comes under all the directives so far.
   claim every element in model.elements[(old model).elements.size..] {
