@@ -35,3 +35,16 @@ awk 'BEGIN {
 "$PROGRAM" polygon.obj > trimmed.obj 2> report
 expect_line 'faces: 1 -> 1'
 test "$(grep usemtl trimmed.obj)" = 'usemtl m99999'
+
+# 20,000 closed pyramids, each with a sliver that flattens and opens three edges. All are listed.
+awk 'BEGIN {
+  for (i = 0; i < 20000; i++) {
+    x = 10 * i
+    print "v", x, "0 0\nv", x + 4, "0 0\nv", x, "4 0\nv", x, "0 4\nv", x + 2, "0.1 0"
+    print "f -5 -1 -4\nf -4 -1 -3\nf -3 -1 -5\nf -5 -4 -2\nf -4 -3 -2\nf -3 -5 -2"
+  }
+}' > pyramids.obj
+"$PROGRAM" pyramids.obj --grid 1 > trimmed.obj 2> report
+expect_line 'newly opened edges: 60000'
+expect_line '  (199990 0 0) to (199994 0 0), of the face on input line 219998'
+test "$(grep -c 'of the face on input line' report)" = 60000
