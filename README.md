@@ -28,23 +28,59 @@ wrong option or an unreadable input, and 3 if it couldn't write. NOTES.md has th
 
 ## What's proved
 
-These are about the stages that work on the model in memory.
+The proofs are about the model in memory, after its text is read and before it's written. They cover
+every run that finishes, and don't rule out a panic or running out of memory.
 
-- Every index of the model that's handed to the writer names one of its records.
-- Welding leaves each corner with the same position, color, texture coordinates and normal.
-- No record is left that's unused, or equal to another.
-- Each snapped coordinate is a multiple of the step, at most half a step from where it was.
-- Just the faces that are judged collapsed are removed. The rest keep their order, their place among
-  the `usemtl` statements and the order of their corners. A corner is dropped only if the next one
-  has the same texture coordinates.
-- Given how many records have been read, a negative index counts back from the last of them.
+Of the whole trimming, with its stages put together (src/trim.stet):
+
+- Every index names a record of the trimmed model.
+- Each coordinate goes to the nearest multiple of the step, so it moves half a step at most. A tie
+  goes away from 0. With no grid, nothing moves.
+- Just the elements that have collapsed after snapping are removed. Those are a face with no three
+  corners that make a triangle, a face that walks each side as often backward as forward, and a line
+  that's all in one place.
+- The rest keep their order, their place among statements such as `usemtl`, and the order of their
+  corners. Each corner keeps its color or weight, its texture coordinates and its normal.
+- A corner is dropped just when the next one has the same position and all the same values. A
+  surviving element loses none of its values, a face still has three corners that make a triangle,
+  and a line still has two different positions.
+- No record is left that's unused, or equal to another. Equal numbers have one form, so positions
+  are compared by value. Texture coordinates, normals, colors and weights are compared by their
+  spelling, and equal numbers get the same spelling.
+
+Of what's measured for the report (src/movement.stet and src/edges.stet):
+
+- No point that the input draws with moves farther than the largest movement. The point that's named
+  is one of those, and lands where the report says.
+- The edges that are found are just the newly opened ones, as NOTES.md defines them. Each is there
+  once, with the line number that the reader gave its one face.
+
+Of the steps around those (src/reader.stet and src/main.stet):
+
+- Given the records so far, each index of a corner counts among those of its own kind, and a
+  negative one counts back from the last. Reading a statement adds exactly one thing to the model,
+  and never changes or moves what was read before.
+- The command trims the model that it read, with the grid that it was given, and hands the writer
+  only the result. If it then exits with 0, it has made both parts of the report for that same job.
+
+## What's checked as it runs
+
+- The reader refuses a model in which an index names no record. The proofs start from that check.
+- A grid's step has to be more than 0.
 
 ## What's only tested
 
-- Reading and writing the text. That includes counting the records above a line, giving equal
-  numbers one spelling, and printing each face under its material.
-- Judging which faces have collapsed, and which corners repeat.
-- The report's largest movement and newly opened edges.
+- Reading the text: splitting it into statements, counting lines, telling which kind each statement
+  is, and reading each element's corners against the records above it. Also parsing numbers, filling
+  in a default weight or texture coordinate, and accepting every valid file.
+- Writing the text: the indexes, each element under its material and other settings, and the digits
+  of a number. So it's only tested that different numbers are spelled differently, which is what
+  keeps different texture coordinates from welding.
+- That the point which the report names is the one that moves farthest, and that the distance is
+  too large by no more than its rounding.
+- The report's sizes and wording, and getting the model and the report to their file or stream.
 
-Those are compared with a plain model on generated OBJ files, as well as tested by example. Other
-tests cover damaged input, large models, and a crash or a power cut while saving.
+The whole job is compared with a plain model on generated OBJ files (src/trim.tests). Those have
+fractional coordinates and steps, faces, lines and point lists, colors and weights, negative
+indexes, indexes of later records, and every setting. Other tests cover examples, very long and
+extreme numbers, damaged input, large models, and a crash or a power cut while saving.
