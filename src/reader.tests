@@ -64,3 +64,15 @@ test "a mistake is reported with its line" {
   expect problem_with("v 1 2 nan") == :bad_number
   expect problem_with("curv 0 1 1 2") == :unsupported
 }
+
+test "a name that ends in a backslash doesn't swallow the next line" {
+  next = each("f 1 2 3", "v 9 9 9", "usemtl steel", "# a comment", "")
+  expect read("{three_points}o C:\\models\\\n{next}\nf -3 -2 -1\n") fails InvalidLine {
+    line_number: 4,
+    ..,
+  }
+}
+
+test "a continued name keeps the backslashes that it begins with" {
+  expect read("mtllib a \\\n\\\\art\\b \\\nc") == read("mtllib a \\\\art\\b c")
+}
