@@ -76,3 +76,48 @@ test "a name that ends in a backslash doesn't swallow the next line" {
 test "a continued name keeps the backslashes that it begins with" {
   expect read("mtllib a \\\n\\\\art\\b \\\nc") == read("mtllib a \\\\art\\b c")
 }
+
+table NamePart | text: Str {
+  letter       | "a"
+  keyword      | "f"
+  backslash    | "\\"
+  second_word  | " b"
+}
+
+type Line = named(DirectiveKind, [NamePart; 3]) | point | dot | comment | blank
+
+fn Line.text(self) -> Text {
+  match self {
+    :named(kind, parts) => "{kind.name} {parts.map(part => part.text).join("")}"
+    :point => "v 1 2 3"
+    :dot => "p 1"
+    :comment => "# a comment"
+    :blank => ""
+  }
+}
+
+test "each line means what it would alone, or the model is refused" (drawn: [Line; 4]) {
+  lines = [Line.point] + drawn[..]
+  texts = lines.map(line => line.text())
+  if texts.find_where(text => text.ends_with("\\")) is some(at) {
+    expect read(texts.join("\n")) fails InvalidLine { line_number, .. } and line_number == at + 1
+    return
+  }
+
+  model = read(texts.join("\n"))
+  expect model.points.size == lines.count(line => line is :point)
+  expect model.elements.size == lines.count(line => line is :dot)
+  expect model.directives.map(directive => directive.statement.utf8_lossy())
+    == lines.filter(line => line is :named(..)).map(line => line.text())
+}
+
+test "continuing a list of names doesn't change them" (names: [([NamePart; 2], Bool); 3]) {
+  var one_line = "mtllib", continued = "mtllib"
+  for (parts, starts_line) in names {
+    name = "{parts.map(part => part.text.trim()).join("")}.mtl"
+    one_line.add(" {name}")
+    continued.add(if starts_line { " \\\n  {name}" } else { " {name}" })
+  }
+
+  expect read(continued).directives == [Directive { kind: :mtllib, statement: one_line.bytes }]
+}
