@@ -10,8 +10,9 @@
   on purpose. Only `v`, `vt` and `vn` records are merged.
 - **What if two neighboring corners of a surviving face weld, but differ in texture coordinates?**
   Both stay, so the face names one point twice. Dropping one would merge them.
-- **Can a name end in a backslash, as in `o C:\models\`?** Taken as no: as in OBJ itself, the next
-  line is joined to it. So a face or a record on that line becomes part of the name, unreported.
+- **Can a name end in a backslash, as in `o C:\models\`?** Taken as no, since OBJ joins the next
+  line to it. If that line is blank, a comment or a statement of its own, the model is refused.
+  Keeping the name instead would suit only loaders that never join lines.
 
 ## Rules that must always hold
 1. Every index in my trimmed model names a record that's in it.

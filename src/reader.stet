@@ -12,6 +12,7 @@ pub table Problem | message: LogLine {
   bad_corner      | "expected a corner such as 1, 1/2, 1//3 or 1/2/3"
   too_few_corners | "there are too few corners"
   missing_record  | "an index names a record that doesn't exist"
+  final_backslash | "can't tell whether a backslash ends this name or continues it on the next line"
 }
 
 pub data InvalidLine { line_number: Int, problem: Problem }
@@ -20,8 +21,8 @@ pub fn read(text: [u8]) -> Mesh {
   claim if succeeds { result.is_sound() }
 
   var model = Mesh {}
-  statements.for_each(text, (statement, line_number) => {
-    add_statement(edit model, statement, line_number) catch problem {
+  statements.for_each(text, (lines, line_number) => {
+    add_statement(edit model, lines, line_number) catch problem {
       fail InvalidLine { line_number, problem }
     }
   })
@@ -50,7 +51,7 @@ spec fn statement_count(model: Mesh) -> Int {
     + model.elements.size
 }
 
-fn add_statement(edit model: Mesh, statement: [u8], line_number: Int) {
+fn add_statement(edit model: Mesh, lines: [[u8]], line_number: Int) {
   // Nothing that has been read is changed or moved, so an index goes on meaning what it did.
   claim (old model).points.is_prefix_of(model.points)
     and (old model).textures.is_prefix_of(model.textures)
@@ -66,7 +67,8 @@ fn add_statement(edit model: Mesh, statement: [u8], line_number: Int) {
     element.directives_before == (old model).directives.size and element.line_number == line_number
   }
 
-  before_comment = statement[..statement.find_or_end('#')].utf8_lossy()
+  statement = lines.join(" ")
+  before_comment = without_comment(statement)
   words = before_comment.words().list()
   keyword = words.first() else fail Problem.unsupported
   arguments = words[1..]
@@ -84,8 +86,21 @@ fn add_statement(edit model: Mesh, statement: [u8], line_number: Int) {
   } else {
     // The whole statement is kept, since a name may have a #, as in `usemtl Material #25`.
     kind = DirectiveKind.from_name(keyword) else fail Problem.unsupported
+    if lines[1..].any(could_stand_alone) { fail Problem.final_backslash }
     model.directives.push(Directive { kind, statement })
   }
+}
+
+fn without_comment(statement: [u8]) -> Text { statement[..statement.find_or_end('#')].utf8_lossy() }
+
+// Such a line may follow a name that just ends in a backslash, as `o C:\models\` does. Joining the
+// two would lose it, and writing the name back would make other loaders lose a line of the output.
+fn could_stand_alone(line: [u8]) -> Bool {
+  before_comment = without_comment(line)
+  keyword = before_comment.words().first() else return true
+  keyword is "v" | "vt" | "vn"
+    or Shape.all.any(shape => shape.keyword == keyword)
+    or DirectiveKind.from_name(keyword) is not none
 }
 
 fn read_point(words: [Str]) -> Point {

@@ -66,11 +66,20 @@ test "a mistake is reported with its line" {
 }
 
 test "a name that ends in a backslash doesn't swallow the next line" {
-  next = each("f 1 2 3", "v 9 9 9", "usemtl steel", "# a comment", "")
+  next = each("f 1 2 3", "v 9 9 9", "vt 0", "vn 0 0 1", "usemtl steel", "# a comment", "")
   expect read("{three_points}o C:\\models\\\n{next}\nf -3 -2 -1\n") fails InvalidLine {
     line_number: 4,
-    ..,
+    problem: :final_backslash,
   }
+}
+
+test "no backslash is left to swallow the next line of the output" {
+  text = each("g a\\", "g a\\\n", "g a\\ \\\n\n")
+  expect read(text) fails InvalidLine { line_number: 1, problem: :final_backslash }
+}
+
+test "a statement with no name may be continued by a blank line or a comment" {
+  expect points_named("{three_points}f 1 2 3 \\{each("", "\n\n", "\n# a")}") == "[[0, 1, 2]]"
 }
 
 test "a continued name keeps the backslashes that it begins with" {
