@@ -130,3 +130,7 @@ test "continuing a list of names doesn't change them" (names: [([NamePart; 2], B
 
   expect read(continued).directives == [Directive { kind: :mtllib, statement: one_line.bytes }]
 }
+
+test "Visual C's spelling of NaN isn't a number and a comment" {
+  expect problem_with("vt -1.#IND00 0.5") == :bad_number
+}
