@@ -134,3 +134,14 @@ test "continuing a list of names doesn't change them" (names: [([NamePart; 2], B
 test "Visual C's spelling of NaN isn't a number and a comment" {
   expect problem_with("vt -1.#IND00 0.5") == :bad_number
 }
+
+test "a comment never cuts a record's numbers short" (choice: u8, is_negative: Bool) {
+  record = each("v 1 2 3", "v 1 2 3 4", "v 1 2 3 4 5 6 7", "vt 1", "vt 1. 2. 3", "vn 1 2 3.0")
+  comment = each("", " # a", "#a", "\t#1.#INF")
+  expect read(record + comment) == read(record)
+
+  var words = record.words().map(word => "{word}")
+  not_finite = each("1.#INF", "1.#IND00", "1.#QNAN0", "1.#SNAN", "1.#J", "1.#INF00e+000")
+  words[1 + Int(choice) % (words.size - 1)] = if is_negative { "-{not_finite}" } else { not_finite }
+  expect problem_with(words.join(" ") + comment) == :bad_number
+}
