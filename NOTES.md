@@ -38,8 +38,9 @@
   always kept, and its file is never opened.
 - Curves, surfaces and unknown statements are refused, since their indexes can't be corrected.
 - Lines end in LF, CR LF or CR. A final backslash continues a line that has no #.
-- `nan`, `inf` and exponents beyond ±999 are refused. A number is written with an exponent only if
-  it would otherwise take more than 8 padding zeros.
+- `nan`, `inf` and exponents beyond ±999 are refused. So are `1.#INF` and the like: a # just after a
+  decimal point doesn't start a comment.
+- A number is written with an exponent only if it would otherwise take more than 8 padding zeros.
 - The largest movement is a straight-line distance, rounded up to 6 significant digits. It covers
   every point that the input draws with, even in a face that collapses.
 - A side that its own face also walks backward isn't an edge of that face.

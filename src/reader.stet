@@ -91,7 +91,14 @@ fn add_statement(edit model: Mesh, lines: [[u8]], line_number: Int) {
   }
 }
 
-fn without_comment(statement: [u8]) -> Text { statement[..statement.find_or_end('#')].utf8_lossy() }
+// A # just after a decimal point is no comment, since Visual C has written infinity as 1.#INF.
+fn without_comment(statement: [u8]) -> Text {
+  for at, byte in statement {
+    if byte == '#' and not statement[..at].ends_with(".") { return statement[..at].utf8_lossy() }
+  }
+
+  statement.utf8_lossy()
+}
 
 // Such a line may follow a name that just ends in a backslash, as `o C:\models\` does. Joining the
 // two would lose it, and writing the name back would make other loaders lose a line of the output.
