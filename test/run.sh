@@ -30,6 +30,9 @@ ln -s in link
 expect_exit 2 "$PROGRAM" in --out link
 expect_text err 'is the input file'
 
+expect_exit 2 "$PROGRAM" --out in < in
+expect_text err 'is the input file'
+
 expect_exit 2 "$PROGRAM" missing
 expect_text err 'no such file or folder'
 
