@@ -26,12 +26,24 @@ diff expected out
 expect_exit 0 "$PROGRAM" --out saved < in
 diff expected saved
 
+# However the input is given and the output is named, the input stays, and a copy can be replaced.
+cp in original
 ln -s in link
-expect_exit 2 "$PROGRAM" in --out link
-expect_text err 'is the input file'
+ln in hard_link
+for source in in link hard_link /dev/stdin - ''; do
+  for target in in ./in "$PWD/in" link hard_link; do
+    expect_exit 2 "$PROGRAM" $source --out "$target" < in
+    expect_text err 'is the input file'
+    cmp original in
+  done
 
-expect_exit 2 "$PROGRAM" --out in < in
-expect_text err 'is the input file'
+  cp in copy
+  expect_exit 0 "$PROGRAM" $source --out copy < in
+  diff expected copy
+done
+
+# Standard input isn't the input if a file is named.
+expect_exit 0 "$PROGRAM" in --out copy < copy
 
 expect_exit 2 "$PROGRAM" missing
 expect_text err 'no such file or folder'
