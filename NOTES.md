@@ -44,4 +44,5 @@
 - The largest movement is a straight-line distance, rounded up to 6 significant digits. It covers
   every point that the input draws with, even in a face that collapses.
 - A side that its own face also walks backward isn't an edge of that face.
-- `--out` can't be the file that's named as the input. It's replaced whole or not at all.
+- `--out` can't be the input file, whether that's named or given with `<`. A pipe's source isn't
+  known, so it isn't protected. The output is replaced whole or not at all.

@@ -20,11 +20,13 @@ data Options {
 
 Options is cli.Cli { file as "FILE", grid as "-g --grid STEP", out as "-o --out" }
 
-// Trimming loses detail for good, so the original is never replaced.
+// Trimming loses detail for good, so the original isn't replaced. A pipe hides which file that is.
 fn would_replace_input(options: Options) -> Bool {
-  input = options.file?.path() else return false
-  output = options.out else return false
-  io.is_same_file(input, output.path())
+  output = options.out?.path() else return false
+  if options.file?.path() is some(input) { return io.is_same_file(input, output) }
+
+  :ok(redirected) = Stdin.stat_file() else return false
+  io.stat(output) is some(existing) and existing.is_same_file(redirected)
 }
 
 fn main() -> u8 {
