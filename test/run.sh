@@ -48,5 +48,9 @@ expect_exit 0 "$PROGRAM" in --out copy < copy
 expect_exit 2 "$PROGRAM" missing
 expect_text err 'no such file or folder'
 
+# A lost report is a failure, though the model has been written.
+expect_exit 3 sh -c '"$PROGRAM" in 2> /dev/full'
+diff expected out
+
 expect_exit 0 "$PROGRAM" --help
 expect_text out usage
