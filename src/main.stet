@@ -47,6 +47,11 @@ fn main() -> u8 {
     }
   }
 
+  // Nor does a run succeed if the model or the report was lost on its way out.
+  claim if result == 0 {
+    after reader.read(_) returned _ { io.save_or_print returned _ and Stderr.write returned :done }
+  }
+
   options = cli.read<Options>("meshtrim") catch e { return cli.report(e) }
   input = {
     if would_replace_input(options) {
