@@ -23,8 +23,9 @@ With no file it reads standard input, and with no `--out` it writes to standard 
 `--grid` nothing moves, and only exact duplicates weld. All arithmetic is exact, in decimal. A model
 with a million textured triangles takes about 6 seconds and 1 GB of memory.
 
-It exits with 0 if it wrote the model, even if edges opened, 1 for a mistake in the model, 2 for a
-wrong option or an unreadable input, and 3 if it couldn't write. NOTES.md has the finer rules.
+It exits with 0 if it wrote the model and the report, even if edges opened, 1 for a mistake in the
+model, 2 for a wrong option or an unreadable input, and 3 if it couldn't write the model or the
+report. NOTES.md has the finer rules.
 
 ## What's proved
 
@@ -61,7 +62,8 @@ Of the steps around those (src/reader.stet and src/main.stet):
   negative one counts back from the last. Reading a statement adds exactly one thing to the model,
   and never changes or moves what was read before.
 - The command trims the model that it read, with the grid that it was given, and hands the writer
-  only the result. If it then exits with 0, it has made both parts of the report for that same job.
+  only the result. If it then exits with 0, it has made both parts of the report for that same job,
+  and has written to its output and to standard error without a failure.
 
 ## What's checked as it runs
 
@@ -78,7 +80,7 @@ Of the steps around those (src/reader.stet and src/main.stet):
   keeps different texture coordinates from welding.
 - That the point which the report names is the one that moves farthest, and that the distance is
   too large by no more than its rounding.
-- The report's sizes and wording, and getting the model and the report to their file or stream.
+- The report's sizes and wording, and that what's written out is the model's text and the report's.
 
 The whole job is compared with a plain model on generated OBJ files (src/trim.tests). Those have
 fractional coordinates and steps, faces, lines and point lists, colors and weights, negative

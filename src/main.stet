@@ -73,8 +73,13 @@ fn main() -> u8 {
     return io.report(exit_write_failed, "meshtrim: couldn't write the model: {e}")
   }
 
-  io.print_error(report.sizes(original, trimmed, input.size, output.size))
-  io.print_error(report.largest_movement(original, options.grid))
-  io.print_error(report.opened_edges(original, trimmed, options.grid))
+  sections = [
+    report.sizes(original, trimmed, input.size, output.size),
+    report.largest_movement(original, options.grid),
+    report.opened_edges(original, trimmed, options.grid),
+  ]
+
+  // If this fails, only the exit code can say so.
+  :done = Stderr.write(sections.join("\n") + "\n") else return exit_write_failed
   0
 }
