@@ -48,3 +48,8 @@ awk 'BEGIN {
 expect_line 'newly opened edges: 60000'
 expect_line '  (199990 0 0) to (199994 0 0), of the face on input line 219998'
 test "$(grep -c 'of the face on input line' report)" = 60000
+
+# One number of a million digits is refused, and not worked on for minutes.
+awk 'BEGIN { printf "v 0."; for (i = 0; i < 1000000; i++) printf "3"; print " 0 0\np 1" }' > long.obj
+timeout 20 "$PROGRAM" long.obj --grid 1 > trimmed.obj 2> report || test $? = 1
+grep -q 'line 1: expected a decimal number' report
