@@ -74,3 +74,18 @@ test "a long, huge or tiny number reads back the same" (
   expect Number.read("{number}") == number
   expect "{number}".to_float() == text.to_float()
 }
+
+// Arithmetic takes quadratic time, so no way of spelling a long number may get past the limit.
+test "a number is read just if it has at most 2,000 digits on each side of its point" (shift: i8) {
+  (before, after) = (each(200, 2000, 2001), each(200, 2000, 2001))
+  digit = each("0", "7")
+  read = Number.read("-{digit.repeat(before - shift)}.{digit.repeat(after + shift)}e{shift}")
+  expect (read is not none) == (before <= 2000 and after <= 2000)
+  if read is some(number) { expect Number.read("{number}") == number }
+}
+
+test "the largest and the smallest double can be written in full" {
+  largest = Integer.from_int(2).pow(1024).sub(Integer.from_int(2).pow(971)).decimal()
+  smallest = "0.{Integer.from_int(5).pow(1074).decimal().pad_start(1074, '0')}"
+  expect rewritten(largest) == largest and rewritten(smallest) == smallest
+}
