@@ -40,6 +40,8 @@
 - Lines end in LF, CR LF or CR. A final backslash continues a line that has no #.
 - `nan`, `inf` and exponents beyond ±999 are refused. So are `1.#INF` and the like: a # just after a
   decimal point doesn't start a comment.
+- A number is refused if it has over 2,000 digits on either side of its point, once any exponent has
+  moved that.
 - A number is written with an exponent only if it would otherwise take more than 8 padding zeros.
 - The largest movement is a straight-line distance, rounded up to 6 significant digits. It covers
   every point that the input draws with, even in a face that collapses.

@@ -7,6 +7,10 @@ import big { Integer, Nat }
 // Without a limit, a few bytes such as 1e999999999 could ask for gigabytes. A double stops at 324.
 pub const max_exponent = 999
 
+// On each side of the point, since time grows with the square of a number's length. A double that's
+// written in full needs 1,074.
+const max_digits = 2000
+
 // A number is written with an exponent only if it would take more padding zeros than this.
 const max_padding = 8
 
@@ -31,10 +35,12 @@ pub Number is Shown, FromText {
     is_negative = mantissa.starts_with("-")
     (whole, after_point) = mantissa.trim_prefix(if is_negative { "-" } else { "+" }).cut('.')
     fraction = after_point else ""
+    places = fraction.size - exponent
+    if whole.size + exponent > max_digits or places > max_digits { return none }
+
     digits = whole + fraction
     magnitude = try Nat.parse_decimal(digits, max_digits: digits.size)
     units = Integer.from_sign_and_magnitude(is_negative, magnitude)
-    places = fraction.size - exponent
     if places >= 0 { Number(units, places) } else { Number(shifted(units, -places), 0) }
   }
 }

@@ -5,7 +5,7 @@ import ./statements
 
 pub table Problem | message: LogLine {
   unsupported     | "this kind of statement isn't supported, and may hold indexes to correct"
-  bad_number      | "expected a decimal number, with any exponent from -999 to 999"
+  bad_number      | "expected a decimal number, of up to 2,000 digits a side and 3 in any exponent"
   bad_point       | "a point needs 3 numbers, which a weight or a color may follow"
   bad_texture     | "a texture coordinate needs 1 to 3 numbers"
   bad_normal      | "a normal needs 3 numbers"
