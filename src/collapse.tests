@@ -43,3 +43,8 @@ test "a survivor keeps a material that was chosen before a collapsed face" {
   expect left_of("usemtl a\nf 1 1 1\nusemtl b\nf 2 2 2\ng lid\nf 1 2 3\nusemtl c\nf 3 3 3")
     == "usemtl b\ng lid\nf 1 2 3"
 }
+
+test "a letter T whose strokes have no width is removed" {
+  // Its top is one side on the way out, and two on the way back.
+  expect left_of("f 1 2 5 3 5") == ""
+}
