@@ -48,3 +48,35 @@ test "a letter T whose strokes have no width is removed" {
   // Its top is one side on the way out, and two on the way back.
   expect left_of("f 1 2 5 3 5") == ""
 }
+
+// `stops` say whether there's a corner halfway along it, on the way out and on the way back.
+data Stroke { x: i8, y: i8, z: i8, stops: (Bool, Bool) }
+
+test "an outline that comes back the way it went is removed, unless it goes around something" (
+  strokes: [Stroke; 3],
+  start: u8,
+  has_loop: Bool,
+) {
+  var x = 0, y = 0, z = 0, out = List<Text>(), back = List<Text>()
+  for stroke in strokes {
+    corner = "{x}e-1 {y}e-1 {z}e-1"
+    halfway = "{x + stroke.x}e-1 {y + stroke.y}e-1 {z + stroke.z}e-1"
+    out.push(corner)
+    back.push(corner)
+    if stroke.stops.0 { out.push(halfway) }
+    if stroke.stops.1 { back.push(halfway) }
+    (x, y, z) = (x + 2 * Int(stroke.x), y + 2 * Int(stroke.y), z + 2 * Int(stroke.z))
+  }
+
+  tip = "{x}e-1 {y}e-1 {z}e-1"
+  out.push(tip)
+  if has_loop {
+    out.extend(["{x + 1}e-1 {y}e-1 {z}e-1", "{x}e-1 {y + 1}e-1 {z}e-1", tip])
+  }
+
+  outline = out + back.reversed()
+  points = outline.map(position => "v {position}\n").join("")
+  corners = List.filled_by(outline.size, at => "{(at + start) % outline.size + 1}")
+  model = reader.read("{points}f {corners.join(" ")}")
+  expect remove_collapsed(model).elements.size == Int(has_loop)
+}

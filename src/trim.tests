@@ -263,6 +263,18 @@ fn PlainElement.has_edge(self, a: Place, b: Place) -> Bool {
   @keyword == "f" and walks.count(walk => walk == (a, b)) != walks.count(walk => walk == (b, a))
 }
 
+// Just past `a` on the way to `b`, more sides run one way than the other.
+fn PlainElement.has_border_toward(self, a: Place, b: Place) -> Bool {
+  along =
+    @sides().filter(((from, to)) => not has_area(a, b, from.place) and not has_area(a, b, to.place))
+  along.sum(((from, to)) => Int(is_past(to.place, a, b)) - Int(is_past(from.place, a, b))) != 0
+}
+
+// The angle at `a` is acute.
+fn is_past(place: Place, a: Place, b: Place) -> Bool {
+  squared_length(place, b) < squared_length(place, a) + squared_length(a, b)
+}
+
 fn PlainElement.trimmed(self, step: Int) -> PlainElement? {
   var corners = @corners.map(corner => PlainCorner { ..corner, place: moved(corner.place, step) })
   if @keyword != "f" {
@@ -277,7 +289,10 @@ fn PlainElement.trimmed(self, step: Int) -> PlainElement? {
     return none
   }
 
-  if not sides.any(((a, b)) => face.has_edge(a.place, b.place)) { return none }
+  if not corners.any(a => corners.any(b => face.has_border_toward(a.place, b.place))) {
+    return none
+  }
+
   PlainElement { ..self, corners: sides.filter(((a, b)) => a != b).map(side => side.0) }
 }
 
