@@ -38,8 +38,8 @@ Of the whole trimming, with its stages put together (src/trim.stet):
 - Each coordinate goes to the nearest multiple of the step, so it moves half a step at most. A tie
   goes away from 0. With no grid, nothing moves.
 - Just the elements that have collapsed after snapping are removed. Those are a face with no three
-  corners that make a triangle, a face that walks each side as often backward as forward, and a line
-  that's all in one place.
+  corners that make a triangle, a face that comes back to a corner and walks each stretch of its
+  outline as often backward as forward, and a line that's all in one place.
 - The rest keep their order, their place among statements such as `usemtl`, and the order of their
   corners. Each corner keeps its color or weight, its texture coordinates and its normal.
 - A corner is dropped just when the next one has the same position and all the same values. A

@@ -1,20 +1,32 @@
 // Removes the elements that have nothing left to draw, and the corners that only repeat another.
 part proofs/collapse
 
-import ./geometry
-import ./mesh { Corner, Element, Mesh, Position, Shape, Vertex, following, has_edge, sides }
+import ./geometry { Direction }
+import ./mesh { Corner, Element, Mesh, Position, Shape, Vertex, following, sides }
 
 // The spec functions here share no code with the functions that they judge.
 spec fn has_collapsed(shape: Shape, outline: [Position]) -> Bool {
   match shape {
-    :face => geometry.lie_on_one_line(outline) or has_no_edge(outline)
+    :face => geometry.lie_on_one_line(outline) or only_retraces(outline)
     :line => every position in outline { position == outline[0] }
     :dots => false
   }
 }
 
-spec fn has_no_edge(outline: [Position]) -> Bool {
-  every side in sides(outline) { not has_edge(outline, side.0, side.1) }
+// The outline comes back to a corner, and walks every stretch of every line as often backward as
+// forward, wherever its corners are along the way.
+spec fn only_retraces(outline: [Position]) -> Bool {
+  not outline.all_distinct(position => position)
+    and every way: (Position, Direction) { net_departures(sides(outline), way.0, way.1) == 0 }
+}
+
+// Of the sides in that direction, how many more start at the position than end there.
+spec fn net_departures(walked: [(Position, Position)], at: Position, direction: Direction) -> Int {
+  walked.sum(((from, to)) => if direction.runs_along(from, to) {
+    Int(from == at) - Int(to == at)
+  } else {
+    0
+  })
 }
 
 // The next corner has the same position, color, texture coordinates and normal.
@@ -91,37 +103,40 @@ fn is_collapsed(model: Mesh, element: Element) -> Bool {
   }
 }
 
-// Each side is also walked the other way, as when a quad's opposite corners meet. A test for zero
+// As when a quad's opposite corners meet, or a letter's strokes lose their width. A test for zero
 // signed area would be shorter, but would also remove a twisted quad, which can be seen.
 fn retraces_itself(outline: [Position]) -> Bool {
-  proved require outline.size >= 3
-  claim result == has_no_edge(outline)
+  claim result == only_retraces(outline)
 
-  if Set.of(outline).size == outline.size {
-    proof pigeonhole(Set.of(outline).keys(), position => position, outline)
-    proof distinct_corners_make_an_edge(outline)
-    return false
-  }
+  if not has_repeat(outline) { return false }
 
-  var walks = Map<(Position, Position), Int>()
+  var departures = Map<(Position, Direction), Int>()
   for index, from in outline {
-    invariant every side: (Position, Position) {
-      (walks.get(side) else 0) == sides(outline)[..index].count_of(side)
+    invariant every way: (Position, Direction) {
+      (departures.get(way) else 0) == net_departures(sides(outline)[..index], way.0, way.1)
     }
 
-    invariant every _, count in walks { count > 0 }
-
-    prove sides(outline)[index] == (from, outline[(index + 1) % outline.size])
-    walks.increment((from, outline[(index + 1) % outline.size]))
+    to = outline[(index + 1) % outline.size]
+    prove sides(outline)[index] == (from, to)
+    if from == to { continue }
+    direction = geometry.direction(from, to)
+    departures.get_or_insert((from, direction), 0) += 1
+    departures.get_or_insert((copy to, direction), 0) -= 1
   }
 
-  prove every side: (Position, Position) {
-    (walks.get(side) else 0) == sides(outline).count_of(side)
+  prove every way: (Position, Direction) {
+    (departures.get(way) else 0) == net_departures(sides(outline), way.0, way.1)
   }
 
-  prove every side in sides(outline) { walks.has(side) }
-  prove every side, _ in walks { sides(outline).has(side) }
-  walks.all(((from, to), count) => walks.get((to, from)) == count)
+  departures.all((_, net) => net == 0)
+}
+
+fn has_repeat(outline: [Position]) -> Bool {
+  claim result == not outline.all_distinct(position => position)
+
+  different = Set.of(outline)
+  proof pigeonhole(different.keys(), position => position, outline)
+  different.size < outline.size
 }
 
 fn needed_corners(model: Mesh, element: Element) -> List<Corner> {

@@ -112,3 +112,68 @@ pub fn are_collinear(positions: [Position]) -> Bool {
   proof one_line_through(start, positions[second], positions)
   positions[second + 1..].all(position => is_on_line(start, positions[second], position))
 }
+
+// Euclid's greatest common divisor. Its sign flips if both numbers' signs do.
+spec fn gcd(a: Int, b: Int) -> Int {
+  decreases b.abs()
+  claim (result == 0) == (a == 0 and b == 0)
+
+  if b == 0 { a } else { gcd(b, a % b) }
+}
+
+// big's own gcd isn't proved, and has no sign.
+fn common_divisor(a: Integer, b: Integer) -> Integer {
+  claim result.value() == gcd(a.value(), b.value())
+
+  var divisor = a, rest = b
+  while divisor.div_rem_truncated(rest) is some(division) {
+    invariant gcd(divisor.value(), rest.value()) == gcd(a.value(), b.value())
+
+    proof division_is_unique(
+      divisor.value(),
+      rest.value(),
+      division.quotient.value(),
+      division.remainder.value(),
+    )
+    (divisor, rest) = (rest, division.remainder)
+  }
+
+  divisor
+}
+
+spec fn Arrow.common_factor(self) -> Int { gcd(@x, gcd(@y, @z)) }
+
+// What parallel lines have in common, whichever way they're walked.
+pub type Direction { vector: Vector }
+  claim @vector.value().common_factor() == 1
+
+pub spec fn Direction.runs_along(self, from: Position, to: Position) -> Bool {
+  opaque
+  arrow(from, to, max(places_in(from), places_in(to))).is_parallel_to(@vector.value())
+}
+
+pub fn direction(from: Position, to: Position) -> Direction {
+  require from != to
+  claim every other: Direction { other.runs_along(from, to) == (other == result) } by {
+    has_one_direction(from, to, result, other)
+  }
+
+  Vector { x, y, z } = offset(from, to, max(places_in(from), places_in(to)))
+  factor = common_divisor(x, common_divisor(y, z))
+  vector = Vector { x: divided(x, factor), y: divided(y, factor), z: divided(z, factor) }
+  proof lowest_terms(arrow(from, to, max(places_in(from), places_in(to))), vector.value())
+  Direction { vector }
+}
+
+fn divided(whole: Integer, factor: Integer) -> Integer {
+  claim factor.value() != 0 and result.value() == whole.value() / factor.value()
+
+  division = whole.div_rem_truncated(factor) else panic("the factor isn't zero")
+  proof division_is_unique(
+    whole.value(),
+    factor.value(),
+    division.quotient.value(),
+    division.remainder.value(),
+  )
+  division.quotient
+}

@@ -36,6 +36,16 @@ awk 'BEGIN {
 expect_line 'faces: 1 -> 1'
 test "$(grep usemtl trimmed.obj)" = 'usemtl m99999'
 
+# A star of 30,000 spikes with no width, each of which has an extra corner on its way back.
+awk 'BEGIN {
+  print "v 0 0 0"
+  for (i = 1; i <= 30000; i++) print "v", 2 * i, "2 0\nv", i, "1 0"
+  printf "f"
+  for (i = 1; i <= 30000; i++) printf " 1 %d %d", 2 * i, 2 * i + 1
+}' > star.obj
+"$PROGRAM" star.obj > trimmed.obj 2> report
+expect_line 'faces: 1 -> 0'
+
 # 20,000 closed pyramids, each with a sliver that flattens and opens three edges. All are listed.
 awk 'BEGIN {
   for (i = 0; i < 20000; i++) {

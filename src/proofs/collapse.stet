@@ -1,14 +1,6 @@
 // Lemmas for the claims in collapse.stet.
 part of collapse
 
-proof fn distinct_corners_make_an_edge(outline: [Position]) {
-  require outline.size >= 3, outline.all_distinct(position => position)
-  claim not has_no_edge(outline)
-
-  prove sides(outline)[0] == (outline[0], outline[1])
-  prove has_edge(outline, outline[0], outline[1])
-}
-
 // A run of equal corners ends in one that stays, unless it goes on around the end of a face.
 proof fn run_has_an_end(shape: Shape, vertices: [Vertex], at: Int) {
   require 0 <= at < vertices.size

@@ -201,3 +201,90 @@ pub proof fn within_zero_is_equal(from: Position, to: Position) {
   from.y.equals_in_any_units(to.y, places)
   from.z.equals_in_any_units(to.z, places)
 }
+
+proof fn division_is_unique(a: Int, b: Int, quotient: Int, remainder: Int) {
+  require quotient * b + remainder == a, remainder.abs() < b.abs(), remainder * a >= 0
+  claim quotient == a / b and remainder == a % b
+}
+
+proof fn gcd_scales(a: Int, b: Int, factor: Int) {
+  require factor != 0
+  decreases b.abs()
+  claim gcd(a * factor, b * factor) == gcd(a, b) * factor
+
+  if b != 0 {
+    division_is_unique(a * factor, b * factor, a / b, (a % b) * factor)
+    gcd_scales(b, a % b, factor)
+  }
+}
+
+proof fn gcd_divides(a: Int, b: Int) {
+  require a != 0 or b != 0
+  decreases b.abs()
+  claim a % gcd(a, b) == 0 and b % gcd(a, b) == 0
+
+  if b != 0 {
+    gcd_divides(b, a % b)
+    divisor = gcd(a, b)
+    division_is_unique(a, divisor, (a / b) * (b / divisor) + (a % b) / divisor, 0)
+  }
+}
+
+proof fn common_factor_scales(a: Arrow, factor: Int) {
+  require factor != 0
+  claim a.times(factor).common_factor() == a.common_factor() * factor
+
+  gcd_scales(a.y, a.z, factor)
+  gcd_scales(a.x, gcd(a.y, a.z), factor)
+}
+
+proof fn lowest_terms(a: Arrow, lowest: Arrow) {
+  spec factor = a.common_factor()
+
+  require factor != 0, lowest == Arrow { x: a.x / factor, y: a.y / factor, z: a.z / factor }
+
+  claim lowest.times(factor) == a and lowest.common_factor() == 1
+
+  inner = gcd(a.y, a.z)
+  gcd_divides(a.x, inner)
+  if inner != 0 {
+    gcd_divides(a.y, a.z)
+    division_is_unique(a.y, factor, (a.y / inner) * (inner / factor), 0)
+    division_is_unique(a.z, factor, (a.z / inner) * (inner / factor), 0)
+  }
+
+  prove lowest.times(factor) == a
+  common_factor_scales(lowest, factor)
+}
+
+proof fn parallel_in_lowest_terms(a: Arrow, b: Arrow) {
+  require a.common_factor() == 1, b.common_factor() == 1, a.is_parallel_to(b)
+  claim a == b
+
+  (a_along, b_along) = if a.x != 0 {
+    (a.x, b.x)
+  } else if a.y != 0 {
+    (a.y, b.y)
+  } else {
+    (a.z, b.z)
+  }
+
+  prove a.times(b_along) == b.times(a_along)
+  common_factor_scales(b, a_along)
+  common_factor_scales(a, b_along)
+}
+
+proof fn has_one_direction(from: Position, to: Position, found: Direction, other: Direction) {
+  spec whole = arrow(from, to, max(places_in(from), places_in(to)))
+
+  require whole.common_factor() != 0, found.vector.value().times(whole.common_factor()) == whole
+
+  claim other.runs_along(from, to) == (other == found)
+
+  prove whole.is_parallel_to(found.vector.value())
+  if whole.is_parallel_to(other.vector.value()) {
+    parallel_is_transitive(whole, found.vector.value(), other.vector.value())
+    parallel_in_lowest_terms(found.vector.value(), other.vector.value())
+    equal_integers_by_value()
+  }
+}
