@@ -134,9 +134,7 @@ fn retraces_itself(outline: [Position]) -> Bool {
 fn has_repeat(outline: [Position]) -> Bool {
   claim result == not outline.all_distinct(position => position)
 
-  different = Set.of(outline)
-  proof pigeonhole(different.keys(), position => position, outline)
-  different.size < outline.size
+  Set.of(outline).size < outline.size
 }
 
 fn needed_corners(model: Mesh, element: Element) -> List<Corner> {

@@ -129,12 +129,6 @@ fn common_divisor(a: Integer, b: Integer) -> Integer {
   while divisor.div_rem_truncated(rest) is some(division) {
     invariant gcd(divisor.value(), rest.value()) == gcd(a.value(), b.value())
 
-    proof division_is_unique(
-      divisor.value(),
-      rest.value(),
-      division.quotient.value(),
-      division.remainder.value(),
-    )
     (divisor, rest) = (rest, division.remainder)
   }
 
@@ -169,11 +163,5 @@ fn divided(whole: Integer, factor: Integer) -> Integer {
   claim factor.value() != 0 and result.value() == whole.value() / factor.value()
 
   division = whole.div_rem_truncated(factor) else panic("the factor isn't zero")
-  proof division_is_unique(
-    whole.value(),
-    factor.value(),
-    division.quotient.value(),
-    division.remainder.value(),
-  )
   division.quotient
 }

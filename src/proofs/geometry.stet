@@ -67,7 +67,10 @@ proof fn cross_vanishes(
   require along * c1 == a1 * c_along, along * c2 == a2 * c_along
   claim b1 * c2 == b2 * c1
 
+  // Multiply the first requirement by the last.
   prove (along * b1) * (along * c2) == (a1 * b_along) * (a2 * c_along)
+
+  // And the second by the third.
   prove (along * b2) * (along * c1) == (a2 * b_along) * (a1 * c_along)
 
   // The two right sides are equal, so the left sides are too.
@@ -212,10 +215,7 @@ proof fn gcd_scales(a: Int, b: Int, factor: Int) {
   decreases b.abs()
   claim gcd(a * factor, b * factor) == gcd(a, b) * factor
 
-  if b != 0 {
-    division_is_unique(a * factor, b * factor, a / b, (a % b) * factor)
-    gcd_scales(b, a % b, factor)
-  }
+  if b != 0 { gcd_scales(b, a % b, factor) }
 }
 
 proof fn gcd_divides(a: Int, b: Int) {
@@ -223,11 +223,7 @@ proof fn gcd_divides(a: Int, b: Int) {
   decreases b.abs()
   claim a % gcd(a, b) == 0 and b % gcd(a, b) == 0
 
-  if b != 0 {
-    gcd_divides(b, a % b)
-    divisor = gcd(a, b)
-    division_is_unique(a, divisor, (a / b) * (b / divisor) + (a % b) / divisor, 0)
-  }
+  if b != 0 { gcd_divides(b, a % b) }
 }
 
 proof fn common_factor_scales(a: Arrow, factor: Int) {
@@ -246,14 +242,12 @@ proof fn lowest_terms(a: Arrow, lowest: Arrow) {
   claim lowest.times(factor) == a and lowest.common_factor() == 1
 
   inner = gcd(a.y, a.z)
-  gcd_divides(a.x, inner)
   if inner != 0 {
     gcd_divides(a.y, a.z)
     division_is_unique(a.y, factor, (a.y / inner) * (inner / factor), 0)
     division_is_unique(a.z, factor, (a.z / inner) * (inner / factor), 0)
   }
 
-  prove lowest.times(factor) == a
   common_factor_scales(lowest, factor)
 }
 
