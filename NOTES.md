@@ -3,9 +3,13 @@
 ## Open questions about the spec
 - **What is a collapsed face?** Taken as one with nothing left to draw: its corners lie on one
   straight line, or its outline only retraces itself. So a flattened sliver goes even if it still
-  has three different corners, and the edges that this opens are reported.
+  has three different corners, and the edges that this opens are reported. One that was flat
+  already goes too, so edges can open even with no grid.
 - **What is a newly opened edge?** Taken as an edge that just one face of the output has, and that
-  no open edge of the input was snapped onto. So a border that only moves isn't reported.
+  no open edge of the input was snapped onto. So a border that only moves isn't reported. But nor is
+  a crack in a surface whose faces are all drawn twice, as for two sides, or one on which the border
+  of a separate, collapsed face lands. Counting twin faces as one would report the first. Listing
+  every edge that was shared and is now open would report the second, and many a moved border too.
 - **Are duplicate faces among the "duplicates"?** Taken as no, since a show may draw a face twice
   on purpose. Only `v`, `vt` and `vn` records are merged.
 - **What if two neighboring corners of a surviving face weld, but differ in texture coordinates?**

@@ -54,7 +54,8 @@ Of what's measured for the report (src/movement.stet and src/edges.stet):
 - No point that the input draws with moves farther than the largest movement. The point that's named
   is one of those, and lands where the report says.
 - The edges that are found are just the newly opened ones, as NOTES.md defines them. Each is there
-  once, with the line number that the reader gave its one face.
+  once, with the line number that the reader gave its one face. That definition misses some cracks,
+  such as one in a surface whose faces are all drawn twice.
 
 Of the steps around those (src/reader.stet and src/main.stet):
 
@@ -80,6 +81,7 @@ Of the steps around those (src/reader.stet and src/main.stet):
   keeps different texture coordinates from welding.
 - That the point which the report names is the one that moves farthest, and that the distance is
   too large by no more than its rounding.
+- That `--out` never replaces the input.
 - The report's sizes and wording, and that what's written out is the model's text and the report's.
 
 The whole job is compared with a plain model on generated OBJ files (src/trim.tests). Those have
