@@ -1,22 +1,11 @@
 # Notes
 
 ## Open questions about the spec
-- **What is a collapsed face?** Taken as one with nothing left to draw: its corners lie on one
-  straight line, or its outline only retraces itself. So a flattened sliver goes even if it still
-  has three different corners, and the edges that this opens are reported. One that was flat
-  already goes too, so edges can open even with no grid.
 - **What is a newly opened edge?** Taken as an edge that just one face of the output has, and that
   no open edge of the input was snapped onto. So a border that only moves isn't reported. But nor is
   a crack in a surface whose faces are all drawn twice, as for two sides, or one on which the border
   of a separate, collapsed face lands. Counting twin faces as one would report the first. Listing
   every edge that was shared and is now open would report the second, and many a moved border too.
-- **Are duplicate faces among the "duplicates"?** Taken as no, since a show may draw a face twice
-  on purpose. Only `v`, `vt` and `vn` records are merged.
-- **What if two neighboring corners of a surviving face weld, but differ in texture coordinates?**
-  Both stay, so the face names one point twice. Dropping one would merge them.
-- **Can a name end in a backslash, as in `o C:\models\`?** Taken as no, since OBJ joins the next
-  line to it. If that line is blank, a comment or a statement of its own, the model is refused.
-  Keeping the name instead would suit only loaders that never join lines.
 
 ## Rules that must always hold
 1. Every index in my trimmed model names a record that's in it.
@@ -34,7 +23,12 @@
   and open edges. So do duplicate points in the input.
 - Records keep their relative order. Each file is trimmed alone, so two frames of one animation may
   end up with different points and faces.
+- A face has collapsed if its corners lie on one straight line, or its outline only retraces itself.
+  So a flattened sliver goes even if it still has three different corners. One that was flat already
+  goes too, so edges can open even with no grid.
+- Duplicate faces are all kept. Only `v`, `vt` and `vn` records are merged.
 - A corner that equals the next in every way is dropped, so a quad may become a triangle.
+  Neighboring corners that weld, but differ in texture coordinates, both stay.
 - `l` and `p` statements are kept and renumbered. A line goes if it shrinks to one place.
 - A positive index may name a record further down. Output indexes are all positive.
 - Comments are dropped, except on a statement such as `usemtl`, where # may be part of a name.
@@ -42,6 +36,8 @@
   always kept, and its file is never opened.
 - Curves, surfaces and unknown statements are refused, since their indexes can't be corrected.
 - Lines end in LF, CR LF or CR. A final backslash continues a line that has no #.
+- A name that ends in a backslash, as in `o C:\models\`, is refused if the next line is blank, a
+  comment or a statement of its own, or if the file ends there.
 - `nan`, `inf` and exponents beyond ±999 are refused. So are `1.#INF` and the like: a # just after a
   decimal point doesn't start a comment.
 - A number is refused if it has over 2,000 digits on either side of its point, once any exponent has
