@@ -115,3 +115,67 @@ test "the README's example" with scenarios {
       """
   })
 }
+
+// Returns the report from its count of opened edges on.
+fn opened_in(input: Str, expected_model: Str) -> Text {
+  ran = run_command("--grid 0.1", input: input)
+  expect ran.exit_code == 0 and ran.stdout == expected_model
+  ran.stderr.cut_text("newly opened edges: ").1 else panic("every report has that line")
+}
+
+// A closed pyramid, whose first face is a sliver.
+const pyramid_points = "v 0 0 0\nv 1 0 0\nv 0 1 0\nv 0.5 0.02 0\nv 0 0 1\n"
+const pyramid_faces = "f 1 4 2\nf 2 4 3\nf 3 4 1\nf 1 2 5\nf 2 3 5\nf 3 1 5\n"
+const snapped_points = "v 0 0 0\nv 1 0 0\nv 0 1 0\nv 0.5 0 0\nv 0 0 1\n"
+const surviving_faces = "f 2 4 3\nf 3 4 1\nf 1 2 5\nf 2 3 5\nf 3 1 5\n"
+
+// The crack that the sliver leaves, given the input lines of the three faces around it.
+fn crack(first: Int, second: Int, third: Int) -> Text {
+  """
+    3
+      (1 0 0) to (0.5 0 0), of the face on input line {first}
+      (0 0 0) to (0.5 0 0), of the face on input line {second}
+      (0 0 0) to (1 0 0), of the face on input line {third}
+
+    """
+}
+
+test "a two-sided model's crack is reported" with scenarios {
+  faces = "f 2 4 3\nf 3 4 2\nf 3 4 1\nf 1 4 3\nf 1 2 5\nf 5 2 1\n"
+    + "f 2 3 5\nf 5 3 2\nf 3 1 5\nf 5 1 3\n"
+  with_tool(() => {
+    expect opened_in("{pyramid_points}f 1 4 2\nf 2 4 1\n{faces}", snapped_points + faces)
+      == crack(8, 10, 12)
+  })
+}
+
+test "a crack under a second pass is reported, with the first pass's lines" with scenarios {
+  input = "{pyramid_points}usemtl base\n{pyramid_faces}{pyramid_points}"
+    + "usemtl glow\nf 9 7 6\nf 9 8 7\nf 9 6 8\nf 7 10 6\nf 8 10 7\nf 6 10 8\n"
+  model = "{snapped_points}usemtl base\n{surviving_faces}"
+    + "usemtl glow\nf 4 3 2\nf 4 1 3\nf 2 5 1\nf 3 5 2\nf 1 5 3\n"
+  with_tool(() => { expect opened_in(input, model) == crack(8, 9, 10) })
+}
+
+test "a face that's drawn three times counts once" with scenarios {
+  again = "f 5 2 1\nf 2 5 1\n"
+  model = snapped_points + surviving_faces + again
+  with_tool(() => {
+    expect opened_in(pyramid_points + pyramid_faces + again, model) == crack(7, 8, 9)
+  })
+}
+
+test "a thin solid that flattens to a two-sided sheet opens nothing" with scenarios {
+  solid = "v 0 0 0\nv 1 0 0\nv 0 1 0\nv 0 0.01 0.02\nf 1 3 2\nf 1 2 4\nf 2 3 4\nf 3 1 4\n"
+  with_tool(() => {
+    expect opened_in(solid, "v 0 0 0\nv 1 0 0\nv 0 1 0\nf 1 3 2\nf 2 3 1\n") == "0\n"
+  })
+}
+
+test "a two-sided border only moves when the strip along it collapses" with scenarios {
+  sheet = "v 0 0 0\nv 1 0 0\nv 0 0.02 0\nv 1 0.02 0\nv 1 1.01 0\nv 0 1.01 0\n"
+    + "f 1 2 4 3\nf 3 4 2 1\nf 3 4 5 6\nf 6 5 4 3\n"
+  with_tool(() => {
+    expect opened_in(sheet, "v 0 0 0\nv 1 0 0\nv 1 1 0\nv 0 1 0\nf 1 2 3 4\nf 4 3 2 1\n") == "0\n"
+  })
+}
