@@ -300,13 +300,24 @@ fn undirected(a: Place, b: Place) -> (Place, Place) {
   if a < b { (a, b) } else { (b, a) }
 }
 
-// Returns each edge that just one face has, with that face's line number.
-fn borders(elements: Map<Int, PlainElement>) -> List<((Place, Place), Int)> {
+fn PlainElement.is_twin_of(self, other: PlainElement) -> Bool {
+  ours = @corners.map(corner => corner.place)
+  theirs = other.corners.map(corner => corner.place)
+  turns = List.filled_by(ours.size, start => ours[start..] + ours[..start])
+  turns.has(theirs) or turns.has(theirs.reversed())
+}
+
+// An open edge, and the line number of its first face.
+type Border = ((Place, Place), Int)
+
+// Returns each edge that just one face has, or just faces that were twins in the input.
+fn borders(elements: Map<Int, PlainElement>, input: Map<Int, PlainElement>) -> List<Border> {
   all = elements.values()
     .flat_map(each => each.sides().map(((a, b)) => undirected(a.place, b.place)))
   Set.of(all).keys().filter_map(((a, b)) => {
-    [line_number] = elements.keys().filter(key => elements[key].has_edge(a, b)) else return none
-    ((a, b), line_number)
+    lines = elements.keys().filter(line => elements[line].has_edge(a, b))
+    first = try lines.first()
+    if lines.all(line => input[line].is_twin_of(input[first])) { ((a, b), first) } else { none }
   })
 }
 
@@ -318,7 +329,7 @@ fn places_in(line: Str) -> (Place, Place) {
   ((n[0], n[1], n[2]), (n[3], n[4], n[5]))
 }
 
-fn reported_edge(line: Str) -> ((Place, Place), Int) {
+fn reported_edge(line: Str) -> Border {
   (from, to) = places_in(line)
   (undirected(from, to), whole(line.cut_text(", of the face on input line ").1 else ""))
 }
@@ -338,7 +349,8 @@ fn expect_movement(movement: Str, places: [Place], step: Int) {
   expect places.has(from) and to == moved(from, step) and squared_length(from, to) == largest_square
 }
 
-test "the model and the report match a plain model's" (lines: [Line; 32], grid_choice: Grid) {
+// Returns the edges that the report lists.
+fn expect_plain_answers(lines: [Line], grid_choice: Grid) -> List<Border> {
   (text, elements) = exported(lines)
   step = grid_choice.hundredths
   grid_step: Step? = grid_choice.written.map(word => Number.read(word) else panic("it's a number"))
@@ -349,15 +361,122 @@ test "the model and the report match a plain model's" (lines: [Line; 32], grid_c
     Map.of_pairs(elements.filter_map((line, element) => (line, try element.trimmed(step))))
   expect imported(output.utf8_lossy()) == survivors.values()
 
-  old_borders = borders(elements).map((((a, b), _)) => undirected(moved(a, step), moved(b, step)))
-  expect report.opened_edges(original, trimmed, grid_step).lines()[1..].map(reported_edge).sorted()
-    == borders(survivors).filter(((edge, _)) => not old_borders.has(edge)).sorted()
+  old_borders =
+    borders(elements, elements).map((((a, b), _)) => undirected(moved(a, step), moved(b, step)))
+  listed =
+    report.opened_edges(original, trimmed, grid_step).lines()[1..].map(reported_edge).sorted()
+  expect listed
+    == borders(survivors, elements).filter(((edge, _)) => not old_borders.has(edge)).sorted()
 
   places = elements.values().flat_map(element => element.corners.map(corner => corner.place))
   expect_movement(report.largest_movement(original, grid_step), places, step)
 
   // There's nothing left for a second run to do.
   expect writer.write(trim(reader.read(output), grid_step)) == output
+  listed
+}
+
+test "the model and the report match a plain model's" (lines: [Line; 32], grid_choice: Grid) {
+  _ = expect_plain_answers(lines, grid_choice)
+}
+
+// Faces that are drawn one by one seldom close a surface, so a scene is built from larger parts.
+// A grid of 1 puts three of its spots in a line, and makes two others meet.
+table Spot    | x: Whole | y: Whole | y_fraction: Fraction? | z: Few {
+  origin      | 0        | 0        | none                  | 0
+  right       | 2        | 0        | none                  | 0
+  back        | 0        | 2        | none                  | 0
+  top         | 0        | 0        | none                  | 2
+  near_edge   | 1        | 0        | :quarter              | 0
+  near_origin | 0        | 0        | :quarter              | 0
+}
+
+// Each layer has its own points. Painted ones are in the same places, and lifted ones snap to them.
+type Layer = plain | painted | lifted
+
+data Face { spots: List<Spot>, layer: Layer }
+
+// One of the faces so far, and how to go round it.
+data Redrawing { choice: u8, start: u8, is_reversed: Bool }
+
+type Part =
+  | pyramid(Layer)
+  | thin_solid(Layer)
+  | loose_face([Spot; 3], [Spot?; 2], Layer)
+  | copied_face(Redrawing, Layer)
+  | twisted_face(Redrawing)
+
+fn Redrawing.among(self, faces: [Face]) -> Face {
+  face = faces[Int(@choice) % faces.size]
+  start = Int(@start) % face.spots.size
+  spots = face.spots[start..] + face.spots[..start]
+  Face { ..face, spots: if @is_reversed { spots.reversed() } else { spots } }
+}
+
+// The triangles from the tip to each side of the base.
+fn cone(tip: Spot, layer: Layer) -> List<Face> {
+  base: [Spot; 3] = [:origin, :right, :back]
+  List.filled_by(3, at => Face { spots: [base[at], base[(at + 1) % 3], tip], layer })
+}
+
+fn faces_of(parts: [Part]) -> List<Face> {
+  var faces = List<Face>()
+  for part in parts {
+    match part {
+      :pyramid(layer) => faces += cone(:near_edge, layer) + cone(:top, layer)
+      :thin_solid(layer) => {
+        faces += cone(:near_origin, layer)
+        faces.push(Face { spots: [:origin, :right, :back], layer })
+      }
+      :loose_face(three, more, layer) =>
+        faces.push(Face { spots: three[..] + more.filter_map(spot => spot), layer })
+      :copied_face(redrawing, layer) => if not faces.is_empty() {
+        faces.push(Face { ..redrawing.among(faces), layer })
+      }
+      :twisted_face(redrawing) => if not faces.is_empty() {
+        var face = redrawing.among(faces)
+        face.spots.swap(0, 1)
+        faces.push(face)
+      }
+    }
+  }
+
+  faces
+}
+
+fn Spot.point(self, layer: Layer) -> Line {
+  :point(
+    Coordinate { whole: @x, fraction: none },
+    Coordinate { whole: @y, fraction: @y_fraction },
+    @z,
+    if layer == :lifted { :quarter } else { none },
+    if layer == :painted { :red } else { none },
+  )
+}
+
+fn scene(faces: [Face]) -> List<Line> {
+  points = Layer.all.flat_map(layer => Spot.all.map(spot => spot.point(layer)))
+  points + faces.map(face => {
+    corners = face.spots.map(spot => {
+      choice = u8(first_lines.size + Int(face.layer) * Spot.all.size + Int(spot))
+      PickedCorner { point: Pick { choice, is_negative: false }, texture: none, normal: none }
+    })
+
+    Line.face([corners[0], corners[1], corners[2]], corners.get(3), corners.get(4))
+  })
+}
+
+test "the report on a scene matches a plain model's" (scenes: [[Part?; 5]; 8]) {
+  for parts in scenes {
+    _ = expect_plain_answers(scene(faces_of(parts.filter_map(part => part))), :one)
+  }
+}
+
+test "drawing faces again changes no listed edge" (parts: [Part; 3], again: [Redrawing; 4]) {
+  faces = faces_of(parts)
+  if faces.is_empty() { return }
+  expect expect_plain_answers(scene(faces + again.map(each => each.among(faces))), :one)
+    == expect_plain_answers(scene(faces), :one)
 }
 
 const every_feature = """
