@@ -1,11 +1,11 @@
 # Notes
 
 ## Open questions about the spec
+- **Is `f 1 2 3 3` a twin of `f 1 2 3`?** Taken as no, since twins are matched corner for corner.
+  So the two close each other's edges, and can hide a crack.
 - **What is a newly opened edge?** Taken as an edge that just one face of the output has, and that
   no open edge of the input was snapped onto. So a border that only moves isn't reported. But nor is
-  a crack in a surface whose faces are all drawn twice, as for two sides, or one on which the border
-  of a separate, collapsed face lands. Counting twin faces as one would report the first. Listing
-  every edge that was shared and is now open would report the second, and many a moved border too.
+  a crack on which the border of a separate, collapsed face lands.
 
 ## Rules that must always hold
 1. Every index in my trimmed model names a record that's in it.
@@ -15,6 +15,8 @@
 5. Every point lands on the grid, and moves at most half a step along each axis.
 6. No duplicate or unused record is left.
 7. The report never understates how far a point moved, and lists every newly opened edge.
+8. Drawing any of my faces again, further down and either way round, never changes which edges the
+   report lists.
 
 ## Other rules
 - The grid passes through the origin. A tie goes away from 0, so mirrored halves stay mirrored.
@@ -46,5 +48,9 @@
 - The largest movement is a straight-line distance, rounded up to 6 significant digits. It covers
   every point that the input draws with, even in a face that collapses.
 - A side that its own face also walks backward isn't an edge of that face.
+- Faces of the input are twins if they go round the same positions in the same order or the reverse,
+  starting at any corner. Only positions count, by value. Snapping never makes twins.
+- An edge is open if just one face has it. Any number of twins count as one face, both before and
+  after trimming, and the report gives the input line of the first.
 - `--out` can't be the input file, whether that's named or given with `<`. A pipe's source isn't
   known, so it isn't protected. The output is replaced whole or not at all.

@@ -55,7 +55,7 @@ Of what's measured for the report (src/movement.stet and src/edges.stet):
   is one of those, and lands where the report says.
 - The edges that are found are just the newly opened ones, as NOTES.md defines them. Each is there
   once, with the line number that the reader gave its one face. That definition misses some cracks,
-  such as one in a surface whose faces are all drawn twice.
+  such as one on which the border of a separate, collapsed face lands.
 
 Of the steps around those (src/reader.stet and src/main.stet):
 

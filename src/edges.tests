@@ -41,3 +41,24 @@ test "an edge beside a crack in the input was open already" {
   cracked = pyramid("2 0.1 0").replace("f 1 2 4", "v 3.999 0 0\nf 1 -1 4")
   expect opened(cracked) == ["0 0 0 to 2 0 0", "4 0 0 to 2 0 0"]
 }
+
+test "twins may differ in all but their positions" {
+  records = "v 0.0 0 -0 1 0 0\nv 40e-1 0 0 0.5\nvt 0 1\nvn 0 0 1\nusemtl glow\n"
+  twin = each("f -2/1/1 -1/1 4//1", "f -1 4 -2", "f 4 -1 -2", "f 1 4 2")
+  expect opened(pyramid("2 0.1 0") + records + twin) == opened(pyramid("2 0.1 0"))
+}
+
+test "a line or a point list is no face's twin" {
+  expect opened(each("l", "p") + " 1 2 4\n" + pyramid("2 0.1 0")) == opened(pyramid("2 0.1 0"))
+}
+
+test "the same corners in another order make a face that closes an edge" {
+  with_quad = pyramid("2 0.1 0").replace("f 1 2 4", "v 2 0 3\nf 1 2 6 4")
+  expect opened(with_quad + "f 6 2 1 4").size == 3
+  expect opened(with_quad + "f 1 2 4 6") == ["0 0 0 to 2 0 0", "4 0 0 to 2 0 0"]
+}
+
+test "faces aren't twins if only snapping, or dropping a repeated corner, makes them alike" {
+  expect opened(pyramid("2 0.1 0") + each("v 0 0 4.1\nf 1 2 6", "f 1 2 4 4"))
+    == ["0 0 0 to 2 0 0", "4 0 0 to 2 0 0"]
+}

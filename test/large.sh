@@ -59,6 +59,25 @@ expect_line 'newly opened edges: 60000'
 expect_line '  (199990 0 0) to (199994 0 0), of the face on input line 219998'
 test "$(grep -c 'of the face on input line' report)" = 60000
 
+# Drawing each of their faces again, the other way round, changes nothing in that list.
+sed -n '/^newly/,$p' report > one_sided
+awk '/^v/ { points++ } /^f/ { print "f", points + 1 + $4, points + 1 + $3, points + 1 + $2 }' \
+  pyramids.obj > backs.obj
+cat pyramids.obj backs.obj | "$PROGRAM" --grid 1 > trimmed.obj 2> report
+sed -n '/^newly/,$p' report | cmp one_sided -
+
+# Twins of 600,000 corners beside a sliver. Nearly every start looks the same for a long way.
+awk 'BEGIN {
+  print "v 0 0 0\nv 4 0 0\nv 0 4 0\nv 0 0 4\nv 2 0.1 0\nf 1 5 2"
+  printf "f"
+  for (i = 0; i < 200000; i++) printf " 1 2 3%s", i == 70000 ? " 4" : ""
+  printf "\nf"
+  for (i = 0; i < 200000; i++) printf " 3 2 1%s", i == 150000 ? " 4" : ""
+}' > laps.obj
+timeout 60 "$PROGRAM" laps.obj --grid 1 > trimmed.obj 2> report
+expect_line 'newly opened edges: 1'
+expect_line '  (0 0 0) to (4 0 0), of the face on input line 7'
+
 # One number of a million digits is refused, and not worked on for minutes.
 awk 'BEGIN { printf "v 0."; for (i = 0; i < 1000000; i++) printf "3"; print " 0 0\np 1" }' > long.obj
 timeout 20 "$PROGRAM" long.obj --grid 1 > trimmed.obj 2> report || test $? = 1
