@@ -179,3 +179,11 @@ test "a two-sided border only moves when the strip along it collapses" with scen
     expect opened_in(sheet, "v 0 0 0\nv 1 0 0\nv 1 1 0\nv 0 1 0\nf 1 2 3 4\nf 4 3 2 1\n") == "0\n"
   })
 }
+
+test "a loose decal that collapses onto a crack doesn't hide it" with scenarios {
+  decal = "v 0 0 -0.01\nv 0.5 0.02 -0.01\nv 1 0 -0.01\nf -3 -2 -1\n"
+  with_tool(() => {
+    expect opened_in(pyramid_points + pyramid_faces + decal, snapped_points + surviving_faces)
+      == crack(7, 8, 9)
+  })
+}
