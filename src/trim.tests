@@ -1,4 +1,5 @@
 // Compares the whole job, from text to text, with a plain model that counts in hundredths.
+import graph
 import ./number { Number }
 import ./reader
 import ./report
@@ -321,6 +322,15 @@ fn borders(elements: Map<Int, PlainElement>, input: Map<Int, PlainElement>) -> L
   })
 }
 
+// Returns the line numbers of the faces that shared edges join to this one.
+fn piece_of(line_number: Int, input: Map<Int, PlainElement>) -> Set<Int> {
+  graph.reachable([line_number], line => input.keys().filter(other => {
+    input[line].sides().any(((a, b)) => {
+      input[line].has_edge(a.place, b.place) and input[other].has_edge(a.place, b.place)
+    })
+  }))
+}
+
 // Finds the two places in a line such as "(0 0 0) to (1 0 0), of the face on input line 7".
 fn places_in(line: Str) -> (Place, Place) {
   n = line.split_in(ascii_set("()"))
@@ -361,12 +371,17 @@ fn expect_plain_answers(lines: [Line], grid_choice: Grid) -> List<Border> {
     Map.of_pairs(elements.filter_map((line, element) => (line, try element.trimmed(step))))
   expect imported(output.utf8_lossy()) == survivors.values()
 
-  old_borders =
-    borders(elements, elements).map((((a, b), _)) => undirected(moved(a, step), moved(b, step)))
   listed =
     report.opened_edges(original, trimmed, grid_step).lines()[1..].map(reported_edge).sorted()
-  expect listed
-    == borders(survivors, elements).filter(((edge, _)) => not old_borders.has(edge)).sorted()
+  old_borders = borders(elements, elements)
+  opened = borders(survivors, elements).filter(((edge, line)) => {
+    piece = piece_of(line, elements)
+    not old_borders.any((((a, b), old_line)) => {
+      piece.has(old_line) and undirected(moved(a, step), moved(b, step)) == edge
+    })
+  })
+
+  expect listed == opened.sorted()
 
   places = elements.values().flat_map(element => element.corners.map(corner => corner.place))
   expect_movement(report.largest_movement(original, grid_step), places, step)
