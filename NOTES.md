@@ -3,9 +3,6 @@
 ## Open questions about the spec
 - **Is `f 1 2 3 3` a twin of `f 1 2 3`?** Taken as no, since twins are matched corner for corner.
   So the two close each other's edges, and can hide a crack.
-- **What is a newly opened edge?** Taken as an edge that just one face of the output has, and that
-  no open edge of the input was snapped onto. So a border that only moves isn't reported. But nor is
-  a crack on which the border of a separate, collapsed face lands.
 
 ## Rules that must always hold
 1. Every index in my trimmed model names a record that's in it.
@@ -14,9 +11,12 @@
 4. I lose only the faces that collapsed, and the rest keep their material and vertex order.
 5. Every point lands on the grid, and moves at most half a step along each axis.
 6. No duplicate or unused record is left.
-7. The report never understates how far a point moved, and lists every newly opened edge.
+7. The report never understates how far a point moved, and lists just the newly opened edges, each
+   once.
 8. Drawing any of my faces again, further down and either way round, never changes which edges the
    report lists.
+9. If a piece of my model had no open edge, the report lists every open edge that its faces have
+   after trimming.
 
 ## Other rules
 - The grid passes through the origin. A tie goes away from 0, so mirrored halves stay mirrored.
@@ -52,5 +52,9 @@
   starting at any corner. Only positions count, by value. Snapping never makes twins.
 - An edge is open if just one face has it. Any number of twins count as one face, both before and
   after trimming, and the report gives the input line of the first.
+- A piece is a set of the input's faces that are joined by shared edges, directly or through other
+  faces, even ones that later collapse. Touching at a corner doesn't join them.
+- An open edge of the output is newly opened unless an open edge of its own face's piece was snapped
+  onto it. So a border that only moves isn't reported, even where the strip along it collapses.
 - `--out` can't be the input file, whether that's named or given with `<`. A pipe's source isn't
   known, so it isn't protected. The output is replaced whole or not at all.

@@ -27,6 +27,18 @@ It exits with 0 if it wrote the model and the report, even if edges opened, 1 fo
 model, 2 for a wrong option or an unreadable input, and 3 if it couldn't write the model or the
 report. NOTES.md has the finer rules.
 
+## Cracks that the report misses
+
+An edge is open if just one face has it. Twins, which are faces of the input that go round the same
+positions either way, count as one. The report lists each open edge of the output, unless an open
+edge of the same piece of the input was snapped onto it. So it can say 0 of a cracked model, if:
+
+- Two faces that aren't twins still share each edge of the crack. The second may be another piece's,
+  or a back face that isn't an exact copy: one that lay a little apart until it was snapped, is
+  split into other triangles, or repeats a corner, as `f 3 2 1 1` does behind `f 1 2 3`.
+- A border of the same piece lands on the crack, as when a flap that's joined to it collapses there.
+- The crack's edges were open already, as at a T-junction, and snapping only widens it.
+
 ## What's proved
 
 The proofs are about the model in memory, after its text is read and before it's written. They cover
@@ -53,9 +65,10 @@ Of what's measured for the report (src/movement.stet and src/edges.stet):
 
 - No point that the input draws with moves farther than the largest movement. The point that's named
   is one of those, and lands where the report says.
-- The edges that are found are just the newly opened ones, as NOTES.md defines them. Each is there
-  once, with the line number that the reader gave its one face. That definition misses some cracks,
-  such as one on which the border of a separate, collapsed face lands.
+- A face is left out in counting edges just when the input has a twin of it further up.
+- Counting the other faces, the edges that are found are just the newly opened ones, as NOTES.md
+  defines them. Each is there once, with the line number that the reader gave its one face. If a
+  piece had no open edge, every open edge that it has after trimming is found.
 
 Of the steps around those (src/reader.stet and src/main.stet):
 
@@ -70,6 +83,8 @@ Of the steps around those (src/reader.stet and src/main.stet):
 
 - The reader refuses a model in which an index names no record. The proofs start from that check.
 - A grid's step has to be more than 0.
+- The report knows a face by its input line. It checks that those numbers only rise, and that each
+  open edge's is among them.
 
 ## What's only tested
 
@@ -81,10 +96,13 @@ Of the steps around those (src/reader.stet and src/main.stet):
   keeps different texture coordinates from welding.
 - That the point which the report names is the one that moves farthest, and that the distance is
   too large by no more than its rounding.
+- That the first of some twins can stand for the rest, which collapse with it and have the same
+  edges. So it's only tested that drawing a face again never changes which edges are listed.
 - That `--out` never replaces the input.
 - The report's sizes and wording, and that what's written out is the model's text and the report's.
 
 The whole job is compared with a plain model on generated OBJ files (src/trim.tests). Those have
 fractional coordinates and steps, faces, lines and point lists, colors and weights, negative
-indexes, indexes of later records, and every setting. Other tests cover examples, very long and
-extreme numbers, damaged input, large models, and a crash or a power cut while saving.
+indexes, indexes of later records, and every setting. Some are scenes of closed solids, loose faces
+and twins. Other tests cover examples, very long and extreme numbers, damaged input, large models,
+and a crash or a power cut while saving.

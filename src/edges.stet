@@ -2,11 +2,12 @@
 // its ends, so a seam between duplicate points is closed.
 part proofs/edges
 
+import graph { UnionFind }
 import ./grid { Step }
 import ./mesh { Element, Mesh, Position, has_edge, sides }
 import ./rotation { is_rotation }
 
-// `line_number` is where the edge's one face is in the input.
+// `line_number` is where the edge's one face is in the input, or the first of its twins.
 pub data OpenEdge { from: Position, to: Position, line_number: Int }
 
 spec fn OpenEdge.joins(self, a: Position, b: Position) -> Bool {
@@ -62,20 +63,62 @@ spec fn names_its_face(model: Mesh, redrawn: LineNumbers, edge: OpenEdge) -> Boo
   }
 }
 
-// No open edge of the original was snapped onto this one.
-spec fn is_new(
-  original: Mesh,
+spec fn share_an_edge(model: Mesh, redrawn: LineNumbers, first: Element, second: Element) -> Bool {
+  any a: Position {
+    any b: Position {
+      is_edge_of(model, redrawn, first, a, b) and is_edge_of(model, redrawn, second, a, b)
+    }
+  }
+}
+
+// `groups` has a number for each element.
+spec fn keeps_neighbors_together(model: Mesh, redrawn: LineNumbers, groups: [Size]) -> Bool {
+  opaque
+  groups.size == model.elements.size and every at, face in model.elements {
+    every other_at, other in model.elements {
+      if share_an_edge(model, redrawn, face, other) { groups[at] == groups[other_at] }
+    }
+  }
+}
+
+// The faces at these indexes can't be parted without parting two faces that share an edge.
+spec fn in_one_piece(model: Mesh, redrawn: LineNumbers, first: Int, second: Int) -> Bool {
+  opaque
+  every groups: List<Size> {
+    if keeps_neighbors_together(model, redrawn, groups) { groups.get(first) == groups.get(second) }
+  }
+}
+
+// It's an open edge of the piece that has the face on that line.
+spec fn is_border(
+  model: Mesh,
   redrawn: LineNumbers,
-  step: Step?,
+  line_number: Int,
   a: Position,
   b: Position,
 ) -> Bool {
   opaque
+  is_open(model, redrawn, a, b) and any at, face in model.elements {
+    face.line_number == line_number and any other_at, other in model.elements {
+      in_one_piece(model, redrawn, at, other_at) and is_edge_of(model, redrawn, other, a, b)
+    }
+  }
+}
+
+spec fn is_closed(model: Mesh, redrawn: LineNumbers, line_number: Int) -> Bool {
+  every a: Position {
+    every b: Position { not is_border(model, redrawn, line_number, a, b) }
+  }
+}
+
+// No open edge of its own face's piece was snapped onto this one.
+spec fn is_new(original: Mesh, redrawn: LineNumbers, step: Step?, edge: OpenEdge) -> Bool {
+  opaque
   every from: Position {
     every to: Position {
-      not (is_open(original, redrawn, from, to)
-        and grid.is_snapped(from, a, step)
-        and grid.is_snapped(to, b, step))
+      not (is_border(original, redrawn, edge.line_number, from, to)
+        and grid.is_snapped(from, edge.from, step)
+        and grid.is_snapped(to, edge.to, step))
     }
   }
 }
@@ -89,6 +132,11 @@ spec fn lists_each_once(edges: [OpenEdge]) -> Bool {
 pub fn newly_opened(original: Mesh, trimmed: Mesh, step: Step?) -> List<OpenEdge> {
   proved require original.is_sound() and trimmed.is_sound()
 
+  // A trimmed face is traced back to the input by its line number.
+  require every at in 1..original.elements.size {
+    original.elements[at - 1].line_number < original.elements[at].line_number
+  }
+
   // Twins are found in the input, since faces that only snapping makes alike close each other.
   spec redrawn = redrawn_faces(original, number_positions(original))
   claim every line_number: Int {
@@ -96,18 +144,27 @@ pub fn newly_opened(original: Mesh, trimmed: Mesh, step: Step?) -> List<OpenEdge
   }
 
   // No newly opened edge is missed.
-  claim every a: Position {
-    every b: Position {
-      if is_open(trimmed, redrawn, a, b) and is_new(original, redrawn, step, a, b) {
-        any edge in result { edge.joins(a, b) }
-      }
+  claim every open: OpenEdge {
+    if is_open(trimmed, redrawn, open.from, open.to)
+        and names_its_face(trimmed, redrawn, open)
+        and is_new(original, redrawn, step, open) {
+      any edge in result { edge.joins(open.from, open.to) }
+    }
+  }
+
+  // Whatever else is in the model, a piece that was closed has all of its open edges listed.
+  claim every open: OpenEdge {
+    if is_open(trimmed, redrawn, open.from, open.to)
+        and names_its_face(trimmed, redrawn, open)
+        and is_closed(original, redrawn, open.line_number) {
+      any edge in result { edge.joins(open.from, open.to) }
     }
   }
 
   // There's no false alarm, and each edge comes with the input line of its one face.
   claim every edge in result {
     is_open(trimmed, redrawn, edge.from, edge.to)
-      and is_new(original, redrawn, step, edge.from, edge.to)
+      and is_new(original, redrawn, step, edge)
       and names_its_face(trimmed, redrawn, edge)
   }
 
@@ -115,26 +172,52 @@ pub fn newly_opened(original: Mesh, trimmed: Mesh, step: Step?) -> List<OpenEdge
 
   numbering = number_positions(original)
   later_twins = redrawn_faces(original, numbering)
-  old_edges = open_edges(original, later_twins, numbering)
-  var was_open = Set<(Position, Position)>()
+  (old_edges, pieces) = survey(original, later_twins, numbering)
+  proof lines_only_rise(original.elements)
+  var was_open = Set<Landing>()
   for done, edge in old_edges {
-    invariant are_snapped_edges(old_edges[..done], was_open, step)
+    invariant are_snapped_edges(original.elements, pieces, old_edges[..done], was_open, step)
 
-    was_open.add((grid.snap(edge.from, step), grid.snap(edge.to, step)))
+    piece = piece_of(original.elements, pieces, edge.line_number)
+    was_open.add((piece, grid.snap(edge.from, step), grid.snap(edge.to, step)))
   }
 
-  prove every a: Position {
-    every b: Position {
-      is_new(original, redrawn, step, a, b)
-        == (not was_open.has((a, b)) and not was_open.has((b, a)))
+  prove every edge: OpenEdge {
+    if piece_on(original.elements, pieces, edge.line_number) is some(piece) {
+      is_new(original, redrawn, step, edge)
+        == (not was_open.has((piece, edge.from, edge.to))
+          and not was_open.has((piece, edge.to, edge.from)))
     }
   } by {
-    new_unless_in_set(original, redrawn, step, old_edges, was_open, a, b)
+    new_unless_in_set(original, redrawn, pieces, step, old_edges, was_open, edge)
   }
 
-  open_edges(trimmed, later_twins, number_positions(trimmed)).filter(edge => {
-    not was_open.has((edge.from, edge.to)) and not was_open.has((edge.to, edge.from))
+  (open_now, _) = survey(trimmed, later_twins, number_positions(trimmed))
+  prove every open: OpenEdge {
+    if is_open(trimmed, redrawn, open.from, open.to) and names_its_face(trimmed, redrawn, open) {
+      any edge in open_now {
+        edge.joins(open.from, open.to) and edge.line_number == open.line_number
+      }
+    }
+  } by {
+    listed_with_its_line(trimmed, redrawn, open_now, open)
+  }
+
+  open_now.filter(edge => {
+    piece = piece_of(original.elements, pieces, edge.line_number)
+    not was_open.has((piece, edge.from, edge.to)) and not was_open.has((piece, edge.to, edge.from))
   })
+}
+
+// A piece, and where the ends of one of its open edges were snapped to.
+type Landing = (Size, Position, Position)
+
+fn piece_of(elements: [Element], pieces: [Size], line_number: Int) -> Size {
+  claim if has_own_lines(elements) { piece_on(elements, pieces, line_number) == result }
+
+  index = elements.partition_point(element => element.line_number < line_number)
+  if elements[index].line_number != line_number { panic("every face comes from the input") }
+  pieces[index]
 }
 
 fn redrawn_faces(model: Mesh, numbering: Numbering) -> LineNumbers {
@@ -165,29 +248,23 @@ fn redrawn_faces(model: Mesh, numbering: Numbering) -> LineNumbers {
 // The ids of two positions, with the lower one first.
 type Edge = (Int, Int)
 
-data Users { faces: Int, first_line_number: Int }
+// `first` is an index into the elements.
+data Users { faces: Int, first: Size }
 
-fn open_edges(model: Mesh, redrawn: LineNumbers, numbering: Numbering) -> List<OpenEdge> {
+// Returns the open edges, and for each element, a number that stands for its piece.
+fn survey(model: Mesh, redrawn: LineNumbers, numbering: Numbering) -> (List<OpenEdge>, List<Size>) {
   proved require model.is_sound() and is_numbering(model, numbering.positions, numbering.ids)
-  claim every edge in result {
-    is_open(model, redrawn, edge.from, edge.to) and names_its_face(model, redrawn, edge)
-  }
-
-  claim every a: Position {
-    every b: Position {
-      if is_open(model, redrawn, a, b) {
-        any edge in result { edge.joins(a, b) }
-      }
-    }
-  }
-
-  claim lists_each_once(result)
+  claim are_open_edges(model, redrawn, result.0)
+  claim lists_each_once(result.0)
+  claim are_pieces(model, redrawn, result.1)
 
   Numbering { positions, ids: position_ids } = numbering
-  users_by_edge = count_users(model.elements, redrawn, position_ids)
+  (users_by_edge, pieces) = count_users(model.elements, redrawn, position_ids)
+  proof finest_groups_are_pieces(model, redrawn, positions, position_ids, pieces)
   open = users_by_edge.filter_map(((from, to), users) => {
     if users.faces > 1 { return none }
-    OpenEdge { from: positions[from], to: positions[to], line_number: users.first_line_number }
+    line_number = model.elements[users.first].line_number
+    OpenEdge { from: positions[from], to: positions[to], line_number }
   })
 
   prove every edge, users in users_by_edge { is_real(model, redrawn, positions, edge, users) } by {
@@ -212,7 +289,7 @@ fn open_edges(model: Mesh, redrawn: LineNumbers, numbering: Numbering) -> List<O
     open_edge_is_counted(model, redrawn, positions, position_ids, users_by_edge, a, b)
   }
 
-  open
+  (open, pieces)
 }
 
 // Each different position, and for each point, the index of its position in that list.
@@ -235,21 +312,43 @@ fn number_positions(model: Mesh) -> Numbering {
   Numbering { positions: positions.into_list(), ids: position_ids }
 }
 
-fn count_users(elements: [Element], redrawn: LineNumbers, position_ids: [Int]) -> Map<Edge, Users> {
+// Also joins the faces into pieces, since looking each edge up is the slow part of both jobs.
+fn count_users(
+  elements: [Element],
+  redrawn: LineNumbers,
+  position_ids: [Int],
+) -> (Map<Edge, Users>, List<Size>) {
   claim every edge: Edge {
-    faces_at(result, edge) == faces_with(elements, redrawn, position_ids, edge)
+    faces_at(result.0, edge) == faces_with(elements, redrawn, position_ids, edge)
   }
 
-  claim every edge, users in result { has_first_user(elements, redrawn, position_ids, edge, users) }
+  claim every edge, users in result.0 {
+    has_first_user(elements, redrawn, position_ids, edge, users)
+  }
 
-  var users_by_edge = Map<Edge, Users>()
+  claim are_finest_groups(elements, redrawn, position_ids, result.1)
+
+  var users_by_edge = Map<Edge, Users>(), pieces = UnionFind.new()
   for done, element in elements {
     invariant every edge: Edge {
       faces_at(users_by_edge, edge) == faces_with(elements[..done], redrawn, position_ids, edge)
     }
 
+    invariant every known, users in users_by_edge {
+      has_first_user(elements, redrawn, position_ids, known, users)
+    }
+
+    invariant joins_no_more(elements, redrawn, position_ids, pieces)
+    invariant every at in 0..done {
+      every edge: Edge {
+        if is_user(elements[at], redrawn, position_ids, edge) {
+          is_with_first_user(pieces, users_by_edge, at, edge)
+        }
+      }
+    }
+
     if element.shape != :face or redrawn.has(element.line_number) { continue }
-    no_users = Users { faces: 0, first_line_number: element.line_number }
+    no_users = Users { faces: 0, first: done }
     edges = edges_of(element, position_ids)
     spec before = users_by_edge
     for edges_done, edge in edges {
@@ -262,11 +361,26 @@ fn count_users(elements: [Element], redrawn: LineNumbers, position_ids: [Int]) -
         has_first_user(elements, redrawn, position_ids, known, users)
       }
 
-      users_by_edge.get_or_insert(edge, no_users).faces += 1
+      invariant joins_no_more(elements, redrawn, position_ids, pieces)
+      invariant every at in 0..done {
+        every known: Edge {
+          if is_user(elements[at], redrawn, position_ids, known) {
+            is_with_first_user(pieces, users_by_edge, at, known)
+          }
+        }
+      }
+
+      invariant every known in edges[..edges_done] {
+        is_with_first_user(pieces, users_by_edge, done, known)
+      }
+
+      edit users = users_by_edge.get_or_insert(edge, no_users)
+      users.faces += 1
+      _ = pieces.union(users.first, done)
     }
   }
 
-  users_by_edge
+  (users_by_edge, pieces.labels(elements.size))
 }
 
 // A side that the face also walks the other way doesn't bound it, and so can't close a gap.

@@ -62,3 +62,25 @@ test "faces aren't twins if only snapping, or dropping a repeated corner, makes 
   expect opened(pyramid("2 0.1 0") + each("v 0 0 4.1\nf 1 2 6", "f 1 2 4 4"))
     == ["0 0 0 to 2 0 0", "4 0 0 to 2 0 0"]
 }
+
+// A sliver just under the pyramid's, which lands on the crack that that leaves.
+const decal = "v 0 0 -0.1\nv 2 0.1 -0.1\nv 4 0 -0.1\nf 6 7 8\nv 0 -4 0\n"
+
+test "a corner, a line or a retraced side doesn't join two pieces" {
+  link = each("f 1 7 8", "l 1 2 8 6", "f 1 2 8 6 8 2")
+  expect opened(pyramid("2 0.1 0") + decal + link) == opened(pyramid("2 0.1 0"))
+}
+
+test "an edge isn't open if a surviving face of another piece has it too" {
+  expect opened(pyramid("2 0.1 0") + decal + "f 6 8 9") == ["0 0 0 to 2 0 0", "4 0 0 to 2 0 0"]
+}
+
+test "faces that collapse still join a piece, whose border can then hide a crack" {
+  expect opened(pyramid("2 0.1 0") + decal + "f 1 2 8 6") == ["0 0 0 to 4 0 0"]
+}
+
+test "a border only moves, however many strips along it collapse" {
+  points = "v 0 0 0\nv 4 0 0\nv 0 0.1 0\nv 4 0.1 0\nv 0 0.2 0\nv 4 0.2 0\nv 0 4 0\nv 4 4 0\n"
+  faces = each("f 1 2 4 3\nf 5 6 8 7\nf 3 4 6 5", "f 5 6 8 7\nf 3 4 6 5\nf 1 2 4 3")
+  expect opened(points + faces).is_empty()
+}

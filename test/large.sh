@@ -66,6 +66,15 @@ awk '/^v/ { points++ } /^f/ { print "f", points + 1 + $4, points + 1 + $3, point
 cat pyramids.obj backs.obj | "$PROGRAM" --grid 1 > trimmed.obj 2> report
 sed -n '/^newly/,$p' report | cmp one_sided -
 
+# Nor does a loose decal under each sliver.
+awk 'BEGIN {
+  for (x = 0; x < 200000; x += 10) {
+    print "v", x, "0 -0.1\nv", x + 2, "0.1 -0.1\nv", x + 4, "0 -0.1\nf -3 -2 -1"
+  }
+}' > decals.obj
+cat pyramids.obj decals.obj | "$PROGRAM" --grid 1 > trimmed.obj 2> report
+sed -n '/^newly/,$p' report | cmp one_sided -
+
 # Twins of 600,000 corners beside a sliver. Nearly every start looks the same for a long way.
 awk 'BEGIN {
   print "v 0 0 0\nv 4 0 0\nv 0 4 0\nv 0 0 4\nv 2 0.1 0\nf 1 5 2"

@@ -44,9 +44,9 @@ spec fn has_first_user(
   edge: Edge,
   users: Users,
 ) -> Bool {
-  users.faces >= 1 and any face in elements {
-    face.line_number == users.first_line_number and is_user(face, redrawn, ids, edge)
-  }
+  users.faces >= 1
+    and users.first < elements.size
+    and is_user(elements[users.first], redrawn, ids, edge)
 }
 
 spec fn is_real(
@@ -57,14 +57,28 @@ spec fn is_real(
   users: Users,
 ) -> Bool {
   if not (0 <= edge.0 < edge.1 < positions.size) { return false }
+  first = model.elements.get(users.first) else return false
   (from, to) = (positions[edge.0], positions[edge.1])
   users.faces == model.elements.count(element => is_edge_of(model, redrawn, element, from, to))
-    and names_its_face(model, redrawn, OpenEdge { from, to, line_number: users.first_line_number })
+    and names_its_face(model, redrawn, OpenEdge { from, to, line_number: first.line_number })
 }
 
 spec fn has_ends(edge: Edge, positions: [Position], a: Position, b: Position) -> Bool {
   positions.get(edge.0) == a and positions.get(edge.1) == b
     or positions.get(edge.0) == b and positions.get(edge.1) == a
+}
+
+// `a` and `b` are corners of the face.
+spec fn edge_between(
+  model: Mesh,
+  ids: [Int],
+  face: Element,
+  a: Position,
+  b: Position,
+) -> (Int, Int) {
+  a_id = id_outline(face, ids).get(model.outline(face).find(a) else 0) else 0
+  b_id = id_outline(face, ids).get(model.outline(face).find(b) else 0) else 0
+  (min(a_id, b_id), max(a_id, b_id))
 }
 
 proof fn edge_ends_are_corners<T: Exact + Equal>(outline: [T], a: T, b: T) {
@@ -149,13 +163,10 @@ proof fn counted_edge_is_real(
     has_first_user(model.elements, redrawn, ids, edge, users)
   claim is_real(model, redrawn, positions, edge, users)
 
-  if model.elements.first_where(
-    face => face.line_number == users.first_line_number and is_user(face, redrawn, ids, edge)
-  ) is some(face) {
-    edge_ends_are_corners(id_outline(face, ids), edge.0, edge.1)
-    user_has_the_edge(model, redrawn, positions, ids, face, edge)
-    same_face_count(model, redrawn, positions, ids, edge)
-  }
+  face = model.elements[users.first]
+  edge_ends_are_corners(id_outline(face, ids), edge.0, edge.1)
+  user_has_the_edge(model, redrawn, positions, ids, face, edge)
+  same_face_count(model, redrawn, positions, ids, edge)
 }
 
 proof fn open_both_ways(model: Mesh, redrawn: LineNumbers, a: Position, b: Position) {
@@ -187,80 +198,329 @@ proof fn open_edge_is_counted(
   if model.elements.first_where(face => is_edge_of(model, redrawn, face, a, b)) is some(face) {
     outline_by_ids(model, positions, ids, face)
     edge_ends_are_corners(model.outline(face), a, b)
-    a_id = id_outline(face, ids)[model.outline(face).find(a) else 0]
-    b_id = id_outline(face, ids)[model.outline(face).find(b) else 0]
-    edge: Edge = (min(a_id, b_id), max(a_id, b_id))
+    edge = edge_between(model, ids, face, a, b)
     open_both_ways(model, redrawn, a, b)
     same_face_count(model, redrawn, positions, ids, edge)
     prove faces_at(users_by_edge, edge) == 1
   }
 }
 
-spec fn snaps_onto(edge: OpenEdge, ends: (Position, Position), step: Step?) -> Bool {
-  grid.is_snapped(edge.from, ends.0, step) and grid.is_snapped(edge.to, ends.1, step)
+spec fn keeps_users_together(
+  elements: [Element],
+  redrawn: LineNumbers,
+  ids: [Int],
+  groups: [Size],
+) -> Bool {
+  opaque
+  groups.size == elements.size and every at, face in elements {
+    every other_at, other in elements {
+      every edge: Edge {
+        if is_user(face, redrawn, ids, edge) and is_user(other, redrawn, ids, edge) {
+          groups[at] == groups[other_at]
+        }
+      }
+    }
+  }
+}
+
+spec fn is_with_first_user(
+  pieces: UnionFind,
+  users_by_edge: Map<Edge, Users>,
+  at: Int,
+  edge: Edge,
+) -> Bool {
+  users_by_edge.get(edge) is some(users)
+    and pieces.smallest_in_set(users.first) == pieces.smallest_in_set(at)
+}
+
+spec fn joins_no_more(
+  elements: [Element],
+  redrawn: LineNumbers,
+  ids: [Int],
+  pieces: UnionFind,
+) -> Bool {
+  every groups: List<Size> {
+    if keeps_users_together(elements, redrawn, ids, groups) {
+      every at in 0..elements.size { groups.get(pieces.smallest_in_set(at)) == groups.get(at) }
+    }
+  }
+}
+
+spec fn are_finest_groups(
+  elements: [Element],
+  redrawn: LineNumbers,
+  ids: [Int],
+  pieces: [Size],
+) -> Bool {
+  keeps_users_together(elements, redrawn, ids, pieces) and every groups: List<Size> {
+    if keeps_users_together(elements, redrawn, ids, groups) {
+      every at, piece in pieces { groups.get(piece) == groups.get(at) }
+    }
+  }
+}
+
+spec fn are_pieces(model: Mesh, redrawn: LineNumbers, pieces: [Size]) -> Bool {
+  pieces.size == model.elements.size and every at, piece in pieces {
+    every other_at, other in pieces {
+      (piece == other) == in_one_piece(model, redrawn, at, other_at)
+    }
+  }
+}
+
+proof fn neighbors_by_ids(
+  model: Mesh,
+  redrawn: LineNumbers,
+  positions: [Position],
+  ids: [Int],
+  face: Element,
+  other: Element,
+) {
+  require model.is_sound(), is_numbering(model, positions, ids)
+  require model.elements.has(face), model.elements.has(other)
+
+  spec share_by_ids = any edge: Edge {
+    is_user(face, redrawn, ids, edge) and is_user(other, redrawn, ids, edge)
+  }
+
+  claim share_an_edge(model, redrawn, face, other) == share_by_ids
+
+  outline_by_ids(model, positions, ids, face)
+  prove every edge: Edge {
+    if is_user(face, redrawn, ids, edge) and is_user(other, redrawn, ids, edge) {
+      share_an_edge(model, redrawn, face, other)
+    }
+  } by {
+    edge_ends_are_corners(id_outline(face, ids), edge.0, edge.1)
+    user_has_the_edge(model, redrawn, positions, ids, face, edge)
+    user_has_the_edge(model, redrawn, positions, ids, other, edge)
+  }
+
+  prove every a: Position {
+    every b: Position {
+      if is_edge_of(model, redrawn, face, a, b) and is_edge_of(model, redrawn, other, a, b) {
+        share_by_ids
+      }
+    }
+  } by {
+    edge_ends_are_corners(model.outline(face), a, b)
+    user_has_the_edge(model, redrawn, positions, ids, face, edge_between(model, ids, face, a, b))
+    user_has_the_edge(model, redrawn, positions, ids, other, edge_between(model, ids, face, a, b))
+  }
+}
+
+proof fn finest_groups_are_pieces(
+  model: Mesh,
+  redrawn: LineNumbers,
+  positions: [Position],
+  ids: [Int],
+  pieces: List<Size>,
+) {
+  require model.is_sound(), is_numbering(model, positions, ids)
+  require are_finest_groups(model.elements, redrawn, ids, pieces)
+  claim are_pieces(model, redrawn, pieces)
+
+  prove every face in model.elements {
+    every other in model.elements {
+      share_an_edge(model, redrawn, face, other) == any edge: Edge {
+        is_user(face, redrawn, ids, edge) and is_user(other, redrawn, ids, edge)
+      }
+    }
+  } by {
+    neighbors_by_ids(model, redrawn, positions, ids, face, other)
+  }
+
+  prove every groups: List<Size> {
+    keeps_neighbors_together(model, redrawn, groups)
+      == keeps_users_together(model.elements, redrawn, ids, groups)
+  }
+
+  prove keeps_neighbors_together(model, redrawn, pieces)
+}
+
+spec fn has_own_lines(elements: [Element]) -> Bool {
+  every later, element in elements {
+    every earlier in 0..later { elements[earlier].line_number < element.line_number }
+  }
+}
+
+proof fn lines_only_rise(elements: [Element]) {
+  require every at in 1..elements.size { elements[at - 1].line_number < elements[at].line_number }
+  claim has_own_lines(elements)
+
+  if elements.size > 1 { lines_only_rise(elements[..elements.size - 1]) }
+}
+
+spec fn piece_on(elements: [Element], pieces: [Size], line_number: Int) -> Size? {
+  pieces.get(try elements.find_where(element => element.line_number == line_number))
+}
+
+spec fn lands(
+  elements: [Element],
+  pieces: [Size],
+  edge: OpenEdge,
+  landing: Landing,
+  step: Step?,
+) -> Bool {
+  opaque
+  piece_on(elements, pieces, edge.line_number) == landing.0
+    and grid.is_snapped(edge.from, landing.1, step)
+    and grid.is_snapped(edge.to, landing.2, step)
 }
 
 spec fn are_snapped_edges(
+  elements: [Element],
+  pieces: [Size],
   edges: [OpenEdge],
-  snapped: Set<(Position, Position)>,
+  snapped: Set<Landing>,
   step: Step?,
 ) -> Bool {
   (every edge in edges {
-    any ends in snapped { snaps_onto(edge, ends, step) }
+    any landing in snapped { lands(elements, pieces, edge, landing, step) }
   })
-    and (every ends in snapped {
-      any edge in edges { snaps_onto(edge, ends, step) }
+    and (every landing in snapped {
+      any edge in edges { lands(elements, pieces, edge, landing, step) }
     })
 }
 
 proof fn snapped_edge_is_in_set(
+  elements: [Element],
+  pieces: [Size],
   edges: [OpenEdge],
-  snapped: Set<(Position, Position)>,
+  snapped: Set<Landing>,
   step: Step?,
-  edge: OpenEdge,
-  a: Position,
-  b: Position,
+  landing: Landing,
 ) {
-  require are_snapped_edges(edges, snapped, step), edges.has(edge)
-  claim if snaps_onto(edge, (a, b), step) { snapped.has((a, b)) }
+  require are_snapped_edges(elements, pieces, edges, snapped, step)
+  claim snapped.has(landing) == any edge in edges { lands(elements, pieces, edge, landing, step) }
 
-  if snaps_onto(edge, (a, b), step) {
-    grid.snaps_to_one_place(edge.from, a, step)
-    grid.snaps_to_one_place(edge.to, b, step)
+  if edges.first_where(edge => lands(elements, pieces, edge, landing, step)) is some(edge) {
+    grid.snaps_to_one_place(edge.from, landing.1, step)
+    grid.snaps_to_one_place(edge.to, landing.2, step)
+    prove any other in snapped { lands(elements, pieces, edge, other, step) }
+    prove every other in snapped {
+      if lands(elements, pieces, edge, other, step) { other == landing }
+    }
+
+    prove snapped.has(landing)
+  }
+}
+
+spec fn are_open_edges(model: Mesh, redrawn: LineNumbers, edges: [OpenEdge]) -> Bool {
+  (every edge in edges {
+    is_open(model, redrawn, edge.from, edge.to) and names_its_face(model, redrawn, edge)
+  })
+    and every from: Position {
+      every to: Position {
+        if is_open(model, redrawn, from, to) {
+          any edge in edges { edge.joins(from, to) }
+        }
+      }
+    }
+}
+
+proof fn one_face_has_it(model: Mesh, redrawn: LineNumbers, a: Position, b: Position, at: Int) {
+  require 0 <= at < model.elements.size
+  require is_open(model, redrawn, a, b), is_edge_of(model, redrawn, model.elements[at], a, b)
+  claim every other_at, other in model.elements {
+    is_edge_of(model, redrawn, other, a, b) == (other_at == at)
+  } by {
+    count_join(
+      model.elements[..max(at, other_at)],
+      model.elements[max(at, other_at)..],
+      face => is_edge_of(model, redrawn, face, a, b),
+    )
+  }
+
+  claim every other in model.elements {
+    is_edge_of(model, redrawn, other, b, a) == is_edge_of(model, redrawn, other, a, b)
+  }
+}
+
+proof fn listed_with_its_line(
+  model: Mesh,
+  redrawn: LineNumbers,
+  edges: [OpenEdge],
+  open: OpenEdge,
+) {
+  require are_open_edges(model, redrawn, edges)
+  require is_open(model, redrawn, open.from, open.to), names_its_face(model, redrawn, open)
+  claim any edge in edges {
+    edge.joins(open.from, open.to) and edge.line_number == open.line_number
+  }
+
+  if model.elements.find_where(face => is_edge_of(model, redrawn, face, open.from, open.to))
+      is some(at) {
+    one_face_has_it(model, redrawn, open.from, open.to, at)
+  }
+}
+
+proof fn borders_its_own_piece(
+  model: Mesh,
+  redrawn: LineNumbers,
+  pieces: [Size],
+  line_number: Int,
+  edge: OpenEdge,
+) {
+  require has_own_lines(model.elements), are_pieces(model, redrawn, pieces)
+  require is_open(model, redrawn, edge.from, edge.to), names_its_face(model, redrawn, edge)
+
+  spec is_same_piece = piece_on(model.elements, pieces, edge.line_number)
+    == piece_on(model.elements, pieces, line_number)
+  claim is_border(model, redrawn, line_number, edge.from, edge.to) == is_same_piece
+  claim is_border(model, redrawn, line_number, edge.to, edge.from) == is_same_piece
+
+  open_both_ways(model, redrawn, edge.from, edge.to)
+  prove every at, face in model.elements {
+    piece_on(model.elements, pieces, face.line_number) == pieces[at]
+  }
+
+  if model.elements.find_where(face => face.line_number == edge.line_number) is some(at) {
+    one_face_has_it(model, redrawn, edge.from, edge.to, at)
   }
 }
 
 proof fn new_unless_in_set(
   model: Mesh,
   redrawn: LineNumbers,
+  pieces: [Size],
   step: Step?,
   edges: [OpenEdge],
-  snapped: Set<(Position, Position)>,
-  a: Position,
-  b: Position,
+  snapped: Set<Landing>,
+  open: OpenEdge,
 ) {
-  require are_snapped_edges(edges, snapped, step)
-  require every edge in edges { is_open(model, redrawn, edge.from, edge.to) }
-  require every from: Position {
-    every to: Position {
-      if is_open(model, redrawn, from, to) {
-        any edge in edges { edge.joins(from, to) }
-      }
+  require has_own_lines(model.elements), are_pieces(model, redrawn, pieces)
+  require are_open_edges(model, redrawn, edges)
+  require are_snapped_edges(model.elements, pieces, edges, snapped, step)
+  claim if piece_on(model.elements, pieces, open.line_number) is some(piece) {
+    is_new(model, redrawn, step, open)
+      == (not snapped.has((piece, open.from, open.to))
+        and not snapped.has((piece, open.to, open.from)))
+  }
+
+  if piece_on(model.elements, pieces, open.line_number) is some(piece) {
+    snapped_edge_is_in_set(
+      model.elements,
+      pieces,
+      edges,
+      snapped,
+      step,
+      (piece, open.from, open.to),
+    )
+    snapped_edge_is_in_set(
+      model.elements,
+      pieces,
+      edges,
+      snapped,
+      step,
+      (piece, open.to, open.from),
+    )
+    prove every edge in edges {
+      is_same_piece = piece_on(model.elements, pieces, edge.line_number) == piece
+      is_border(model, redrawn, open.line_number, edge.from, edge.to) == is_same_piece
+        and is_border(model, redrawn, open.line_number, edge.to, edge.from) == is_same_piece
+    } by {
+      borders_its_own_piece(model, redrawn, pieces, open.line_number, edge)
     }
-  }
-
-  claim is_new(model, redrawn, step, a, b) == (not snapped.has((a, b)) and not snapped.has((b, a)))
-
-  prove every edge in edges { is_open(model, redrawn, edge.to, edge.from) } by {
-    open_both_ways(model, redrawn, edge.from, edge.to)
-  }
-
-  prove every edge in edges {
-    (if snaps_onto(edge, (a, b), step) { snapped.has((a, b)) })
-      and (if snaps_onto(edge, (b, a), step) { snapped.has((b, a)) })
-  } by {
-    snapped_edge_is_in_set(edges, snapped, step, edge, a, b)
-    snapped_edge_is_in_set(edges, snapped, step, edge, b, a)
   }
 }
 
