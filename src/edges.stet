@@ -220,12 +220,14 @@ fn piece_of(elements: [Element], pieces: [Size], line_number: Int) -> Size {
   pieces[index]
 }
 
+// Returns the faces that have a twin further up.
 fn redrawn_faces(model: Mesh, numbering: Numbering) -> LineNumbers {
   proved require model.is_sound() and is_numbering(model, numbering.positions, numbering.ids)
   claim every line_number: Int { result.has(line_number) == is_redrawn(model, line_number) }
 
   var outlines = Set<List<Int>>(), redrawn = Set<Int>()
   for done, face in model.elements {
+    // `outlines` has the least rotation of each face so far, in the direction that it's drawn.
     invariant are_outlines_of(model.elements[..done], numbering.ids, outlines)
     invariant every line_number: Int {
       redrawn.has(line_number) == any at in 0..done {
@@ -235,7 +237,6 @@ fn redrawn_faces(model: Mesh, numbering: Numbering) -> LineNumbers {
 
     if face.shape != :face { continue }
     outline = face.corners.map(corner => numbering.ids[corner.point])
-    prove outline == id_outline(face, numbering.ids)
     (forward, backward) = (rotation.least(outline), rotation.least(outline.reversed()))
     proof twin_was_seen(model, numbering, done, outlines, forward, backward)
     if outlines.has(forward) or outlines.has(backward) { redrawn.add(face.line_number) }
@@ -339,13 +340,6 @@ fn count_users(
     }
 
     invariant joins_no_more(elements, redrawn, position_ids, pieces)
-    invariant every at in 0..done {
-      every edge: Edge {
-        if is_user(elements[at], redrawn, position_ids, edge) {
-          is_with_first_user(pieces, users_by_edge, at, edge)
-        }
-      }
-    }
 
     if element.shape != :face or redrawn.has(element.line_number) { continue }
     no_users = Users { faces: 0, first: done }

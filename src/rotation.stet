@@ -36,6 +36,8 @@ pub fn least(outline: [Int]) -> List<Int> {
     invariant 0 <= best < rival and 0 <= matched <= outline.size
     invariant every at in 0..matched { twice[best + at] == twice[rival + at] }
     invariant matched == 0 or rival < outline.size
+
+    // Every start before `rival` has lost, except `best`.
     invariant goal == best or goal >= rival
 
     // When a start loses, so do the `matched` starts after it, each to one after the winner.
@@ -54,8 +56,6 @@ pub fn least(outline: [Int]) -> List<Int> {
   }
 
   proof repeats_are_not_first(outline, best, rival, goal)
-  prove best == goal
-  prove twice[best..best + outline.size] == rotated(outline, best)
   copy twice[best..best + outline.size]
 }
 
@@ -65,9 +65,7 @@ pub proof fn same_least(a: [Int], least_of_a: [Int], b: [Int], least_of_b: [Int]
 
   if least_of_a == least_of_b {
     rotates_back(b, least_of_b)
-    rotates_further(a, least_of_a, b)
   } else if is_rotation(a, b) {
-    rotates_back(a, b)
     rotates_further(a, b, least_of_b)
     rotates_further(b, a, least_of_a)
     one_precedes(least_of_a, least_of_b, 0)

@@ -1,4 +1,4 @@
-// The code in edges.stet counts edges by the ids of their ends. This ties those to positions.
+// The code in edges.stet finds edges, pieces and twins by ids. This ties those to positions.
 part of edges
 
 spec fn is_numbering(model: Mesh, positions: [Position], ids: [Int]) -> Bool {
@@ -164,7 +164,6 @@ proof fn counted_edge_is_real(
   claim is_real(model, redrawn, positions, edge, users)
 
   face = model.elements[users.first]
-  edge_ends_are_corners(id_outline(face, ids), edge.0, edge.1)
   user_has_the_edge(model, redrawn, positions, ids, face, edge)
   same_face_count(model, redrawn, positions, ids, edge)
 }
@@ -233,6 +232,7 @@ spec fn is_with_first_user(
     and pieces.smallest_in_set(users.first) == pieces.smallest_in_set(at)
 }
 
+// Faces have been joined only if shared edges force them together.
 spec fn joins_no_more(
   elements: [Element],
   redrawn: LineNumbers,
@@ -333,8 +333,6 @@ proof fn finest_groups_are_pieces(
     keeps_neighbors_together(model, redrawn, groups)
       == keeps_users_together(model.elements, redrawn, ids, groups)
   }
-
-  prove keeps_neighbors_together(model, redrawn, pieces)
 }
 
 spec fn has_own_lines(elements: [Element]) -> Bool {
@@ -397,11 +395,6 @@ proof fn snapped_edge_is_in_set(
     grid.snaps_to_one_place(edge.from, landing.1, step)
     grid.snaps_to_one_place(edge.to, landing.2, step)
     prove any other in snapped { lands(elements, pieces, edge, other, step) }
-    prove every other in snapped {
-      if lands(elements, pieces, edge, other, step) { other == landing }
-    }
-
-    prove snapped.has(landing)
   }
 }
 
@@ -423,12 +416,6 @@ proof fn one_face_has_it(model: Mesh, redrawn: LineNumbers, a: Position, b: Posi
   require is_open(model, redrawn, a, b), is_edge_of(model, redrawn, model.elements[at], a, b)
   claim every other_at, other in model.elements {
     is_edge_of(model, redrawn, other, a, b) == (other_at == at)
-  } by {
-    count_join(
-      model.elements[..max(at, other_at)],
-      model.elements[max(at, other_at)..],
-      face => is_edge_of(model, redrawn, face, a, b),
-    )
   }
 
   claim every other in model.elements {
@@ -468,11 +455,6 @@ proof fn borders_its_own_piece(
     == piece_on(model.elements, pieces, line_number)
   claim is_border(model, redrawn, line_number, edge.from, edge.to) == is_same_piece
   claim is_border(model, redrawn, line_number, edge.to, edge.from) == is_same_piece
-
-  open_both_ways(model, redrawn, edge.from, edge.to)
-  prove every at, face in model.elements {
-    piece_on(model.elements, pieces, face.line_number) == pieces[at]
-  }
 
   if model.elements.find_where(face => face.line_number == edge.line_number) is some(at) {
     one_face_has_it(model, redrawn, edge.from, edge.to, at)
@@ -551,12 +533,6 @@ proof fn same_rotations(
   require positions.all_distinct(position => position)
   require stands_for(a_ids, a, positions), stands_for(b_ids, b, positions)
   claim is_rotation(a_ids, b_ids) == is_rotation(a, b)
-
-  prove every start in 0..=a.size {
-    (rotation.rotated(a_ids, start) == b_ids) == (rotation.rotated(a, start) == b)
-  } by {
-    prove stands_for(rotation.rotated(a_ids, start), rotation.rotated(a, start), positions)
-  }
 }
 
 proof fn twins_by_ids(model: Mesh, positions: [Position], ids: [Int], a: Element, b: Element) {
@@ -565,8 +541,6 @@ proof fn twins_by_ids(model: Mesh, positions: [Position], ids: [Int], a: Element
   claim go_round_alike(id_outline(a, ids), id_outline(b, ids))
     == go_round_alike(model.outline(a), model.outline(b))
 
-  outline_by_ids(model, positions, ids, a)
-  outline_by_ids(model, positions, ids, b)
   (a_ids, b_ids) = (id_outline(a, ids), id_outline(b, ids))
   same_rotations(positions, a_ids, model.outline(a), b_ids, model.outline(b))
   same_rotations(positions, a_ids, model.outline(a), b_ids.reversed(), model.outline(b).reversed())

@@ -18,8 +18,6 @@ proof fn rotates_back(a: [Int], b: [Int]) {
 
   prove every start in 0..=a.size {
     if rotated(a, start) == b { rotated(b, a.size - start) == a and is_rotation(b, a) }
-  } by {
-    rotations_add(a, start, a.size - start)
   }
 }
 
@@ -44,11 +42,6 @@ proof fn one_precedes(a: [Int], b: [Int], matched: Int) {
   if matched < a.size and a[matched] == b[matched] { one_precedes(a, b, matched + 1) }
 }
 
-proof fn precedes_in_turn(a: [Int], b: [Int], c: [Int]) {
-  claim if precedes(a, b) and precedes(b, c) { precedes(a, c) }
-  claim not precedes(a, a)
-}
-
 // Of the starts up to `last`, none gives a lower rotation than `start`, and no earlier one the
 // same.
 spec fn is_least_start(outline: [Int], start: Int, last: Int) -> Bool {
@@ -71,15 +64,7 @@ proof fn finds_least_start(outline: [Int], last: Int) {
 
   newest = rotated(outline, last)
   if last > 0 { finds_least_start(outline, last - 1) }
-  best = rotated(outline, least_start(outline, last - 1))
   prove not precedes(newest, newest)
-  prove every other in 0..last {
-    if precedes(rotated(outline, other), newest) and precedes(newest, best) {
-      precedes(rotated(outline, other), best)
-    }
-  } by {
-    precedes_in_turn(rotated(outline, other), newest, best)
-  }
 }
 
 proof fn losers_are_not_least(outline: [Int], winner: Int, loser: Int, matched: Int, goal: Int) {
@@ -99,10 +84,6 @@ proof fn losers_are_not_least(outline: [Int], winner: Int, loser: Int, matched: 
     prove every at in 0..=matched - skipped {
       lower[at] == twice[winner + (skipped + at)] and higher[at] == twice[loser + (skipped + at)]
     }
-
-    prove every at in 0..matched - skipped { lower[at] == higher[at] }
-    prove lower[matched - skipped] < higher[matched - skipped]
-    prove precedes(lower, higher)
   }
 }
 
@@ -111,8 +92,5 @@ proof fn repeats_are_not_first(outline: [Int], first: Int, second: Int, goal: In
   require 0 <= first < second, is_least_start(outline, goal, outline.size)
   claim goal < second or rotated(outline, first) != rotated(outline, second)
 
-  if goal >= second {
-    rotations_add(outline, first, goal - second)
-    rotations_add(outline, second, goal - second)
-  }
+  if goal >= second { rotations_add(outline, first, goal - second) }
 }
