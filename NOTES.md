@@ -1,8 +1,8 @@
 # Notes
 
 ## Open questions about the spec
-- **Is `f 1 2 3 3` a twin of `f 1 2 3`?** Taken as no, since twins are matched corner for corner.
-  So the two close each other's edges, and can hide a crack.
+- **Which corners break a tie in the order of records?** "Those tied corners" is taken as just the
+  ones that have the record's lowest index in frame 1, and not all of the record's corners.
 
 ## Rules that must always hold
 1. Every index in my trimmed model names a record that's in it.
@@ -10,21 +10,24 @@
 3. Welding never changes the texture coordinates or the normal of any corner.
 4. I lose only the faces that collapsed, and the rest keep their material and vertex order.
 5. Every point lands on the grid, and moves at most half a step along each axis.
-6. No duplicate or unused record is left.
+6. No record is left that's unused, or that equals another in every frame.
 7. The report never understates how far a point moved, and lists just the newly opened edges, each
    once.
 8. Drawing any of my faces again, further down and either way round, never changes which edges the
    report lists.
 9. If a piece of my model had no open edge, the report lists every open edge that its faces have
    after trimming.
+10. All my trimmed frames have the same number of each record, and identical `f`, `l` and `p`
+    statements, so any two can be blended.
+11. Each frame shows just what it would if trimmed alone, apart from collapsed faces and lines, and
+    repeated corners, that another frame needs.
 
 ## Other rules
 - The grid passes through the origin. A tie goes away from 0, so mirrored halves stay mirrored.
 - Only positions are snapped. Texture coordinates, normals, colors and weights keep every digit.
 - Points with different colors or weights don't weld, but count as one place for collapsed faces
   and open edges. So do duplicate points in the input.
-- Records keep their relative order. Each file is trimmed alone, so two frames of one animation may
-  end up with different points and faces.
+- Records keep their relative order.
 - A face has collapsed if its corners lie on one straight line, or its outline only retraces itself.
   So a flattened sliver goes even if it still has three different corners. One that was flat already
   goes too, so edges can open even with no grid.
@@ -49,12 +52,39 @@
   every point that the input draws with, even in a face that collapses.
 - A side that its own face also walks backward isn't an edge of that face.
 - Faces of the input are twins if they go round the same positions in the same order or the reverse,
-  starting at any corner. Only positions count, by value. Snapping never makes twins.
+  starting at any corner. Only positions count, by value. Snapping never makes twins, and
+  `f 1 2 3 3` isn't a twin of `f 1 2 3`.
 - An edge is open if just one face has it. Any number of twins count as one face, both before and
-  after trimming, and the report gives the input line of the first.
+  after trimming, and the report gives the input line of the first that's kept.
 - A piece is a set of the input's faces that are joined by shared edges, directly or through other
   faces, even ones that later collapse. Touching at a corner doesn't join them.
 - An open edge of the output is newly opened unless an open edge of its own face's piece was snapped
   onto it. So a border that only moves isn't reported, even where the strip along it collapses.
 - `--out` can't be the input file, whether that's named or given with `<`. A pipe's source isn't
   known, so it isn't protected. The output is replaced whole or not at all.
+
+## Rules for frames
+- Several FILEs are an animation's frames, numbered from 1. One model is an animation of one frame.
+- Frames must have the same `f`, `l` and `p` statements in the same order, with the same point
+  number at each corner. A corner has texture coordinates in all frames or none, and likewise a
+  normal. Those indexes, the numbers of records and all other statements may differ.
+- Frames are read in order, and the first that's unreadable, wrong or unlike frame 1 is the one
+  that's named. The message has the line of its first differing statement, or both counts of
+  statements if either of the two just ends sooner. With one FILE, a mistake doesn't name the file.
+- A face or line goes only if it has collapsed in every frame. A corner is dropped only if it equals
+  the next in every frame.
+- Two corners share a record just when their values are equal in every frame, so one input record
+  may become several.
+- Each kind of record is ordered by the lowest index that its surviving corners had in frame 1. Ties
+  go by those tied corners' lowest index in frame 2, and so on.
+- Several FILEs need exactly one of `--out-dir` and `--frame`. Either also works with one FILE.
+- These exit with 2: both options, an N that's no frame, standard input among several FILEs, an
+  output that is any input, and `--out-dir` with `--out`, standard input or two frames of one file
+  name. `/dev/stdin` and `/dev/fd/0` count as standard input, as `-` does.
+- Nothing is written on exit 1 or 2, and DIR isn't made.
+- `--out-dir` stops at the first file that it can't write, and gives no report. The frames before it
+  are new, and the rest are as they were.
+- With several FILEs, every frame is reported, whichever are written. Twins and pieces are found in
+  each frame's own input.
+- A face that's kept still has its edges in a frame where it's flat. As ever, a side that it also
+  walks backward isn't one, so a triangle with two corners in one place has none.
