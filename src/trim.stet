@@ -7,7 +7,7 @@ import ./weld { has_no_duplicate, has_no_unused_record, weld }
 pub fn trim(original: Mesh, step: Step?) -> Mesh {
   proved require original.is_sound()
   claim result.is_sound()
-  claim has_no_duplicate(result) and has_no_unused_record(result)
+  claim has_no_duplicate([result]) and has_no_unused_record(result)
 
   // It draws what can still be seen once the points are snapped, and nothing else.
   spec snapped = grid.snap_points(original, step)
@@ -24,5 +24,5 @@ pub fn trim(original: Mesh, step: Step?) -> Mesh {
     any source in original.points { grid.is_snapped(source.position, point.position, step) }
   }
 
-  weld(collapse.remove_collapsed(grid.snap_points(original, step)))
+  weld([collapse.remove_collapsed(grid.snap_points(original, step))])[0]
 }

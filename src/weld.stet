@@ -1,85 +1,94 @@
-// Merges equal records, drops unused ones, and corrects the indexes. Points, texture coordinates
-// and normals are each renumbered separately.
+// Merges records that are equal in every frame, drops unused ones, and corrects the indexes.
+// Points, texture coordinates and normals are each renumbered separately.
+import ./animation
+import ./compact { Column, compact }
 import ./mesh { Corner, Element, Mesh }
 
-pub fn weld(model: Mesh) -> Mesh {
-  proved require model.is_sound()
-  claim result.is_sound()
-
-  // Only the indexes change, and each leads to the same values as before.
-  claim result.directives == model.directives and result.elements.size == model.elements.size
-  claim every at, element in model.elements {
-    result.elements[at] == Element { ..element, corners: result.elements[at].corners }
-      and result.vertices(result.elements[at]) == model.vertices(element)
-  }
-
-  claim every point in result.points { model.points.has(point) }
+pub fn weld(frames: [Mesh]) -> List<Mesh> {
+  proved require animation.is_valid(frames)
+  claim result.size == frames.size and animation.is_valid(result)
+  claim every at, frame in frames { is_renumbering(frame, result[at]) }
+  claim can_blend(result)
   claim has_no_duplicate(result)
-  claim has_no_unused_record(result)
+  claim every frame in result { has_no_unused_record(frame) }
 
-  corners = model.elements.flat_map(element => element.corners)
-  points = compact(model.points, corners.map(corner => corner.point))
-  textures = compact(model.textures, corners.filter_map(corner => corner.texture))
-  normals = compact(model.normals, corners.filter_map(corner => corner.normal))
+  Layout { slots, starts } = lay_out(frames[0].elements)
+  points = compact(frames.map(frame => Column {
+    records: frame.points,
+    indexes: slots.map(slot => some(slot.corner_in(frame).point)),
+  }))
 
-  elements = model.elements.map(element => Element {
-    ..element,
-    corners: element.corners.map(corner => Corner {
-      point: points.new_index(corner.point),
-      texture: corner.texture.map(index => textures.new_index(index)),
-      normal: corner.normal.map(index => normals.new_index(index)),
-    }),
+  textures = compact(frames.map(frame => Column {
+    records: frame.textures,
+    indexes: slots.map(slot => slot.corner_in(frame).texture),
+  }))
+
+  normals = compact(frames.map(frame => Column {
+    records: frame.normals,
+    indexes: slots.map(slot => slot.corner_in(frame).normal),
+  }))
+
+  corners = List.filled_by(slots.size, at => Corner {
+    point: points.new_indexes[at] else panic("every corner has a point"),
+    texture: textures.new_indexes[at],
+    normal: normals.new_indexes[at],
   })
 
-  prove every at, element in model.elements {
-    every index, corner in element.corners {
-      new = elements[at].corners[index]
-      new.point == points.new_indexes[corner.point]
-        and (if corner.texture is some(from) { new.texture == textures.new_indexes[from] })
-        and (if corner.normal is some(from) { new.normal == normals.new_indexes[from] })
+  List.filled_by(frames.size, at => Mesh {
+    points: points.records[at],
+    textures: textures.records[at],
+    normals: normals.records[at],
+    directives: frames[at].directives,
+    elements: with_corners(frames[at].elements, starts, corners),
+  })
+}
+
+// Only the indexes change, and each leads to the same values as before.
+pub spec fn is_renumbering(before: Mesh, after: Mesh) -> Bool {
+  after.directives == before.directives
+    and after.elements.size == before.elements.size
+    and (every at, element in before.elements {
+      after.elements[at] == Element { ..element, corners: after.elements[at].corners }
+        and after.vertices(after.elements[at]) == before.vertices(element)
+    })
+    and every point in after.points { before.points.has(point) }
+}
+
+// Any two frames have as many records of each kind, and the same indexes in the same statements.
+pub spec fn can_blend(frames: [Mesh]) -> Bool {
+  every a in frames {
+    every b in frames {
+      a.points.size == b.points.size
+        and a.textures.size == b.textures.size
+        and a.normals.size == b.normals.size
+        and a.elements.size == b.elements.size
+        and every at, element in a.elements {
+          element.shape == b.elements[at].shape and element.corners == b.elements[at].corners
+        }
     }
   }
+}
 
-  prove every corner in corners {
-    points.new_indexes[corner.point] is some(to) and names_point(elements, to)
-  }
-
-  prove every corner in corners {
-    if corner.texture is some(from) {
-      textures.new_indexes[from] is some(to) and names_texture(elements, to)
+// Any two records of one kind differ in some frame.
+pub spec fn has_no_duplicate(frames: [Mesh]) -> Bool {
+  every model in frames {
+    every later: Int {
+      every earlier in 0..later {
+        (later >= model.points.size or any frame in frames { points_differ(frame, earlier, later) })
+          and (later >= model.textures.size
+            or any frame in frames { frame.textures.get(earlier) != frame.textures.get(later) })
+          and (later >= model.normals.size
+            or any frame in frames { frame.normals.get(earlier) != frame.normals.get(later) })
+      }
     }
-  }
-
-  prove every corner in corners {
-    if corner.normal is some(from) {
-      normals.new_indexes[from] is some(to) and names_normal(elements, to)
-    }
-  }
-
-  prove every a in points.records {
-    every b in points.records {
-      (a.position == b.position) == a.position.coincides_with(b.position)
-    }
-  } by {
-    a.position.equals_by_value(b.position)
-  }
-
-  Mesh {
-    points: points.records,
-    textures: textures.records,
-    normals: normals.records,
-    directives: model.directives,
-    elements,
   }
 }
 
 // Positions are compared by value, so this doesn't depend on how a number is stored.
-pub spec fn has_no_duplicate(model: Mesh) -> Bool {
-  is_distinct(model.textures) and is_distinct(model.normals) and every at, later in model.points {
-    every earlier in model.points[..at] {
-      not earlier.position.coincides_with(later.position) or earlier.extras != later.extras
-    }
-  }
+spec fn points_differ(model: Mesh, first: Int, second: Int) -> Bool {
+  a = model.points.get(first) else return false
+  b = model.points.get(second) else return false
+  not a.position.coincides_with(b.position) or a.extras != b.extras
 }
 
 pub spec fn has_no_unused_record(model: Mesh) -> Bool {
@@ -106,65 +115,27 @@ spec fn names_normal(elements: [Element], at: Int) -> Bool {
   }
 }
 
-spec fn is_same_record<T: Exact + Equal>(before: [T], from: Size?, after: [T], to: Size?) -> Bool {
-  old_index = from else return to is none
-  new_index = to else return false
-  old_index < before.size and new_index < after.size and after[new_index] == before[old_index]
+// Where a corner is, which is the same in every frame.
+data Slot { element: Size, corner: Size }
+
+fn Slot.corner_in(self, frame: Mesh) -> Corner { frame.elements[@element].corners[@corner] }
+
+// All the corners in one list, and where each element's begin in it.
+data Layout { slots: List<Slot>, starts: List<Size> }
+
+fn lay_out(elements: [Element]) -> Layout {
+  var slots = List<Slot>(), starts = List<Size>()
+  for at, element in elements {
+    starts.push(slots.size)
+    for corner in 0..element.corners.size { slots.push(Slot { element: at, corner }) }
+  }
+
+  Layout { slots, starts }
 }
 
-spec fn is_distinct<T: Exact + Equal>(records: [T]) -> Bool {
-  every later in 0..records.size {
-    every earlier in 0..later { records[earlier] != records[later] }
-  }
-}
-
-// `new_indexes` has an item for each of the old records, which is none if it wasn't used.
-type Compacted<T> { records: List<T>, new_indexes: List<Size?> }
-
-fn Compacted.new_index(self, old_index: Size) -> Size {
-  @new_indexes[old_index] else panic("a record that's used is kept")
-}
-
-// Keeps one of each record that's used, in their original order.
-fn compact<T: Key + Copy>(records: [T], used: [Size]) -> Compacted<T> {
-  claim is_distinct(result.records)
-  claim every at in 0..result.records.size {
-    any from in used { result.new_indexes[from] == at }
-  }
-
-  claim result.new_indexes.size == records.size and every from in used { from < records.size }
-  claim every from, to in result.new_indexes {
-    to is none or is_same_record(records, from, result.records, to)
-  }
-
-  var is_used = List.filled(records.size, false)
-  for done, index in used {
-    invariant every from in used[..done] { from < records.size }
-    invariant every from, is_marked in is_used {
-      if is_marked { used.has(from) }
-    }
-
-    is_used[index] = true
-  }
-
-  var kept = Set<T>(), new_indexes = List<Size?>()
-  for index, record in records {
-    invariant new_indexes.size == index
-    invariant every at in 0..kept.size {
-      any from in used { from < index and new_indexes[from] == at }
-    }
-
-    invariant every from, to in new_indexes {
-      if to is some(at) { at < kept.size and kept.key_at(at) == records[from] }
-    }
-
-    if is_used[index] {
-      kept.add(record)
-      new_indexes.push(kept.position(record) else panic("it was just added"))
-    } else {
-      new_indexes.push(none)
-    }
-  }
-
-  Compacted { records: kept.into_list(), new_indexes }
+fn with_corners(elements: [Element], starts: [Size], corners: [Corner]) -> List<Element> {
+  List.filled_by(elements.size, at => Element {
+    ..elements[at],
+    corners: copy corners[starts[at]..starts[at] + elements[at].corners.size],
+  })
 }
