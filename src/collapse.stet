@@ -1,8 +1,10 @@
-// Removes the elements that have nothing left to draw, and the corners that only repeat another.
+// Removes the elements that have nothing left to draw in any frame, and the corners that only
+// repeat another in all of them.
 part proofs/collapse
 
+import ./animation
 import ./geometry { Direction }
-import ./mesh { Corner, Element, Mesh, Position, Shape, Vertex, following, sides }
+import ./mesh { Element, Mesh, Position, Shape, Vertex, following, sides }
 
 // The spec functions here share no code with the functions that they judge.
 spec fn has_collapsed(shape: Shape, outline: [Position]) -> Bool {
@@ -36,34 +38,51 @@ spec fn is_repeated(shape: Shape, vertices: [Vertex], at: Int) -> Bool {
     and vertices[at] == vertices[following(at, vertices.size)]
 }
 
-spec fn without_repeats(shape: Shape, vertices: [Vertex]) -> [Vertex] {
+// Some frame can see the element at that index.
+spec fn is_visible(frames: [Mesh], at: Int) -> Bool {
+  any frame in frames {
+    frame.elements.get(at) is some(element)
+      and not has_collapsed(element.shape, frame.outline(element))
+  }
+}
+
+// In some frame, that corner of the element differs from the next.
+spec fn is_needed(frames: [Mesh], at: Int, corner: Int) -> Bool {
+  any frame in frames {
+    frame.elements.get(at) is some(element)
+      and not is_repeated(element.shape, frame.vertices(element), corner)
+  }
+}
+
+spec fn without_repeats(frames: [Mesh], at: Int, vertices: [Vertex]) -> [Vertex] {
   range_list(0, vertices.size)
-    .filter(at => not is_repeated(shape, vertices, at))
-    .map(at => vertices[at])
+    .filter(corner => is_needed(frames, at, corner))
+    .map(corner => vertices[corner])
 }
 
-pub spec fn visible_elements(model: Mesh) -> [Element] {
-  model.elements.filter(element => not has_collapsed(element.shape, model.outline(element)))
+spec fn visible_indexes(frames: [Mesh], frame: Mesh) -> [Int] {
+  range_list(0, frame.elements.size).filter(at => is_visible(frames, at))
 }
 
-// Just the collapsed elements and the repeated corners are gone. The rest are in their old order,
-// under the same directives, and with the same values, however the records are numbered.
-pub spec fn draws_what_is_visible(before: Mesh, after: Mesh) -> Bool {
-  visible = visible_elements(before)
+// `before` is one of the frames. Just the elements that have collapsed in all of those are gone,
+// with the corners that repeat in all. The rest are in their old order, under the same directives,
+// and with the same values, however the records are numbered.
+pub spec fn draws_what_is_visible(frames: [Mesh], before: Mesh, after: Mesh) -> Bool {
+  visible = visible_indexes(frames, before)
   after.directives == before.directives
     and after.elements.size == visible.size
-    and every at, element in visible {
-      after.elements[at] == Element { ..element, corners: after.elements[at].corners }
-        and after.vertices(after.elements[at])
-          == without_repeats(element.shape, before.vertices(element))
+    and every to, from in visible {
+      after.elements[to] == Element { ..before.elements[from], corners: after.elements[to].corners }
+        and after.vertices(after.elements[to])
+          == without_repeats(frames, from, before.vertices(before.elements[from]))
     }
 }
 
 // Dropping repeated corners mustn't lose any of a survivor's values.
-pub spec fn keeps_every_vertex(before: Mesh, after: Mesh) -> Bool {
-  every at, element in visible_elements(before) {
-    at < after.elements.size and every vertex in before.vertices(element) {
-      after.vertices(after.elements[at]).has(vertex)
+pub spec fn keeps_every_vertex(frames: [Mesh], before: Mesh, after: Mesh) -> Bool {
+  every to, from in visible_indexes(frames, before) {
+    to < after.elements.size and every vertex in before.vertices(before.elements[from]) {
+      after.vertices(after.elements[to]).has(vertex)
     }
   }
 }
@@ -78,18 +97,56 @@ pub spec fn is_drawable(model: Mesh, element: Element) -> Bool {
   }
 }
 
-pub fn remove_collapsed(take model: Mesh) -> Mesh {
-  claim if (old model).is_sound() { result.is_sound() }
-  claim draws_what_is_visible(old model, result)
+// Whatever the other frames do, this one still draws all that it can see.
+pub spec fn loses_nothing_visible(before: Mesh, after: Mesh) -> Bool {
+  every element in before.elements {
+    has_collapsed(element.shape, before.outline(element)) or any survivor in after.elements {
+      survivor == Element { ..element, corners: survivor.corners }
+        and is_drawable(after, survivor)
+        and every vertex in before.vertices(element) { after.vertices(survivor).has(vertex) }
+    }
+  }
+}
+
+pub spec fn are_drawable_in_some_frame(frames: [Mesh]) -> Bool {
+  every model in frames {
+    every at in 0..model.elements.size {
+      any frame in frames {
+        frame.elements.get(at) is some(element) and is_drawable(frame, element)
+      }
+    }
+  }
+}
+
+pub fn remove_collapsed(take frames: List<Mesh>) -> List<Mesh> {
+  proved require animation.is_valid(frames)
+  claim result.size == (old frames).size and animation.is_valid(result)
+  claim every at, frame in old frames { draws_what_is_visible(old frames, frame, result[at]) }
 
   // The records and directives are left alone.
-  claim result == Mesh { ..old model, elements: result.elements }
+  claim every at, frame in old frames {
+    result[at] == Mesh { ..frame, elements: result[at].elements }
+  }
 
-  survivors = model.elements.filter(element => not is_collapsed(model, element))
-  elements =
-    survivors.map(element => Element { ..element, corners: needed_corners(model, element) })
-  Mesh { ..model, elements }
+  survivors = indexes_below(frames[0].elements.size)
+    .filter(at => frames.any(frame => not is_collapsed(frame, frame.elements[at])))
+    .map(at => Survivor { at, corners: needed_corners(frames, at) })
+  for edit frame in frames {
+    frame.elements = survivors.map(survivor => survivor.among(frame.elements))
+  }
+
+  frames
 }
+
+// The index of an element, and those of the corners that it keeps.
+data Survivor { at: Size, corners: List<Size> }
+
+fn Survivor.among(self, elements: [Element]) -> Element {
+  element = elements[@at]
+  Element { ..element, corners: @corners.map(index => element.corners[index]) }
+}
+
+fn indexes_below(count: Size) -> List<Size> { List.filled_by(count, index => index) }
 
 fn is_collapsed(model: Mesh, element: Element) -> Bool {
   claim result == has_collapsed(element.shape, model.outline(element))
@@ -137,24 +194,9 @@ fn has_repeat(outline: [Position]) -> Bool {
   Set.of(outline).size < outline.size
 }
 
-fn needed_corners(model: Mesh, element: Element) -> List<Corner> {
-  claim every corner in result { element.corners.has(corner) }
-
-  claim result.map(corner => model.vertex(corner))
-    == without_repeats(element.shape, model.vertices(element))
-
-  var needed = List<Corner>()
-  spec vertices = model.vertices(element)
-  for index, corner in element.corners {
-    invariant needed.map(kept => model.vertex(kept))
-      == range_list(0, index)
-        .filter(at => not is_repeated(element.shape, vertices, at))
-        .map(at => vertices[at])
-
-    if not repeats_next(model, element, index) { needed.push(corner) }
-  }
-
-  needed
+fn needed_corners(frames: [Mesh], at: Size) -> List<Size> {
+  indexes_below(frames[0].elements[at].corners.size)
+    .into_filtered(index => frames.any(frame => not repeats_next(frame, frame.elements[at], index)))
 }
 
 // Only a face goes on from its last corner to its first.

@@ -4,8 +4,10 @@ import ./writer
 // Points 1 to 4 are a square, 5 is the middle of its first side, and 6 is where 1 is.
 const records = "v 0 0 0\nv 1 0 0\nv 1 1 0\nv 0 1 0\nv 0.5 0 0\nv 0 0 0\nvt 0 0\nvt 1 1\nvn 0 0 1\n"
 
+fn alone(model: Mesh) -> Mesh { remove_collapsed([model])[0] }
+
 fn left_of(statements: Str) -> Text {
-  output = writer.write(remove_collapsed(reader.read(records + statements))).utf8_lossy()
+  output = writer.write(alone(reader.read(records + statements))).utf8_lossy()
   output.trim_prefix(records).trim()
 }
 
@@ -21,12 +23,12 @@ test "an element that can be seen is left alone" {
 test "the thinnest triangle survives, in any plane" {
   axes = each(("1 0 0", "2 1e-30 0"), ("0 1 0", "0 2 1e-30"), ("0 0 1", "1e-30 0 2"))
   model = reader.read("v 0 0 0\nv {axes.0}\nv {axes.1}\nf 1 2 3")
-  expect remove_collapsed(model) == model
+  expect alone(model) == model
 }
 
 test "colors don't keep a face from collapsing" {
   model = reader.read("v 0 0 0 1 0 0\nv 0 0 0 0 1 0\nv 1 1 1 0 0 1\nf 1 2 3")
-  expect remove_collapsed(model).elements.is_empty()
+  expect alone(model).elements.is_empty()
 }
 
 test "a quad that loses a side becomes a triangle, in the same order" {
@@ -78,5 +80,22 @@ test "an outline that comes back the way it went is removed, unless it goes arou
   points = outline.map(position => "v {position}\n").join("")
   corners = List.filled_by(outline.size, at => "{(at + start) % outline.size + 1}")
   model = reader.read("{points}f {corners.join(" ")}")
-  expect remove_collapsed(model).elements.size == Int(has_loop)
+  expect alone(model).elements.size == Int(has_loop)
+}
+
+// Returns what's left of the statements in the first frame, which has all four points in one place.
+fn left_beside(other_points: Str, statements: Str) -> Text {
+  shut = "v 0 0 0\n".repeat(4)
+  frames = [shut, other_points, shut].map(points => reader.read(points + statements))
+  writer.write(remove_collapsed(frames)[0]).utf8_lossy().trim_prefix(shut).trim()
+}
+
+test "an element or a corner stays if any frame needs it" {
+  open = "v 0 0 0\nv 1 0 0\nv 0 1 0\nv 0 1 0\n"
+  expect left_beside(open, "f 1 2 3\nf 1 3 4\nl 1 2\nl 3 4") == "f 1 2 3\nl 1 2"
+  expect left_beside(open, "f 1 2 3 4\nl 3 4 1\np 3 4 2") == "f 1 2 4\nl 4 1\np 4 2"
+}
+
+test "a face goes even if it collapses in a different way in each frame" {
+  expect left_beside("v 0 0 0\nv 1 0 0\nv 2 0 0\nv 0 1 0\n", "f 1 2 3\nf 1 2 1 4") == ""
 }

@@ -5,7 +5,7 @@ import ./trim { trim }
 // Lists the edges that a grid of 1 opens.
 fn opened(text: Str) -> List<Text> {
   original = reader.read(text)
-  edges = newly_opened(original, trim(original, number.one), number.one)
+  edges = newly_opened(original, trim([original], number.one)[0], number.one)
   edges.map(edge => "{edge.from} to {edge.to}").sorted()
 }
 

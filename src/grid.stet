@@ -1,4 +1,5 @@
 // Snaps points to a grid that passes through the origin.
+import ./animation
 import ./mesh { Mesh, Point, Position }
 import ./number { Number }
 
@@ -46,10 +47,18 @@ pub spec fn is_snapped_model(model: Mesh, snapped: Mesh, step: Step?) -> Bool {
     }
 }
 
-pub fn snap_points(model: Mesh, step: Step?) -> Mesh {
+fn snap_points(model: Mesh, step: Step?) -> Mesh {
   claim if model.is_sound() { result.is_sound() }
   claim is_snapped_model(model, result, step)
 
   points = model.points.map(point => Point { ..point, position: snap(point.position, step) })
   Mesh { ..model, points }
+}
+
+pub fn snap_frames(frames: [Mesh], step: Step?) -> List<Mesh> {
+  claim if animation.is_valid(frames) { animation.is_valid(result) }
+  claim result.size == frames.size
+    and every at, frame in frames { is_snapped_model(frame, result[at], step) }
+
+  frames.map(frame => snap_points(frame, step))
 }

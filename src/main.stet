@@ -31,16 +31,19 @@ fn would_replace_input(options: Options) -> Bool {
 
 fn main() -> u8 {
   // The model that's written is the one that was read, trimmed with the user's grid.
-  claim before trim(model, step) {
-    reader.read returned model
+  claim before trim(frames, step) {
+    frames.size == 1
+      and (any reader.read(_) returned model { frames[0] == model })
       and any cli.read<Options>(_, _, _, _, _) returned chosen { step == chosen.grid }
   }
 
-  claim before writer.write(model) { trim returned model }
+  claim before writer.write(model) {
+    any trim(_, _) returned smaller { smaller.has(model) }
+  }
 
   // The report is about that same job, and no successful run skips it.
-  claim before report.largest_movement(model, step) { trim(model, step) returned _ }
-  claim before report.opened_edges(model, smaller, step) { trim(model, step) returned smaller }
+  claim before report.largest_movement(model, step) { trim([model], step) returned _ }
+  claim before report.opened_edges(model, smaller, step) { trim([model], step) returned [smaller] }
   claim if result == 0 {
     after reader.read(_) returned _ {
       writer.write called and report.largest_movement called and report.opened_edges called
@@ -67,7 +70,7 @@ fn main() -> u8 {
     return io.report(exit_bad_model, "meshtrim: line {e.line_number}: {e.problem.message}")
   }
 
-  trimmed = trim(original, options.grid)
+  trimmed = trim([original], options.grid)[0]
   output = writer.write(trimmed)
   io.save_or_print(options.out?.path(), add => add(output)) catch e {
     return io.report(exit_write_failed, "meshtrim: couldn't write the model: {e}")

@@ -1,28 +1,38 @@
-// The stages of trimming, in order.
+// The stages of trimming, in order. They work on all of an animation's frames at once.
+import ./animation
 import ./collapse
 import ./grid { Step }
 import ./mesh { Mesh }
-import ./weld { has_no_duplicate, has_no_unused_record, weld }
+import ./weld { can_blend, has_no_duplicate, has_no_unused_record, weld }
 
-pub fn trim(original: Mesh, step: Step?) -> Mesh {
-  proved require original.is_sound()
-  claim result.is_sound()
-  claim has_no_duplicate([result]) and has_no_unused_record(result)
+pub fn trim(frames: [Mesh], step: Step?) -> List<Mesh> {
+  proved require animation.is_valid(frames)
+  claim result.size == frames.size and can_blend(result)
+  claim every frame in result { frame.is_sound() and has_no_unused_record(frame) }
+  claim has_no_duplicate(result)
 
-  // It draws what can still be seen once the points are snapped, and nothing else.
-  spec snapped = grid.snap_points(original, step)
-  claim grid.is_snapped_model(original, snapped, step)
-  claim collapse.draws_what_is_visible(snapped, result)
-  claim collapse.keeps_every_vertex(snapped, result) by {
-    collapse.survivors_are_whole(snapped, result)
+  // Each frame draws what can still be seen in any once the points are snapped, and nothing else.
+  spec snapped = grid.snap_frames(frames, step)
+  claim snapped.size == frames.size and every at, frame in frames {
+    grid.is_snapped_model(frame, snapped[at], step)
+      and collapse.draws_what_is_visible(snapped, snapped[at], result[at])
   }
 
-  claim every element in result.elements { collapse.is_drawable(result, element) }
-
-  // No point is off the grid, or far from all of the original's.
-  claim every point in result.points {
-    any source in original.points { grid.is_snapped(source.position, point.position, step) }
+  claim every at, frame in snapped {
+    collapse.keeps_every_vertex(snapped, frame, result[at])
+      and collapse.loses_nothing_visible(frame, result[at])
+  } by {
+    collapse.survivors_are_whole(snapped, frame, result[at])
   }
 
-  weld([collapse.remove_collapsed(grid.snap_points(original, step))])[0]
+  claim collapse.are_drawable_in_some_frame(result)
+
+  // No point is off the grid, or far from all of its own frame's.
+  claim every at, frame in frames {
+    every point in result[at].points {
+      any source in frame.points { grid.is_snapped(source.position, point.position, step) }
+    }
+  }
+
+  weld(collapse.remove_collapsed(grid.snap_frames(frames, step)))
 }

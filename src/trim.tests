@@ -365,7 +365,7 @@ fn expect_plain_answers(lines: [Line], grid_choice: Grid) -> List<Border> {
   step = grid_choice.hundredths
   grid_step: Step? = grid_choice.written.map(word => Number.read(word) else panic("it's a number"))
   original = reader.read(text)
-  trimmed = trim(original, grid_step)
+  trimmed = trim([original], grid_step)[0]
   output = writer.write(trimmed)
   survivors =
     Map.of_pairs(elements.filter_map((line, element) => (line, try element.trimmed(step))))
@@ -387,7 +387,7 @@ fn expect_plain_answers(lines: [Line], grid_choice: Grid) -> List<Border> {
   expect_movement(report.largest_movement(original, grid_step), places, step)
 
   // There's nothing left for a second run to do.
-  expect writer.write(trim(reader.read(output), grid_step)) == output
+  expect writer.write(trim([reader.read(output)], grid_step)[0]) == output
   listed
 }
 
@@ -512,6 +512,6 @@ test "damaged input is refused, or gives a model that reads back" (damage: [(u8,
   var input = copy every_feature.bytes
   for (position, byte) in damage { input[Int(position) % input.size] = byte }
   original = reader.read(input) catch _ { return }
-  output = writer.write(trim(original, number.one))
+  output = writer.write(trim([original], number.one)[0])
   expect writer.write(reader.read(output)) == output
 }
