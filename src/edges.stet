@@ -7,7 +7,8 @@ import ./grid { Step }
 import ./mesh { Element, Mesh, Position, has_edge, sides }
 import ./rotation { is_rotation }
 
-// `line_number` is where the edge's one face is in the input, or the first of its twins.
+// `line_number` is where the edge's one face is in the input, or the first of its twins that's
+// kept.
 pub data OpenEdge { from: Position, to: Position, line_number: Int }
 
 spec fn OpenEdge.joins(self, a: Position, b: Position) -> Bool {
@@ -24,21 +25,31 @@ spec fn are_twins(model: Mesh, a: Element, b: Element) -> Bool {
   a.shape == :face and b.shape == :face and go_round_alike(model.outline(a), model.outline(b))
 }
 
-spec fn has_twin_above(model: Mesh, at: Int) -> Bool {
-  0 <= at < model.elements.size
-    and any above in 0..at { are_twins(model, model.elements[above], model.elements[at]) }
+// The first of some twins stands for them all. In an animation it may be removed while another is
+// kept, since they needn't be twins in every frame. So the kept elements count as coming first.
+spec fn kept_first(original: Mesh, trimmed: Mesh) -> [Element] {
+  original.elements.filter(element => is_kept(trimmed, element))
+    + original.elements.filter(element => not is_kept(trimmed, element))
 }
 
-spec fn is_redrawn(model: Mesh, line_number: Int) -> Bool {
-  any at, face in model.elements {
-    face.line_number == line_number and has_twin_above(model, at)
+spec fn is_kept(trimmed: Mesh, element: Element) -> Bool {
+  any survivor in trimmed.elements { survivor.line_number == element.line_number }
+}
+
+spec fn has_twin_above(model: Mesh, elements: [Element], at: Int) -> Bool {
+  0 <= at < elements.size and any above in 0..at { are_twins(model, elements[above], elements[at]) }
+}
+
+spec fn is_redrawn(model: Mesh, elements: [Element], line_number: Int) -> Bool {
+  any at, face in elements {
+    face.line_number == line_number and has_twin_above(model, elements, at)
   }
 }
 
 // Some faces, known by their lines in the input, which they keep when they're trimmed.
 type LineNumbers = Set<Int>
 
-// Twins count as one face, so only the first of them has edges.
+// Twins count as one face, so only the one that stands for them has edges.
 spec fn is_edge_of(
   model: Mesh,
   redrawn: LineNumbers,
@@ -138,9 +149,10 @@ pub fn newly_opened(original: Mesh, trimmed: Mesh, step: Step?) -> List<OpenEdge
   }
 
   // Twins are found in the input, since faces that only snapping makes alike close each other.
-  spec redrawn = redrawn_faces(original, number_positions(original))
+  spec redrawn =
+    redrawn_faces(original, kept_first_indexes(original, trimmed), number_positions(original))
   claim every line_number: Int {
-    redrawn.has(line_number) == is_redrawn(original, line_number)
+    redrawn.has(line_number) == is_redrawn(original, kept_first(original, trimmed), line_number)
   }
 
   // No newly opened edge is missed.
@@ -171,8 +183,8 @@ pub fn newly_opened(original: Mesh, trimmed: Mesh, step: Step?) -> List<OpenEdge
   claim lists_each_once(result)
 
   numbering = number_positions(original)
-  later_twins = redrawn_faces(original, numbering)
-  (old_edges, pieces) = survey(original, later_twins, numbering)
+  other_twins = redrawn_faces(original, kept_first_indexes(original, trimmed), numbering)
+  (old_edges, pieces) = survey(original, other_twins, numbering)
   proof lines_only_rise(original.elements)
   var was_open = Set<Landing>()
   for done, edge in old_edges {
@@ -192,7 +204,7 @@ pub fn newly_opened(original: Mesh, trimmed: Mesh, step: Step?) -> List<OpenEdge
     new_unless_in_set(original, redrawn, pieces, step, old_edges, was_open, edge)
   }
 
-  (open_now, _) = survey(trimmed, later_twins, number_positions(trimmed))
+  (open_now, _) = survey(trimmed, other_twins, number_positions(trimmed))
   prove every open: OpenEdge {
     if is_open(trimmed, redrawn, open.from, open.to) and names_its_face(trimmed, redrawn, open) {
       any edge in open_now {
@@ -220,25 +232,44 @@ fn piece_of(elements: [Element], pieces: [Size], line_number: Int) -> Size {
   pieces[index]
 }
 
-// Returns the faces that have a twin further up.
-fn redrawn_faces(model: Mesh, numbering: Numbering) -> LineNumbers {
+fn kept_first_indexes(original: Mesh, trimmed: Mesh) -> List<Size> {
+  claim every at in result { at < original.elements.size }
+  claim in_order(original, result) == kept_first(original, trimmed)
+
+  kept_lines = Set.of(trimmed.elements.map(element => element.line_number))
+  var kept = List<Size>(), removed = List<Size>()
+  for at, element in original.elements {
+    if kept_lines.has(element.line_number) { kept.push(at) } else { removed.push(at) }
+  }
+
+  kept + removed
+}
+
+// Returns the faces that come after a twin, when the elements are taken in that order.
+fn redrawn_faces(model: Mesh, order: [Size], numbering: Numbering) -> LineNumbers {
   proved require model.is_sound() and is_numbering(model, numbering.positions, numbering.ids)
-  claim every line_number: Int { result.has(line_number) == is_redrawn(model, line_number) }
+  proved require every at in order { at < model.elements.size }
+
+  spec elements = in_order(model, order)
+  claim every line_number: Int {
+    result.has(line_number) == is_redrawn(model, elements, line_number)
+  }
 
   var outlines = Set<List<Int>>(), redrawn = Set<Int>()
-  for done, face in model.elements {
+  for done, index in order {
     // `outlines` has the least rotation of each face so far, in the direction that it's drawn.
-    invariant are_outlines_of(model.elements[..done], numbering.ids, outlines)
+    invariant are_outlines_of(elements[..done], numbering.ids, outlines)
     invariant every line_number: Int {
       redrawn.has(line_number) == any at in 0..done {
-        model.elements[at].line_number == line_number and has_twin_above(model, at)
+        elements[at].line_number == line_number and has_twin_above(model, elements, at)
       }
     }
 
+    face = model.elements[index]
     if face.shape != :face { continue }
     outline = face.corners.map(corner => numbering.ids[corner.point])
     (forward, backward) = (rotation.least(outline), rotation.least(outline.reversed()))
-    proof twin_was_seen(model, numbering, done, outlines, forward, backward)
+    proof twin_was_seen(model, elements, numbering, done, outlines, forward, backward)
     if outlines.has(forward) or outlines.has(backward) { redrawn.add(face.line_number) }
     outlines.put(forward)
   }

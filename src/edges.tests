@@ -84,3 +84,33 @@ test "a border only moves, however many strips along it collapse" {
   faces = each("f 1 2 4 3\nf 5 6 8 7\nf 3 4 6 5", "f 5 6 8 7\nf 3 4 6 5\nf 1 2 4 3")
   expect opened(points + faces).is_empty()
 }
+
+// Lists the edges that a grid of 1 opens in the first of two frames, with their lines.
+fn opened_beside(text: Str, other: Str) -> List<Text> {
+  frames = [reader.read(text), reader.read(other)]
+  edges = newly_opened(frames[0], trim(frames, number.one)[0], number.one)
+  edges.map(edge => "{edge.from} to {edge.to} on {edge.line_number}").sorted()
+}
+
+test "a flat face that another frame needs still closes its edges" {
+  expect opened_beside(pyramid("2 0.1 0"), pyramid("2 1 0")).is_empty()
+}
+
+test "a face is still there if just a later twin of it is kept" {
+  expect opened_beside(
+    pyramid("2 0.1 0") + "v 2 0.1 0\nf 2 6 1",
+    pyramid("2 0.1 0") + "v 2 1 0\nf 2 6 1",
+  ).is_empty()
+}
+
+test "an edge has the line of the first twin that's kept" {
+  // Two slivers lie side by side. The second is removed, and only copies of the first are kept.
+  solid = pyramid("2 0.1 0").replace("f 2 5 3", "v 3 0.2 0\nf 2 5 6\nf 6 5 3\nf 2 6 3")
+  expect opened_beside(solid + "v 2 0.1 0\nf 2 7 1\nf 1 7 2", solid + "v 2 1 0\nf 2 7 1\nf 1 7 2")
+    == ["2 0 0 to 3 0 0 on 9", "4 0 0 to 2 0 0 on 16", "4 0 0 to 3 0 0 on 10"]
+}
+
+test "a kept twin belongs to its piece, whose borders aren't new" {
+  sliver = "v 0 0 0\nv 4 0 0\nv 2 0.1 0\nf 1 2 3\n"
+  expect opened_beside("{sliver}v 2 0.1 0\nf 4 2 1", "{sliver}v 2 1 0\nf 4 2 1").is_empty()
+}

@@ -546,8 +546,15 @@ proof fn twins_by_ids(model: Mesh, positions: [Position], ids: [Int], a: Element
   same_rotations(positions, a_ids, model.outline(a), b_ids.reversed(), model.outline(b).reversed())
 }
 
+spec fn in_order(model: Mesh, order: [Size]) -> [Element] {
+  order.map(at => model.elements.get(at) else no_element)
+}
+
+const no_element = Element { shape: :dots, corners: [], directives_before: 0, line_number: 0 }
+
 proof fn twin_was_seen(
   model: Mesh,
+  elements: [Element],
   numbering: Numbering,
   at: Int,
   outlines: Set<List<Int>>,
@@ -555,33 +562,28 @@ proof fn twin_was_seen(
   backward: List<Int>,
 ) {
   require model.is_sound(), is_numbering(model, numbering.positions, numbering.ids)
-  require 0 <= at < model.elements.size, model.elements[at].shape == :face
-  require are_outlines_of(model.elements[..at], numbering.ids, outlines)
+  require every element in elements { model.elements.has(element) }
+  require 0 <= at < elements.size, elements[at].shape == :face
+  require are_outlines_of(elements[..at], numbering.ids, outlines)
 
-  spec outline = id_outline(model.elements[at], numbering.ids)
+  spec outline = id_outline(elements[at], numbering.ids)
 
   require rotation.is_least(outline, forward), rotation.is_least(outline.reversed(), backward)
 
-  claim has_twin_above(model, at) == (outlines.has(forward) or outlines.has(backward))
+  claim has_twin_above(model, elements, at) == (outlines.has(forward) or outlines.has(backward))
 
   prove every above in 0..at {
     every seen in outlines {
-      twin = model.elements[above]
+      twin = elements[above]
       if twin.shape == :face and rotation.is_least(id_outline(twin, numbering.ids), seen) {
-        are_twins(model, twin, model.elements[at]) == (seen == forward or seen == backward)
+        are_twins(model, twin, elements[at]) == (seen == forward or seen == backward)
       }
     }
   } by {
-    twins_by_ids(
-      model,
-      numbering.positions,
-      numbering.ids,
-      model.elements[above],
-      model.elements[at],
-    )
-    rotation.same_least(id_outline(model.elements[above], numbering.ids), seen, outline, forward)
+    twins_by_ids(model, numbering.positions, numbering.ids, elements[above], elements[at])
+    rotation.same_least(id_outline(elements[above], numbering.ids), seen, outline, forward)
     rotation.same_least(
-      id_outline(model.elements[above], numbering.ids),
+      id_outline(elements[above], numbering.ids),
       seen,
       outline.reversed(),
       backward,
