@@ -62,23 +62,29 @@ type Line =
   | line([PickedCorner; 2], PickedCorner?)
   | dots(PickedCorner, PickedCorner?)
 
-data PlainCorner { place: Place, extras: Text, texture: Int?, normal: Int? }
+// `indexes` are those of its point, texture coordinates and normal, counting from 1.
+data PlainCorner { place: Place, extras: Text, texture: Int?, normal: Int?, indexes: [Int?; 3] }
+
+fn PlainCorner.unnumbered(self) -> PlainCorner { PlainCorner { ..self, indexes: [none; 3] } }
 
 // `settings` has the value of each one that's in force.
 data PlainElement { keyword: Text, settings: Map<Setting, Int>, corners: List<PlainCorner> }
 
+// The elements, by their line numbers.
+type PlainFrame = Map<Int, PlainElement>
+
 // All the records of one kind in the file, and how many are above the current line.
 data Records<T> { all: List<T>, so_far: Size = 0 }
 
-// Returns the index as it's written, and the record that it means.
-fn Pick.among<T: Copy>(self, records: Records<T>) -> (Int, T) {
+// Returns the index as it's written, the record that it means, and that record's number.
+fn Pick.among<T: Copy>(self, records: Records<T>) -> (Int, T, Int) {
   if @is_negative and records.so_far > 0 {
     at = Int(@choice) % records.so_far
-    return (at - records.so_far, records.all[at])
+    return (at - records.so_far, records.all[at], at + 1)
   }
 
   at = Int(@choice) % records.all.size
-  (at + 1, records.all[at])
+  (at + 1, records.all[at], at + 1)
 }
 
 fn point_on(line: Line) -> (Place, Extras?)? {
@@ -116,8 +122,8 @@ const first_lines: List<Line> = [
 
 const last_lines: List<Line> = [:texture(0, false), :normal(0, false)]
 
-// Returns the lines as OBJ text, and the elements that they mean, by their line numbers.
-fn exported(drawn: [Line]) -> (Text, Map<Int, PlainElement>) {
+// Returns the lines as OBJ text, and the elements that they mean.
+fn exported(drawn: [Line]) -> (Text, PlainFrame) {
   lines = first_lines + drawn + last_lines
   var points = Records { all: lines.filter_map(point_on) }
   var textures = Records<Int> {
@@ -159,7 +165,7 @@ fn exported(drawn: [Line]) -> (Text, Map<Int, PlainElement>) {
         var corners = List<PlainCorner>()
         text.add(if line is :continued_face(_) { "{keyword} \\\n" } else { keyword })
         for picked in picks {
-          (index, (place, extras)) = picked.point.among(points)
+          (index, (place, extras), number) = picked.point.among(points)
           (texture, normal) = (picked.texture?.among(textures), picked.normal?.among(normals))
           text.add(" {index}/{texture.map(pick => "{pick.0}") else ""}")
           text.add("/{normal.map(pick => "{pick.0}") else ""}")
@@ -168,6 +174,7 @@ fn exported(drawn: [Line]) -> (Text, Map<Int, PlainElement>) {
             extras: extras?.meant else "",
             texture: texture.map(pick => pick.1),
             normal: normal.map(pick => pick.1),
+            indexes: [number, texture.map(pick => pick.2), normal.map(pick => pick.2)],
           })
         }
 
@@ -191,7 +198,7 @@ fn hundredths(word: Str) -> Int {
   count
 }
 
-// Reads the output, and expects each of its records and settings to be needed.
+// Reads the output, and expects each of its records and settings to be used.
 fn imported(text: Str) -> List<PlainElement> {
   var points = List<(Place, Text)>(), textures = List<Int>(), normals = List<Int>()
   var settings = Map<Setting, Int>(), unused_settings = Set<Setting>()
@@ -212,6 +219,7 @@ fn imported(text: Str) -> List<PlainElement> {
             extras,
             texture: indexes[1].map(index => textures[index - 1]),
             normal: indexes[2].map(index => normals[index - 1]),
+            indexes: [indexes[0], indexes[1], indexes[2]],
           }
         })
 
@@ -229,9 +237,10 @@ fn imported(text: Str) -> List<PlainElement> {
   }
 
   used = elements.flat_map(element => element.corners)
-  expect points.size == Set.of(used.map(corner => (corner.place, corner.extras))).size
-  expect textures.size == Set.of(used.filter_map(corner => corner.texture)).size
-  expect normals.size == Set.of(used.filter_map(corner => corner.normal)).size
+  for kind, count in [points.size, textures.size, normals.size] {
+    expect count == Set.of(used.filter_map(corner => corner.indexes[kind])).size
+  }
+
   expect unused_settings.is_empty()
   elements
 }
@@ -276,25 +285,74 @@ fn is_past(place: Place, a: Place, b: Place) -> Bool {
   squared_length(place, b) < squared_length(place, a) + squared_length(a, b)
 }
 
-fn PlainElement.trimmed(self, step: Int) -> PlainElement? {
-  var corners = @corners.map(corner => PlainCorner { ..corner, place: moved(corner.place, step) })
+fn PlainElement.snapped(self, step: Int) -> PlainElement {
+  corners = @corners.map(corner => PlainCorner { ..corner, place: moved(corner.place, step) })
+  PlainElement { ..self, corners }
+}
+
+fn PlainElement.has_collapsed(self) -> Bool {
   if @keyword != "f" {
-    if @keyword == "l" and Set.of(corners.map(corner => corner.place)).size == 1 { return none }
-    corners.dedup()
-    return PlainElement { ..self, corners }
+    return @keyword == "l" and Set.of(@corners.map(corner => corner.place)).size == 1
   }
 
-  face = PlainElement { ..self, corners }
-  sides = face.sides()
-  if not sides.any(((a, b)) => corners.any(c => has_area(a.place, b.place, c.place))) {
-    return none
+  not @sides().any(((a, b)) => @corners.any(c => has_area(a.place, b.place, c.place)))
+    or not @corners.any(a => @corners.any(b => @has_border_toward(a.place, b.place)))
+}
+
+fn PlainElement.repeats_at(self, at: Int) -> Bool {
+  (corner, next) = @sides()[at]
+  corner.unnumbered() == next.unnumbered() and (@keyword == "f" or at < @corners.size - 1)
+}
+
+// One corner, or one element, as each frame has it.
+type CornerTrack = List<PlainCorner>
+type ElementTrack = List<PlainElement>
+
+fn needed_corners(track: ElementTrack) -> List<CornerTrack> {
+  List
+    .filled_by(track[0].corners.size, at => at)
+    .filter(at => not track.all(element => element.repeats_at(at)))
+    .map(at => track.map(element => element.corners[at]))
+}
+
+fn values_in(track: CornerTrack, kind: Int) -> Text {
+  track
+    .map(corner => match kind {
+      0 => "{corner.place} {corner.extras}"
+      1 => "{corner.texture else -1}"
+      else => "{corner.normal else -1}"
+    })
+    .join(", ")
+}
+
+// Returns the values of each new record of one kind, in order.
+fn plain_records(corners: [CornerTrack], kind: Int) -> List<Text> {
+  sorted = corners
+    .filter(track => track[0].indexes[kind] is not none)
+    .sorted_by(track => track.filter_map(corner => corner.indexes[kind]))
+  Set.of(sorted.map(track => values_in(track, kind))).keys()
+}
+
+fn plain_trim(frames: [PlainFrame], step: Int) -> List<PlainFrame> {
+  var survivors = List<(Int, List<CornerTrack>)>()
+  for at in 0..frames[0].size {
+    track = frames.map(frame => frame.values()[at].snapped(step))
+    if not track.all(element => element.has_collapsed()) {
+      survivors.push((at, needed_corners(track)))
+    }
   }
 
-  if not corners.any(a => corners.any(b => face.has_border_toward(a.place, b.place))) {
-    return none
-  }
+  all = survivors.flat_map(survivor => survivor.1)
+  records = List.filled_by(3, kind => plain_records(all, kind))
+  List.filled_by(frames.size, number => Map.of_pairs(survivors.map(((at, tracks)) => {
+    corners = tracks.map(track => {
+      indexes =
+        List.filled_by(3, kind => records[kind].find(values_in(track, kind)).map(n => n + 1))
+      PlainCorner { ..track[number], indexes: [indexes[0], indexes[1], indexes[2]] }
+    })
 
-  PlainElement { ..self, corners: sides.filter(((a, b)) => a != b).map(side => side.0) }
+    (frames[number].keys()[at], PlainElement { ..frames[number].values()[at], corners })
+  })))
 }
 
 fn undirected(a: Place, b: Place) -> (Place, Place) {
@@ -312,7 +370,7 @@ fn PlainElement.is_twin_of(self, other: PlainElement) -> Bool {
 type Border = ((Place, Place), Int)
 
 // Returns each edge that just one face has, or just faces that were twins in the input.
-fn borders(elements: Map<Int, PlainElement>, input: Map<Int, PlainElement>) -> List<Border> {
+fn borders(elements: PlainFrame, input: PlainFrame) -> List<Border> {
   all = elements.values()
     .flat_map(each => each.sides().map(((a, b)) => undirected(a.place, b.place)))
   Set.of(all).keys().filter_map(((a, b)) => {
@@ -323,7 +381,7 @@ fn borders(elements: Map<Int, PlainElement>, input: Map<Int, PlainElement>) -> L
 }
 
 // Returns the line numbers of the faces that shared edges join to this one.
-fn piece_of(line_number: Int, input: Map<Int, PlainElement>) -> Set<Int> {
+fn piece_of(line_number: Int, input: PlainFrame) -> Set<Int> {
   graph.reachable([line_number], line => input.keys().filter(other => {
     input[line].sides().any(((a, b)) => {
       input[line].has_edge(a.place, b.place) and input[other].has_edge(a.place, b.place)
@@ -360,19 +418,13 @@ fn expect_movement(movement: Str, places: [Place], step: Int) {
 }
 
 // Returns the edges that the report lists.
-fn expect_plain_answers(lines: [Line], grid_choice: Grid) -> List<Border> {
-  (text, elements) = exported(lines)
-  step = grid_choice.hundredths
-  grid_step: Step? = grid_choice.written.map(word => Number.read(word) else panic("it's a number"))
-  original = reader.read(text)
-  trimmed = trim([original], grid_step)[0]
-  output = writer.write(trimmed)
-  survivors =
-    Map.of_pairs(elements.filter_map((line, element) => (line, try element.trimmed(step))))
-  expect imported(output.utf8_lossy()) == survivors.values()
-
-  listed =
-    report.opened_edges(original, trimmed, grid_step).lines()[1..].map(reported_edge).sorted()
+fn expect_opened_edges(
+  opened_edges: Str,
+  elements: PlainFrame,
+  survivors: PlainFrame,
+  step: Int,
+) -> List<Border> {
+  listed = opened_edges.lines()[1..].map(reported_edge).sorted()
   old_borders = borders(elements, elements)
   opened = borders(survivors, elements).filter(((edge, line)) => {
     piece = piece_of(line, elements)
@@ -382,17 +434,114 @@ fn expect_plain_answers(lines: [Line], grid_choice: Grid) -> List<Border> {
   })
 
   expect listed == opened.sorted()
-
-  places = elements.values().flat_map(element => element.corners.map(corner => corner.place))
-  expect_movement(report.largest_movement(original, grid_step), places, step)
-
-  // There's nothing left for a second run to do.
-  expect writer.write(trim([reader.read(output)], grid_step)[0]) == output
   listed
 }
 
+fn Grid.step(self) -> Step? {
+  @written.map(word => Number.read(word) else panic("it's a number"))
+}
+
+fn trimmed_texts(texts: [Text], grid_choice: Grid) -> List<Text> {
+  trim(texts.map(text => reader.read(text)), grid_choice.step())
+    .map(frame => writer.write(frame).utf8_lossy())
+}
+
+// Returns the edges that the report lists for each frame.
+fn expect_plain_answers(frames: [List<Line>], grid_choice: Grid) -> List<List<Border>> {
+  exports = frames.map(lines => exported(lines))
+  (step, grid_step) = (grid_choice.hundredths, grid_choice.step())
+  originals = exports.map(((text, _)) => reader.read(text))
+  trimmed = trim(originals, grid_step)
+  outputs = trimmed.map(frame => writer.write(frame).utf8_lossy())
+  survivors = plain_trim(exports.map(export => export.1), step)
+
+  // There's nothing left for a second run to do.
+  expect trimmed_texts(outputs, grid_choice) == outputs
+
+  List.filled_by(frames.size, at => {
+    expect imported(outputs[at]) == survivors[at].values()
+
+    elements = exports[at].1
+    places = elements.values().flat_map(element => element.corners.map(corner => corner.place))
+    expect_movement(report.largest_movement(originals[at], grid_step), places, step)
+
+    opened_edges = report.opened_edges(originals[at], trimmed[at], grid_step)
+    expect_opened_edges(opened_edges, elements, survivors[at], step)
+  })
+}
+
 test "the model and the report match a plain model's" (lines: [Line; 32], grid_choice: Grid) {
-  _ = expect_plain_answers(lines, grid_choice)
+  _ = expect_plain_answers([copy lines[..]], grid_choice)
+}
+
+// How a line differs in a later frame. An extra record shifts the numbers of those below it.
+type Change =
+  | moved(Coordinate, Coordinate)
+  | recolored(Extras?)
+  | repicked([Pick; 2])
+  | extra_texture(Few)
+  | extra_normal(Few)
+  | extra_material(Few)
+
+fn Change.applied_to(self, line: Line) -> List<Line> {
+  match (self, line) {
+    (:moved(x, y), :point(_, _, z, fraction, extras)) => [:point(x, y, z, fraction, extras)]
+    (:recolored(extras), :point(x, y, z, fraction, _)) => [:point(x, y, z, fraction, extras)]
+    (:repicked(picks), :face([a, b, c], fourth, fifth)) => [
+      :face([a, b.repicked(picks), c], fourth, fifth?.repicked(picks)),
+    ]
+    (:repicked(picks), :line([a, b], third)) => [:line([a.repicked(picks), b], third)]
+    (:repicked(picks), :dots(first, second)) => [:dots(first.repicked(picks), second)]
+    (:extra_texture(u), _) => [:texture(u, false), line]
+    (:extra_normal(x), _) => [:normal(x, false), line]
+    (:extra_material(name), _) => [:material(name), line]
+    else => [line]
+  }
+}
+
+fn PickedCorner.repicked(self, picks: [Pick; 2]) -> PickedCorner {
+  PickedCorner { ..self, texture: @texture.map(_ => picks[0]), normal: @normal.map(_ => picks[1]) }
+}
+
+data Show { lines: [Line; 24], changes: [[Change?; 24]; 2], has_third_frame: Bool }
+
+fn Show.frames(self) -> List<List<Line>> {
+  later = @changes.first_items(1 + Int(@has_third_frame)).map(changes => {
+    List
+      .filled_by(@lines.size, at => changes[at]?.applied_to(@lines[at]) else [@lines[at]])
+      .flatten()
+  })
+
+  [copy @lines[..]] + later
+}
+
+test "frames and their reports match a plain model's" (show: Show, grid_choice: Grid) {
+  _ = expect_plain_answers(show.frames(), grid_choice)
+}
+
+fn shown_alone(text: Str, grid_choice: Grid) -> List<PlainElement> {
+  imported(trimmed_texts([text], grid_choice)[0]).map(element => PlainElement {
+    ..element,
+    corners: element.corners.map(corner => corner.unnumbered()),
+  })
+}
+
+fn drawing_statements(text: Str) -> List<Text> {
+  text.lines().filter(line => line.cut(' ').0 is "f" | "l" | "p").map(line => "{line}")
+}
+
+test "frames can be blended, and each shows what it would alone" (show: Show, grid_choice: Grid) {
+  inputs = show.frames().map(lines => exported(lines).0)
+  outputs = trimmed_texts(inputs, grid_choice)
+  for at, output in outputs {
+    expect drawing_statements(output) == drawing_statements(outputs[0])
+    for keyword in ["v ", "vt ", "vn "] {
+      expect output.count(keyword) == outputs[0].count(keyword)
+    }
+
+    // Trimming it again with no grid only removes what's there for the other frames.
+    expect shown_alone(output, :off) == shown_alone(inputs[at], grid_choice)
+  }
 }
 
 // Faces that are drawn one by one seldom close a surface, so a scene is built from larger parts.
@@ -459,18 +608,21 @@ fn faces_of(parts: [Part]) -> List<Face> {
   faces
 }
 
-fn Spot.point(self, layer: Layer) -> Line {
+// In a later frame, a spot may have moved back, which opens a sliver or parts some twins.
+fn Spot.point(self, layer: Layer, has_moved: Bool) -> Line {
   :point(
     Coordinate { whole: @x, fraction: none },
-    Coordinate { whole: @y, fraction: @y_fraction },
+    Coordinate { whole: Whole(@y + Int(has_moved)), fraction: @y_fraction },
     @z,
     if layer == :lifted { :quarter } else { none },
     if layer == :painted { :red } else { none },
   )
 }
 
-fn scene(faces: [Face]) -> List<Line> {
-  points = Layer.all.flat_map(layer => Spot.all.map(spot => spot.point(layer)))
+fn scene(faces: [Face], moved_spots: [(Layer, Spot)] = []) -> List<Line> {
+  points = Layer.all.flat_map(
+    layer => Spot.all.map(spot => spot.point(layer, moved_spots.has((layer, spot))))
+  )
   points + faces.map(face => {
     corners = face.spots.map(spot => {
       choice = u8(first_lines.size + Int(face.layer) * Spot.all.size + Int(spot))
@@ -483,15 +635,26 @@ fn scene(faces: [Face]) -> List<Line> {
 
 test "the report on a scene matches a plain model's" (scenes: [[Part?; 5]; 8]) {
   for parts in scenes {
-    _ = expect_plain_answers(scene(faces_of(parts.filter_map(part => part))), :one)
+    _ = expect_plain_answers([scene(faces_of(parts.filter_map(part => part)))], :one)
   }
 }
 
 test "drawing faces again changes no listed edge" (parts: [Part; 3], again: [Redrawing; 4]) {
   faces = faces_of(parts)
   if faces.is_empty() { return }
-  expect expect_plain_answers(scene(faces + again.map(each => each.among(faces))), :one)
-    == expect_plain_answers(scene(faces), :one)
+  expect expect_plain_answers([scene(faces + again.map(each => each.among(faces)))], :one)
+    == expect_plain_answers([scene(faces)], :one)
+}
+
+test "the report on a moving scene matches a plain model's, and ignores faces drawn again" (
+  parts: [Part; 3],
+  moved_spots: [(Layer, Spot); 3],
+  again: [Redrawing; 2],
+) {
+  faces = faces_of([:pyramid(:plain)] + parts)
+  more = faces + again.map(each => each.among(faces))
+  listed = expect_plain_answers([scene(faces), scene(faces, moved_spots)], :one)
+  expect expect_plain_answers([scene(more), scene(more, moved_spots)], :one) == listed
 }
 
 const every_feature = """
