@@ -28,6 +28,14 @@ pub spec fn is_valid(frames: [Mesh]) -> Bool {
 // The counts are of elements.
 pub type Mismatch = statement(line_number: Int) | count(found: Size, expected: Size)
 
+pub fn Mismatch.message(self) -> LogLine {
+  match self {
+    :statement(line_number) => "line {line_number}: this statement doesn't match frame 1's"
+    :count(found, expected) =>
+      "the number of f, l and p statements is {found}, but in frame 1 it's {expected}"
+  }
+}
+
 pub fn first_mismatch(first: Mesh, frame: Mesh) -> Mismatch? {
   claim (result is none) == matches(first, frame)
 

@@ -1,7 +1,10 @@
 // The meshtrim command. This is the only module that reads or writes files.
 import cli
 import io
+import system
+import ./animation
 import ./grid { Step }
+import ./mesh { Mesh }
 import ./reader
 import ./report
 import ./trim { trim }
@@ -11,29 +14,106 @@ const exit_bad_model: u8 = 1
 const exit_read_failed: u8 = 2
 const exit_write_failed: u8 = 3
 
-// Rewrites an OBJ model as a smaller one. With no FILE, it reads standard input.
+// Rewrites an OBJ model as a smaller one. With no FILE, it reads standard input. Several FILEs are
+// the frames of an animation, and are trimmed together.
 data Options {
-  file: cli.FileOrDash?,
+  files: List<cli.FileOrDash>,
   grid: Step?,     // snap points to multiples of STEP, such as 0.01
   out: cli.File?,  // write the model here, and not to standard output
+  frame: Int?,     // write just frame N, counting from 1
 }
 
-Options is cli.Cli { file as "FILE", grid as "-g --grid STEP", out as "-o --out" }
+Options is cli.Cli {
+  files as "FILE", grid as "-g --grid STEP", out as "-o --out", frame as "--frame N"
+}
 
-// Trimming loses detail for good, so the original isn't replaced. A pipe hides which file that is.
+// There's a frame for each FILE, and one if there's none.
+fn Options.frame_count(self) -> Size { max(@files.size, 1) }
+
+// Returns none for standard input.
+fn Options.input_path(self, at: Size) -> Path? { try @files.get(at)?.path() }
+
+fn Options.misuse(self) -> LogLine? {
+  if @frame is some(number) and not (1 <= number <= @frame_count()) {
+    return "--frame has to be from 1 to {@frame_count()}"
+  }
+
+  if @files.size > 1 {
+    if @frame is none { return "several FILEs need --frame" }
+    if @files.any(is_standard_input) { return "standard input can't be one of several FILEs" }
+  }
+
+  none
+}
+
+fn is_standard_input(file: cli.FileOrDash) -> Bool {
+  file.text() is "-" | "/dev/stdin" | "/dev/fd/0"
+}
+
+// Trimming loses detail for good, so no original is replaced. A pipe hides which file that is.
 fn would_replace_input(options: Options) -> Bool {
   output = options.out?.path() else return false
-  if options.file?.path() is some(input) { return io.is_same_file(input, output) }
+  inputs = List
+    .filled_by(options.frame_count(), at => input_stat(options.input_path(at)))
+    .filter_map(input => input)
+  not inputs.is_empty()
+    and io.stat(output) is some(existing)
+    and inputs.any(input => input.is_same_file(existing))
+}
 
-  :ok(redirected) = Stdin.stat_file() else return false
-  io.stat(output) is some(existing) and existing.is_same_file(redirected)
+fn input_stat(path: Path?) -> system.Stat? {
+  if path is some(file) { return io.stat(file) }
+  if Stdin.stat_file() is :ok(redirected) { redirected } else { none }
+}
+
+// A mistake in the frame at that index.
+data BadFrame { at: Size, message: LogLine }
+
+// Also returns the number of bytes in each.
+fn read_frames(options: Options) -> (List<Mesh>, List<Size>) {
+  claim if succeeds {
+    animation.is_valid(result.0) and result.0.size == options.frame_count()
+  }
+
+  claim if succeeds {
+    every frame in result.0 { reader.read returned frame }
+  }
+
+  var frames = List<Mesh>(), byte_counts = List<Size>()
+  for at in 0..options.frame_count() {
+    input = io.reader_or_stdin(options.input_path(at)).read_all()
+    frame = reader.read(input) catch e {
+      fail BadFrame { at, message: "line {e.line_number}: {e.problem.message}" }
+    }
+
+    if at > 0 and animation.first_mismatch(frames[0], frame) is some(mismatch) {
+      fail BadFrame { at, message: mismatch.message() }
+    }
+
+    frames.push(frame)
+    byte_counts.push(input.size)
+  }
+
+  (frames, byte_counts)
+}
+
+fn report_bad_frame(options: Options, bad: BadFrame) -> u8 {
+  claim result == exit_bad_model
+
+  if options.files.size <= 1 { return io.report(exit_bad_model, "meshtrim: {bad.message}") }
+  file_name = system.unquoted_line(options.files[bad.at].text())
+  io.report(exit_bad_model, "meshtrim: {file_name}: {bad.message}")
+}
+
+// Writes the frame at that index, if the user asked for it.
+fn save_frame(options: Options, at: Size, output: [u8]) {
+  if (options.frame else 1) == at + 1 { io.save_or_print(options.out?.path(), add => add(output)) }
 }
 
 fn main() -> u8 {
-  // The model that's written is the one that was read, trimmed with the user's grid.
+  // The frames that are written are those that were read, trimmed with the user's grid.
   claim before trim(frames, step) {
-    frames.size == 1
-      and (any reader.read(_) returned model { frames[0] == model })
+    (any read_frames(_) returned loaded { loaded.0 == frames })
       and any cli.read<Options>(_, _, _, _, _) returned chosen { step == chosen.grid }
   }
 
@@ -41,48 +121,54 @@ fn main() -> u8 {
     any trim(_, _) returned smaller { smaller.has(model) }
   }
 
-  // The report is about that same job, and no successful run skips it.
-  claim before report.largest_movement(model, step) { trim([model], step) returned _ }
-  claim before report.opened_edges(model, smaller, step) { trim([model], step) returned [smaller] }
+  // The report is about that same job, and no successful run skips any frame of it.
+  claim before report.examine(original, trimmed, step, _, _) {
+    any trim(frames, used_step) returned smaller {
+      used_step == step and any at, frame in frames { frame == original and smaller[at] == trimmed }
+    }
+  }
+
   claim if result == 0 {
-    after reader.read(_) returned _ {
-      writer.write called and report.largest_movement called and report.opened_edges called
+    every read_frames(_) returned loaded {
+      writer.write.calls.size == loaded.0.size and report.examine.calls.size == loaded.0.size
     }
   }
 
   // Nor does a run succeed if the model or the report was lost on its way out.
   claim if result == 0 {
-    after reader.read(_) returned _ { io.save_or_print returned _ and Stderr.write returned :done }
+    after read_frames(_) returned _ { io.save_or_print returned _ and Stderr.write returned :done }
   }
 
   options = cli.read<Options>("meshtrim") catch e { return cli.report(e) }
-  input = {
+  if options.misuse() is some(message) { return cli.report(cli.invalid("meshtrim", message)) }
+
+  (originals, byte_counts) = {
     if would_replace_input(options) {
       return cli.report(cli.invalid("meshtrim", "--out is the input file"))
     }
 
-    io.reader_or_stdin(options.file?.path()).read_all()
+    read_frames(options)
   } catch e {
-    return io.report(exit_read_failed, "meshtrim: {e}")
+    return match e {
+      BadFrame(bad) => report_bad_frame(options, bad)
+      io.Error(error) => io.report(exit_read_failed, "meshtrim: {error}")
+    }
   }
 
-  original = reader.read(input) catch e {
-    return io.report(exit_bad_model, "meshtrim: line {e.line_number}: {e.problem.message}")
-  }
+  var findings = List<report.Findings>()
+  for at, trimmed in trim(originals, options.grid) {
+    output = writer.write(trimmed)
+    save_frame(options, at, output) catch e {
+      return io.report(exit_write_failed, "meshtrim: couldn't write the model: {e}")
+    }
 
-  trimmed = trim([original], options.grid)[0]
-  output = writer.write(trimmed)
-  io.save_or_print(options.out?.path(), add => add(output)) catch e {
-    return io.report(exit_write_failed, "meshtrim: couldn't write the model: {e}")
+    findings.push(
+      report.examine(originals[at], trimmed, options.grid, byte_counts[at], output.size)
+    )
   }
-
-  sections = [
-    report.sizes(original, trimmed, input.size, output.size),
-    report.largest_movement(original, options.grid),
-    report.opened_edges(original, trimmed, options.grid),
-  ]
 
   // If this fails, only the exit code can say so.
-  :done = Stderr.write(sections.join("\n") + "\n") else return exit_write_failed
+  file_names = options.files.map(file => "{file.text()}")
+  :done = Stderr.write(report.text(findings, file_names)) else return exit_write_failed
   0
 }

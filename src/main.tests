@@ -1,5 +1,5 @@
 // These tests run the real main on a simulated machine.
-import server/scenarios { CommandResult, check_all_or_nothing, read_file, run_command }
+import server/scenarios { CommandResult, check_all_or_nothing, read_file, run_command, write_file }
 
 const triangle = "# Exported\nv 0.00 0.00 0.00\nv 1.04 0.00 0.00\nv 0.00 1.00 0.00\nf -3 -2 -1\n"
 const tidy_triangle = "v 0 0 0\nv 1.04 0 0\nv 0 1 0\nf 1 2 3\n"
@@ -185,5 +185,149 @@ test "a loose decal that collapses onto a crack doesn't hide it" with scenarios 
   with_tool(() => {
     expect opened_in(pyramid_points + pyramid_faces + decal, snapped_points + surviving_faces)
       == crack(7, 8, 9)
+  })
+}
+
+// Runs the command on frames that are named a.obj, b.obj and so on.
+fn run_frames(frames: [Str], options: Str) -> CommandResult {
+  names = ["a.obj", "b.obj", "c.obj"][..frames.size]
+  for at, name in names { write_file(name, frames[at]) }
+  run_command("{names.join(" ")} {options}")
+}
+
+test "what collapses in one frame is kept for another" with scenarios {
+  rest = "f 2 4 3\nf 1 5 3\nl 2 4\nl 1 5\n"
+  shut = "v 0 0 0\nv 1 0 0\nv 0 1 0\nv 1.02 0 0\nv 0.01 0 0\nv 9 9 9\nf 1 2 3\nf 5 4 3\n{rest}"
+  open = "v 0 0 0\nv 1 0 0\nv 0 1 0\nv 1 0 0.98\nv 0 0 0\nf -5 -4 -3\nf -1 -2 -3\n{rest}"
+  with_tool(() => {
+    ran = run_frames([shut, open], "--grid 0.1 --frame 1")
+    expect ran.exit_code == 0
+    expect ran.stdout == "v 0 0 0\nv 1 0 0\nv 0 1 0\nv 1 0 0\nf 1 2 3\nf 1 4 3\nf 2 4 3\nl 2 4\n"
+    expect ran.stderr == """
+      frame 1: a.obj
+      points: 6 -> 4
+      texture coordinates: 0 -> 0
+      normals: 0 -> 0
+      faces: 4 -> 3
+      lines: 2 -> 1
+      bytes: 98 -> 62
+      largest movement: 0.02, from (1.02 0 0) to (1 0 0)
+      newly opened edges: 0
+      frame 2: b.obj
+      points: 5 -> 4
+      texture coordinates: 0 -> 0
+      normals: 0 -> 0
+      faces: 4 -> 3
+      lines: 2 -> 1
+      bytes: 93 -> 62
+      largest movement: 0.02, from (1 0 0.98) to (1 0 1)
+      newly opened edges: 0
+      all frames: largest movement 0.02, newly opened edges 0
+
+      """
+  })
+}
+
+test "each frame keeps its own materials, and a normal may become two" with scenarios {
+  day = "mtllib a.mtl\nv 0 0 0\nv 1 0 0\nv 0 1 0\nv 1 1 0\nvt 0 0\nvt 0.5 1\nvn 0 0 1\n"
+    + "usemtl day\nf 1/1/1 2/1/1 3/2/1\nf 2/1/1 4/2/1 3/2/1\n"
+  points = "mtllib b.mtl\nv 0 0 0\nv 1 0 0\nv 0 1 0\nv 1 1 1\n"
+  normals = "vn -0.6 -0.6 0.6\nvn 0 0 1\n"
+  night = "{points}vt 0.5 1\nvt 0 0\n{normals}"
+    + "usemtl night\nf 1/2/2 2/2/2 3/1/2\nusemtl glow\nf 2/2/1 4/1/1 3/1/1\n"
+  with_tool(() => {
+    ran = run_frames([day, night], "--frame 2")
+    expect ran.exit_code == 0 and ran.stderr.contains("normals: 1 -> 2")
+    expect ran.stdout
+      == "{points}vt 0 0\nvt 0.5 1\n{normals}"
+        + "usemtl night\nf 1/1/2 2/1/2 3/2/2\nusemtl glow\nf 2/1/1 4/2/1 3/2/1\n"
+  })
+}
+
+test "a corner is dropped only if it repeats in every frame" with scenarios {
+  first = "v 0 0 0\nv 1 0 0\nv 1 0.02 0\nv 0 1 0\nv 0 1.01 0\nf 1 2 3 4 5\n"
+  second = "v 0 0 0\nv 1 0 0\nv 1 1 0\nv 0 2 0\nv 0 2.01 0\nf 1 2 3 4 5\n"
+  with_tool(() => {
+    ran = run_frames([first, second], "--grid 0.1 --frame 1")
+    expect ran.exit_code == 0 and ran.stdout == "v 0 0 0\nv 1 0 0\nv 1 0 0\nv 0 1 0\nf 1 2 3 4\n"
+    expect ran.stderr.ends_with("\nall frames: largest movement 0.02, newly opened edges 0\n")
+  })
+}
+
+test "a sliver that another frame needs leaves no crack" with scenarios {
+  pyramid_frame = pyramid_points + pyramid_faces
+  with_tool(() => {
+    ran = run_frames([pyramid_frame, pyramid_frame.replace("0.02", "0.23")], "-g 0.1 --frame 1")
+    expect ran.exit_code == 0 and ran.stdout == snapped_points + pyramid_faces
+    expect ran.stderr.ends_with("\nall frames: largest movement 0.03, newly opened edges 0\n")
+  })
+}
+
+const square_points = "v 0 0 0\nv 1 0 0\nv 1 1 0\nv 0 1 0\n"
+const square = square_points + "f 1 2 3\nf 1 3 4\n"
+
+// Returns the message for frames that have to be refused, with nothing written.
+fn refusal_of(frames: [Str]) -> Text {
+  ran = run_frames(frames, "--frame 1 -o old.obj")
+  expect ran.exit_code == 1 and ran.stdout == "" and read_file("old.obj") == "old"
+  ran.stderr
+}
+
+test "the first frame that differs is named, with its line" with scenarios {
+  other_way = "# split the other way\n{square_points}f 1 2 4\nf 2 3 4\n"
+  with_tool(() => {
+    expect refusal_of([square, "{square_points}f 1 2 3\nf -4 -2 -1\n", other_way])
+      == "meshtrim: c.obj: line 6: this statement doesn't match frame 1's\n"
+    expect refusal_of([square, other_way, "nonsense"]).starts_with("meshtrim: b.obj: line 6: ")
+  })
+}
+
+test "a frame that's longer or shorter is named, with both counts" with scenarios {
+  with_tool(() => {
+    expect refusal_of([square, "{square}p 1"])
+      == "meshtrim: b.obj: the number of f, l and p statements is 3, but in frame 1 it's 2\n"
+    expect refusal_of([square, square, ""])
+      == "meshtrim: c.obj: the number of f, l and p statements is 0, but in frame 1 it's 2\n"
+  })
+}
+
+test "any other mistake names its file, if there are several" with scenarios {
+  mistake = "line 1: an index names a record that doesn't exist\n"
+  with_tool(() => {
+    expect refusal_of(["p 1", square]) == "meshtrim: a.obj: {mistake}"
+    expect refusal_of([square, "p 1"]) == "meshtrim: b.obj: {mistake}"
+    expect refusal_of(["p 1"]) == "meshtrim: {mistake}"
+  })
+}
+
+test "--frame 1 changes nothing for one model" with scenarios {
+  with_tool(() => {
+    expect run_command("in.obj --frame 1") == run_command("in.obj")
+    expect run_command("--frame 1", input: triangle) == run_command("in.obj")
+  })
+}
+
+test "a wrong choice of frames writes nothing" with scenarios {
+  with_tool(() => {
+    write_file("b.obj", triangle)
+    for (arguments, message) in [
+      ("in.obj b.obj", "several FILEs need"),
+      ("in.obj b.obj -o old.obj", "several FILEs need"),
+      ("in.obj b.obj --frame 0", "from 1 to 2"),
+      ("in.obj b.obj --frame -1", "from 1 to 2"),
+      ("in.obj b.obj --frame 3", "from 1 to 2"),
+      ("--frame 2", "from 1 to 1"),
+      ("in.obj - --frame 1", "standard input"),
+      ("/dev/stdin in.obj --frame 1", "standard input"),
+      ("in.obj b.obj --frame 1 -o ./b.obj", "is the input file"),
+      ("in.obj b.obj --frame 2 -o in.obj", "is the input file"),
+      ("in.obj missing --frame 1 -o old.obj", "no such file"),
+    ] {
+      ran = run_command(arguments, input: triangle)
+      expect ran.exit_code == 2 and ran.stdout == "" and ran.stderr.contains(message)
+    }
+
+    expect read_file("in.obj") == triangle and read_file("b.obj") == triangle
+    expect read_file("old.obj") == "old"
   })
 }

@@ -463,10 +463,9 @@ fn expect_plain_answers(frames: [List<Line>], grid_choice: Grid) -> List<List<Bo
 
     elements = exports[at].1
     places = elements.values().flat_map(element => element.corners.map(corner => corner.place))
-    expect_movement(report.largest_movement(originals[at], grid_step), places, step)
-
-    opened_edges = report.opened_edges(originals[at], trimmed[at], grid_step)
-    expect_opened_edges(opened_edges, elements, survivors[at], step)
+    found = report.examine(originals[at], trimmed[at], grid_step, 0, 0)
+    expect_movement(report.largest_movement(found.largest), places, step)
+    expect_opened_edges(report.opened_edges(found.opened), elements, survivors[at], step)
   })
 }
 
