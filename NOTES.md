@@ -84,6 +84,8 @@
 - Nothing is written on exit 1 or 2, and DIR isn't made.
 - `--out-dir` stops at the first file that it can't write, and gives no report. The frames before it
   are new, and the rest are as they were.
+- A frame is never written through a symbolic link in DIR. One that leads to an input exits with 2,
+  as does one that loops or leaves DIR, since it can't be checked. Any other is a failed write.
 - With several FILEs, every frame is reported, whichever are written. Twins and pieces are found in
   each frame's own input.
 - A face that's kept still has its edges in a frame where it's flat. As ever, a side that it also

@@ -18,13 +18,18 @@ const exit_write_failed: u8 = 3
 // the frames of an animation, and are trimmed together.
 data Options {
   files: List<cli.FileOrDash>,
-  grid: Step?,     // snap points to multiples of STEP, such as 0.01
-  out: cli.File?,  // write the model here, and not to standard output
-  frame: Int?,     // write just frame N, counting from 1
+  grid: Step?,         // snap points to multiples of STEP, such as 0.01
+  out: cli.File?,      // write the model here, and not to standard output
+  out_dir: cli.File?,  // write each frame into DIR, under its own file name
+  frame: Int?,         // write just frame N, counting from 1
 }
 
 Options is cli.Cli {
-  files as "FILE", grid as "-g --grid STEP", out as "-o --out", frame as "--frame N"
+  files as "FILE",
+  grid as "-g --grid STEP",
+  out as "-o --out",
+  out_dir as "--out-dir DIR",
+  frame as "--frame N"
 }
 
 // There's a frame for each FILE, and one if there's none.
@@ -33,14 +38,32 @@ fn Options.frame_count(self) -> Size { max(@files.size, 1) }
 // Returns none for standard input.
 fn Options.input_path(self, at: Size) -> Path? { try @files.get(at)?.path() }
 
+// Returns none if there's no --out-dir, or the frame has no file name, as with `..`.
+fn Options.path_in_out_dir(self, at: Size) -> Path? {
+  folder = try @out_dir?.path()
+  name = try @input_path(at)?.name()
+  "{folder}/{name}"
+}
+
 fn Options.misuse(self) -> LogLine? {
   if @frame is some(number) and not (1 <= number <= @frame_count()) {
     return "--frame has to be from 1 to {@frame_count()}"
   }
 
   if @files.size > 1 {
-    if @frame is none { return "several FILEs need --frame" }
+    if @frame is none and @out_dir is none { return "several FILEs need --out-dir or --frame" }
     if @files.any(is_standard_input) { return "standard input can't be one of several FILEs" }
+  }
+
+  if @out_dir is not none {
+    if @frame is not none { return "--out-dir can't be used with --frame" }
+    if @out is not none { return "--out-dir can't be used with --out" }
+    if @files.is_empty() or @files.any(is_standard_input) {
+      return "--out-dir can't be used with standard input"
+    }
+
+    names = @files.filter_map(file => file.path()?.name()?.bytes)
+    if Set.of(names).size < names.size { return "--out-dir needs frames with different file names" }
   }
 
   none
@@ -51,19 +74,38 @@ fn is_standard_input(file: cli.FileOrDash) -> Bool {
 }
 
 // Trimming loses detail for good, so no original is replaced. A pipe hides which file that is.
-fn would_replace_input(options: Options) -> Bool {
-  output = options.out?.path() else return false
-  inputs = List
-    .filled_by(options.frame_count(), at => input_stat(options.input_path(at)))
-    .filter_map(input => input)
-  not inputs.is_empty()
-    and io.stat(output) is some(existing)
-    and inputs.any(input => input.is_same_file(existing))
+fn replaced_input(options: Options) -> LogLine? {
+  if options.out is none and options.out_dir is none { return none }
+  ids = List.filled_by(options.frame_count(), at => input_id(options.input_path(at)))
+  inputs = Set.of(ids.filter_map(id => id))
+  if inputs.is_empty() { return none }
+  if options.out?.path() is some(output) and is_among(output, inputs) {
+    return "--out is the input file"
+  }
+
+  for at in 0..options.files.size {
+    output = options.path_in_out_dir(at) else continue
+
+    // If the folder can't be searched, that's reported when the write fails.
+    is_there = io.exists(output) catch _ { false }
+    if is_there and is_among(output, inputs) { return "{output} is an input file" }
+  }
+
+  none
 }
 
-fn input_stat(path: Path?) -> system.Stat? {
-  if path is some(file) { return io.stat(file) }
-  if Stdin.stat_file() is :ok(redirected) { redirected } else { none }
+// A device and an inode, which are the same by whatever name or link a file is reached.
+type FileId = (Int, Int)
+
+fn id_of(file: system.Stat) -> FileId { (file.device, file.inode) }
+
+fn input_id(path: Path?) -> FileId? {
+  if path is some(file) { return io.stat(file).map(id_of) }
+  if Stdin.stat_file() is :ok(redirected) { id_of(redirected) } else { none }
+}
+
+fn is_among(path: Path, files: Set<FileId>) -> Bool {
+  io.stat(path) is some(existing) and files.has(id_of(existing))
 }
 
 // A mistake in the frame at that index.
@@ -107,7 +149,20 @@ fn report_bad_frame(options: Options, bad: BadFrame) -> u8 {
 
 // Writes the frame at that index, if the user asked for it.
 fn save_frame(options: Options, at: Size, output: [u8]) {
-  if (options.frame else 1) == at + 1 { io.save_or_print(options.out?.path(), add => add(output)) }
+  if options.out_dir is some(folder) {
+    if at == 0 { io.make_folders(folder.path()) }
+    io.save(options.path_in_out_dir(at) else panic("a file that was read has a name"), output)
+  } else if (options.frame else 1) == at + 1 {
+    io.save_or_print(options.out?.path(), add => add(output))
+  }
+}
+
+// The error may be the folder's, so it doesn't always name the file.
+fn report_lost_frame(options: Options, at: Size, error: io.Error) -> u8 {
+  claim result == exit_write_failed
+
+  what: LogLine = if options.path_in_out_dir(at) is some(path) { "{path}" } else { "the model" }
+  io.report(exit_write_failed, "meshtrim: couldn't write {what}: {error}")
 }
 
 fn main() -> u8 {
@@ -136,15 +191,19 @@ fn main() -> u8 {
 
   // Nor does a run succeed if the model or the report was lost on its way out.
   claim if result == 0 {
-    after read_frames(_) returned _ { io.save_or_print returned _ and Stderr.write returned :done }
+    after read_frames(_) returned _ {
+      Stderr.write returned :done
+        and save_frame never failed
+        and (io.save_or_print returned _ or io.save returned _)
+    }
   }
 
   options = cli.read<Options>("meshtrim") catch e { return cli.report(e) }
   if options.misuse() is some(message) { return cli.report(cli.invalid("meshtrim", message)) }
 
   (originals, byte_counts) = {
-    if would_replace_input(options) {
-      return cli.report(cli.invalid("meshtrim", "--out is the input file"))
+    if replaced_input(options) is some(message) {
+      return cli.report(cli.invalid("meshtrim", message))
     }
 
     read_frames(options)
@@ -158,9 +217,7 @@ fn main() -> u8 {
   var findings = List<report.Findings>()
   for at, trimmed in trim(originals, options.grid) {
     output = writer.write(trimmed)
-    save_frame(options, at, output) catch e {
-      return io.report(exit_write_failed, "meshtrim: couldn't write the model: {e}")
-    }
+    save_frame(options, at, output) catch e { return report_lost_frame(options, at, e) }
 
     findings.push(
       report.examine(originals[at], trimmed, options.grid, byte_counts[at], output.size)

@@ -307,7 +307,7 @@ test "--frame 1 changes nothing for one model" with scenarios {
   })
 }
 
-test "a wrong choice of frames writes nothing" with scenarios {
+test "a wrong choice of frames or outputs writes nothing" with scenarios {
   with_tool(() => {
     write_file("b.obj", triangle)
     for (arguments, message) in [
@@ -322,12 +322,83 @@ test "a wrong choice of frames writes nothing" with scenarios {
       ("in.obj b.obj --frame 1 -o ./b.obj", "is the input file"),
       ("in.obj b.obj --frame 2 -o in.obj", "is the input file"),
       ("in.obj missing --frame 1 -o old.obj", "no such file"),
+      ("in.obj b.obj --out-dir small --frame 1", "with --frame"),
+      ("in.obj --out-dir small -o old.obj", "with --out"),
+      ("--out-dir small", "standard input"),
+      ("- --out-dir small", "standard input"),
+      ("in.obj ./in.obj --out-dir small", "different file names"),
+      ("in.obj --out-dir .", "is an input file"),
+      ("in.obj missing --out-dir small", "no such file"),
+      ("in.obj . --out-dir small", "folder"),
     ] {
       ran = run_command(arguments, input: triangle)
       expect ran.exit_code == 2 and ran.stdout == "" and ran.stderr.contains(message)
     }
 
     expect read_file("in.obj") == triangle and read_file("b.obj") == triangle
-    expect read_file("old.obj") == "old"
+    expect read_file("old.obj") == "old" and read_file("small/in.obj") is none
+  })
+}
+
+const low_pyramid = pyramid_points + pyramid_faces
+const high_pyramid = "v 0 0 0\nv 1 0 0\nv 0 1 0\nv 0.5 0.01 0\nv 0 0 2\n" + pyramid_faces
+
+fn with_show(scene: fn()) {
+  scenarios.run(
+    main,
+    autostart: false,
+    files: [("in/a.obj", low_pyramid), ("in/b.obj", high_pyramid), ("c.obj", low_pyramid)],
+    scene,
+  )
+}
+
+test "--out-dir writes each frame as --frame does, with the same report" with scenarios {
+  with_show(() => {
+    ran = run_command("in/a.obj in/b.obj --grid 0.1 --out-dir small")
+    expect ran.exit_code == 0 and ran.stdout == ""
+    expect ran.stderr.ends_with("\nall frames: largest movement 0.02, newly opened edges 6\n")
+    for at, name in ["a", "b"] {
+      one = run_command("in/a.obj in/b.obj --grid 0.1 --frame {at + 1}")
+      expect read_file("small/{name}.obj") == one.stdout and one.stderr == ran.stderr
+    }
+
+    again = run_command("small/b.obj")
+    expect again.exit_code == 0 and again.stderr.contains("faces: 5 -> 5")
+    expect again.stdout == "v 0 0 0\nv 1 0 0\nv 0 1 0\nv 0.5 0 0\nv 0 0 2\n" + surviving_faces
+  })
+}
+
+test "--out-dir gives one model its usual output and report" with scenarios {
+  with_show(() => {
+    alone = run_command("in/a.obj -g 0.1")
+    expect run_command("in/a.obj -g 0.1 --out-dir new/small")
+      == CommandResult { ..alone, stdout: "" }
+    expect read_file("new/small/a.obj") == alone.stdout
+  })
+}
+
+test "no frame is written if a later one would replace an input, or is wrong" with scenarios {
+  with_show(() => {
+    expect run_command("in/a.obj c.obj --out-dir .")
+      is CommandResult { exit_code: 2, stdout: "", .. }
+    expect read_file("a.obj") is none and read_file("c.obj") == low_pyramid
+
+    write_file("c.obj", square)
+    expect run_command("in/a.obj in/b.obj c.obj --out-dir small").exit_code == 1
+    expect read_file("small/a.obj") is none
+  })
+}
+
+test "a frame that can't be written is named" with scenarios {
+  with_show(() => {
+    ran = run_command("in/a.obj in/b.obj --out-dir c.obj")
+    expect ran.exit_code == 3 and ran.stderr.contains("c.obj/a.obj")
+  })
+}
+
+test "whatever fails, a file in --out-dir is the old one or the new one" with scenarios {
+  with_show(() => {
+    expect run_command("in/a.obj in/b.obj --out-dir small").exit_code == 0
+    check_all_or_nothing("in/b.obj -g 0.1 --out-dir small")
   })
 }

@@ -54,3 +54,46 @@ diff expected out
 
 expect_exit 0 "$PROGRAM" --help
 expect_text out usage
+
+# An output in --out-dir may not be any frame's input, even through a link.
+mkdir frames
+cp original frames/a
+cp original frames/b
+for link in 'ln frames/a' 'ln -s ../frames/a' 'ln -s ../frames/b'; do
+  rm -rf small
+  mkdir small
+  $link small/b
+  expect_exit 2 "$PROGRAM" frames/a frames/b --out-dir small
+  test "$(ls -A small)" = b
+done
+
+ln -s frames linked_frames
+for folder in frames frames/. "$PWD/frames/" linked_frames small/../frames; do
+  expect_exit 2 "$PROGRAM" frames/a frames/b --out-dir "$folder"
+  expect_text err 'is an input file'
+done
+
+# Nor can a folder that doesn't exist yet lead back to the inputs.
+expect_exit 3 "$PROGRAM" frames/a frames/b --out-dir frames/new/..
+cmp original frames/a
+cmp original frames/b
+
+# A run that's refused doesn't make the folder.
+echo 'p 1' > bad
+expect_exit 1 "$PROGRAM" frames/a bad --out-dir unmade
+expect_exit 2 "$PROGRAM" frames/a missing --out-dir unmade
+test ! -e unmade
+
+# A failed write names its file. The frames before it are written, and those after it aren't.
+rm -rf small
+mkdir -p small/b
+expect_exit 3 "$PROGRAM" frames/a frames/b in --out-dir small
+expect_text err small/b
+diff expected small/a
+test ! -e small/in
+
+# A file keeps its name, whatever bytes are in that.
+odd_name=$(printf 'gr\374n 1.obj')
+cp original "$odd_name"
+expect_exit 0 "$PROGRAM" in "$odd_name" --out-dir small
+diff expected "small/$odd_name"
