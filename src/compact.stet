@@ -9,29 +9,40 @@ pub data Compacted<T> { records: List<List<T>>, new_indexes: List<Size?> }
 // Corners share a new record just when their old ones are equal in every frame.
 pub fn compact<T: Key + Copy>(columns: [Column<T>]) -> Compacted<T> {
   groups = group_corners(columns)
-  var new_index_of = List<Size?>.filled(groups.count, none), firsts = List<Size>()
-  for corner in in_index_order(columns) {
-    group = groups.ids[corner] else continue
-    if new_index_of[group] is not none { continue }
-    new_index_of[group] = firsts.size
-    firsts.push(corner)
+  var firsts = first_corners(columns, groups).filter_map(corner => corner)
+  firsts.sort_with((a, b) => comes_before(columns, a, b))
+
+  var new_index_of = List<Size?>.filled(groups.count, none)
+  for index, corner in firsts {
+    new_index_of[groups.ids[corner] else panic("it's the first of a group")] = index
   }
 
   Compacted {
-    records: columns.map(column => firsts.map(corner => column.record_at(corner))),
+    records: columns.map(column => firsts.map(corner => column.records[column.index_at(corner)])),
     new_indexes: groups.ids.map(group => new_index_of[try group]),
   }
 }
 
-fn Column.record_at<T: Copy>(self, corner: Size) -> T {
-  @records[@indexes[corner] else panic("a corner has a record in all frames or none")]
+fn Column.index_at(self, corner: Size) -> Size {
+  @indexes[corner] else panic("a corner has a record in all frames or none")
 }
 
-// Sorts the corners by their index in the first frame, then by that in the second, and so on.
-fn in_index_order<T>(columns: [Column<T>]) -> List<Size> {
-  var corners = List<Size>.filled_by(columns[0].indexes.size, corner => corner)
-  for _, column in reverse columns { corners.sort_by_int(corner => column.indexes[corner] else 0) }
-  corners
+// Corners are ordered by their index in the first frame, then by that in the second, and so on.
+fn comes_before<T>(columns: [Column<T>], a: Size, b: Size) -> Bool {
+  column = columns.first_where(each => each.indexes[a] != each.indexes[b]) else return false
+  column.index_at(a) < column.index_at(b)
+}
+
+// Returns the corner that comes first in each group, or none if the group has no corner.
+fn first_corners<T>(columns: [Column<T>], groups: Groups) -> List<Size?> {
+  var firsts = List<Size?>.filled(groups.count, none)
+  for corner, id in groups.ids {
+    group = id else continue
+    if firsts[group] is some(first) and not comes_before(columns, corner, first) { continue }
+    firsts[group] = corner
+  }
+
+  firsts
 }
 
 // An id below `count` for each corner, which is none if the corner has no record.

@@ -4,10 +4,10 @@ import ./animation
 import ./compact { Column, compact }
 import ./mesh { Corner, Element, Mesh }
 
-pub fn weld(frames: [Mesh]) -> List<Mesh> {
+pub fn weld(take frames: List<Mesh>) -> List<Mesh> {
   proved require animation.is_valid(frames)
-  claim result.size == frames.size and animation.is_valid(result)
-  claim every at, frame in frames { is_renumbering(frame, result[at]) }
+  claim result.size == (old frames).size and animation.is_valid(result)
+  claim every at, frame in old frames { is_renumbering(frame, result[at]) }
   claim can_blend(result)
   claim has_no_duplicate(result)
   claim every frame in result { has_no_unused_record(frame) }
@@ -34,13 +34,14 @@ pub fn weld(frames: [Mesh]) -> List<Mesh> {
     normal: normals.new_indexes[at],
   })
 
-  List.filled_by(frames.size, at => Mesh {
-    points: points.records[at],
-    textures: textures.records[at],
-    normals: normals.records[at],
-    directives: frames[at].directives,
-    elements: with_corners(frames[at].elements, starts, corners),
-  })
+  for at, edit frame in frames {
+    frame.points = points.records[at]
+    frame.textures = textures.records[at]
+    frame.normals = normals.records[at]
+    replace_corners(edit frame.elements, starts, corners)
+  }
+
+  frames
 }
 
 // Only the indexes change, and each leads to the same values as before.
@@ -133,9 +134,8 @@ fn lay_out(elements: [Element]) -> Layout {
   Layout { slots, starts }
 }
 
-fn with_corners(elements: [Element], starts: [Size], corners: [Corner]) -> List<Element> {
-  List.filled_by(elements.size, at => Element {
-    ..elements[at],
-    corners: copy corners[starts[at]..starts[at] + elements[at].corners.size],
-  })
+fn replace_corners(edit elements: List<Element>, starts: [Size], corners: [Corner]) {
+  for at, edit element in elements {
+    for index, edit corner in element.corners { corner = corners[starts[at] + index] }
+  }
 }

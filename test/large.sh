@@ -91,3 +91,29 @@ expect_line '  (0 0 0) to (4 0 0), of the face on input line 7'
 awk 'BEGIN { printf "v 0."; for (i = 0; i < 1000000; i++) printf "3"; print " 0 0\np 1" }' > long.obj
 timeout 20 "$PROGRAM" long.obj --grid 1 > trimmed.obj 2> report || test $? = 1
 grep -q 'line 1: expected a decimal number' report
+
+# A hundred frames of 20,000 triangles. A grid of 2 collapses three in four of them, but in each
+# frame a ridge lifts a different row of points, so that half of them are needed in some frame.
+mkdir frames
+awk 'BEGIN {
+  for (frame = 1; frame <= 100; frame++) {
+    file = sprintf("frames/%03d.obj", frame)
+    for (x = 0; x <= 100; x++) for (y = 0; y <= 100; y++) {
+      print "v", x, y, (x == frame ? 4 : 0) > file
+    }
+
+    for (x = 0; x < 100; x++) for (y = 0; y < 100; y++) {
+      at = 101 * x + y + 1
+      print "f", at, at + 101, at + 1 "\nf", at + 1, at + 101, at + 102 > file
+    }
+
+    close(file)
+  }
+}'
+timeout 60 "$PROGRAM" frames/*.obj --grid 2 --out-dir small 2> report
+expect_line 'frame 100: frames/100.obj'
+test "$(grep -cx 'points: 10201 -> 5151' report)" = 100
+test "$(grep -cx 'faces: 20000 -> 10000' report)" = 100
+
+grep '^f' small/001.obj > faces
+for frame in small/*.obj; do grep '^f' "$frame" | cmp faces -; done
