@@ -128,25 +128,40 @@ pub fn remove_collapsed(take frames: List<Mesh>) -> List<Mesh> {
     result[at] == Mesh { ..frame, elements: result[at].elements }
   }
 
-  survivors = indexes_below(frames[0].elements.size)
-    .filter(at => frames.any(frame => not is_collapsed(frame, frame.elements[at])))
-    .map(at => Survivor { at, corners: needed_corners(frames, at) })
-  for edit frame in frames {
+  survivors =
+    visible_elements(frames).map(at => Survivor { at, corners: needed_corners(frames, at) })
+  for at, edit frame in frames {
+    invariant every done in 0..at { has_just(survivors, (old frames)[done], frames[done]) }
+
     frame.elements = survivors.map(survivor => survivor.among(frame.elements))
   }
 
+  proof survivors_are_what_is_visible(old frames, survivors, frames)
   frames
 }
 
+fn visible_elements(frames: [Mesh]) -> List<Int> {
+  claim result == visible_indexes(frames, frames[0])
+
+  var visible = List<Int>()
+  for at in 0..frames[0].elements.size {
+    invariant visible == range_list(0, at).filter(each => is_visible(frames, each))
+
+    if frames.any(frame => not is_collapsed(frame, frame.elements[at])) { visible.push(at) }
+  }
+
+  visible
+}
+
 // The index of an element, and those of the corners that it keeps.
-data Survivor { at: Size, corners: List<Size> }
+data Survivor { at: Int, corners: List<Int> }
 
 fn Survivor.among(self, elements: [Element]) -> Element {
+  claim @picks(elements, result)
+
   element = elements[@at]
   Element { ..element, corners: @corners.map(index => element.corners[index]) }
 }
-
-fn indexes_below(count: Size) -> List<Size> { List.filled_by(count, index => index) }
 
 fn is_collapsed(model: Mesh, element: Element) -> Bool {
   claim result == has_collapsed(element.shape, model.outline(element))
@@ -194,9 +209,19 @@ fn has_repeat(outline: [Position]) -> Bool {
   Set.of(outline).size < outline.size
 }
 
-fn needed_corners(frames: [Mesh], at: Size) -> List<Size> {
-  indexes_below(frames[0].elements[at].corners.size)
-    .into_filtered(index => frames.any(frame => not repeats_next(frame, frame.elements[at], index)))
+fn needed_corners(frames: [Mesh], at: Int) -> List<Int> {
+  claim result == needed_indexes(frames, at)
+
+  var needed = List<Int>()
+  for index in 0..frames[0].elements[at].corners.size {
+    invariant needed == range_list(0, index).filter(corner => is_needed(frames, at, corner))
+
+    if frames.any(frame => not repeats_next(frame, frame.elements[at], index)) {
+      needed.push(index)
+    }
+  }
+
+  needed
 }
 
 // Only a face goes on from its last corner to its first.

@@ -1,4 +1,5 @@
 // Renumbers one kind of record, in all of an animation's frames at once.
+part proofs/compact
 
 // One frame's records, and for each corner of the model, the one that it names.
 pub data Column<T> { records: [T], indexes: List<Size?> }
@@ -6,21 +7,68 @@ pub data Column<T> { records: [T], indexes: List<Size?> }
 // Each frame's new records, and for each corner, its new index in all of them.
 pub data Compacted<T> { records: List<List<T>>, new_indexes: List<Size?> }
 
+// The frames have the same corners, and each corner names a record in all of them or in none.
+spec fn line_up<T: Key + Copy>(columns: [Column<T>]) -> Bool {
+  columns.size > 0 and every column in columns {
+    column.indexes.size == columns[0].indexes.size and every corner, index in column.indexes {
+      (index is none) == (columns[0].indexes[corner] is none)
+        and if index is some(at) { at < column.records.size }
+    }
+  }
+}
+
+pub spec fn is_same_record<T: Exact + Equal>(
+  before: [T],
+  from: Size?,
+  after: [T],
+  to: Size?,
+) -> Bool {
+  old_index = from else return to is none
+  new_index = to else return false
+  old_index < before.size and new_index < after.size and after[new_index] == before[old_index]
+}
+
+// Each frame has as many records. All are used, and any two differ in some frame.
+pub spec fn has_no_waste<T: Key + Copy>(compacted: Compacted<T>) -> Bool {
+  frames = compacted.records
+  frames.size > 0
+    and (every records in frames { records.size == frames[0].size })
+    and (every at in 0..frames[0].size {
+      any index in compacted.new_indexes { index == at }
+    })
+    and every later in 0..frames[0].size {
+      every earlier in 0..later {
+        any records in frames { records[earlier] != records[later] }
+      }
+    }
+}
+
 // Corners share a new record just when their old ones are equal in every frame.
 pub fn compact<T: Key + Copy>(columns: [Column<T>]) -> Compacted<T> {
+  proved require line_up(columns)
+  claim result.records.size == columns.size and result.new_indexes.size == columns[0].indexes.size
+  claim has_no_waste(result)
+  claim every at, column in columns {
+    every corner, index in column.indexes {
+      is_same_record(column.records, index, result.records[at], result.new_indexes[corner])
+    }
+  }
+
   groups = group_corners(columns)
-  var firsts = first_corners(columns, groups).filter_map(corner => corner)
-  firsts.sort_with((a, b) => comes_before(columns, a, b))
-
-  var new_index_of = List<Size?>.filled(groups.count, none)
-  for index, corner in firsts {
-    new_index_of[groups.ids[corner] else panic("it's the first of a group")] = index
+  firsts = first_corners(columns, groups)
+  new_indexes = groups.numbered_by(firsts)
+  records = columns.map(column => firsts.map(corner => column.records[column.index_at(corner)]))
+  prove every at, column in columns {
+    every index, first in firsts {
+      record_of(column.records, column.indexes, first) == records[at][index]
+    }
   }
 
-  Compacted {
-    records: columns.map(column => firsts.map(corner => column.records[column.index_at(corner)])),
-    new_indexes: groups.ids.map(group => new_index_of[try group]),
+  prove every later in 0..firsts.size {
+    every earlier in 0..later { groups.ids[firsts[earlier]] != groups.ids[firsts[later]] }
   }
+
+  Compacted { records, new_indexes }
 }
 
 fn Column.index_at(self, corner: Size) -> Size {
@@ -33,15 +81,28 @@ fn comes_before<T>(columns: [Column<T>], a: Size, b: Size) -> Bool {
   column.index_at(a) < column.index_at(b)
 }
 
-// Returns the corner that comes first in each group, or none if the group has no corner.
-fn first_corners<T>(columns: [Column<T>], groups: Groups) -> List<Size?> {
-  var firsts = List<Size?>.filled(groups.count, none)
+// Returns the corner that comes first in each group, in order.
+fn first_corners<T>(columns: [Column<T>], groups: Groups) -> List<Size> {
+  claim groups.are_led_by(result)
+
+  var first_of = List<Size?>.filled(groups.count, none)
   for corner, id in groups.ids {
+    invariant every group, found in first_of {
+      if found is some(first) { first < corner and groups.ids[first] == group }
+    }
+
+    invariant every seen in groups.ids[..corner] {
+      if seen is some(group) { group < first_of.size and first_of[group] is not none }
+    }
+
     group = id else continue
-    if firsts[group] is some(first) and not comes_before(columns, corner, first) { continue }
-    firsts[group] = corner
+    if first_of[group] is some(first) and not comes_before(columns, corner, first) { continue }
+    first_of[group] = corner
   }
 
+  var firsts = first_of.filter_map(corner => corner)
+  prove groups.are_led_by(firsts)
+  firsts.sort_with((a, b) => comes_before(columns, a, b))
   firsts
 }
 
@@ -50,14 +111,32 @@ data Groups { ids: List<Size?>, count: Size }
 
 // Starts with the corners that are equal in the first frame, and lets each later one part them.
 fn group_corners<T: Key + Copy>(columns: [Column<T>]) -> Groups {
+  proved require line_up(columns)
+  claim result.covers(columns[0].indexes) and are_grouped_by_value(columns, result.ids)
+
   var groups = by_value(columns[0])
-  for column in columns[1..] { groups = groups.split_by(by_value(column)) }
+  for at in 1..columns.size {
+    invariant groups.covers(columns[0].indexes) and are_grouped_by_value(columns[..at], groups.ids)
+
+    groups = groups.split_by(by_value(columns[at]))
+  }
+
   groups
 }
 
 fn by_value<T: Key + Copy>(column: Column<T>) -> Groups {
+  claim result.covers(column.indexes)
+  claim every a, id in result.ids {
+    every b, other in result.ids { (id == other) == have_equal_records(column, a, b) }
+  }
+
   var values = Set<T>(), record_ids = List<Size>()
-  for record in column.records {
+  for done, record in column.records {
+    invariant record_ids.size == done
+    invariant every at, id in record_ids {
+      id < values.size and values.key_at(id) == column.records[at]
+    }
+
     values.add(record)
     record_ids.push(values.position(record) else panic("it was just added"))
   }
@@ -66,8 +145,25 @@ fn by_value<T: Key + Copy>(column: Column<T>) -> Groups {
 }
 
 fn Groups.split_by(self, other: Groups) -> Groups {
+  proved require other.covers(@ids)
+  claim result.covers(@ids)
+  claim every a in 0..@ids.size {
+    every b in 0..@ids.size {
+      (result.ids[a] == result.ids[b]) == (@ids[a] == @ids[b] and other.ids[a] == other.ids[b])
+    }
+  }
+
   var pairs = Set<(Size, Size?)>(), ids = List<Size?>()
   for corner, id in @ids {
+    invariant ids.size == corner
+    invariant every done, new_id in ids {
+      if @ids[done] is some(group) {
+        new_id is some(at) and at < pairs.size and pairs.key_at(at) == (group, other.ids[done])
+      } else {
+        new_id is none
+      }
+    }
+
     if id is some(group) {
       pair = (group, other.ids[corner])
       pairs.add(pair)
@@ -78,4 +174,28 @@ fn Groups.split_by(self, other: Groups) -> Groups {
   }
 
   Groups { ids, count: pairs.size }
+}
+
+// Gives each corner the place that its group's first corner has in `firsts`.
+fn Groups.numbered_by(self, firsts: [Size]) -> List<Size?> {
+  proved require @are_led_by(firsts)
+  claim result.size == @ids.size and every index, first in firsts { result[first] == index }
+  claim every corner, id in @ids {
+    if result[corner] is some(index) {
+      index < firsts.size and @ids[firsts[index]] == id
+    } else {
+      id is none
+    }
+  }
+
+  var index_of = List<Size?>.filled(@count, none)
+  for index, first in firsts {
+    invariant every done in 0..index {
+      @ids[firsts[done]] is some(group) and group < index_of.size and index_of[group] == done
+    }
+
+    index_of[@ids[first] else panic("it's the first of a group")] = index
+  }
+
+  @ids.map(group => index_of[try group])
 }

@@ -239,6 +239,12 @@ fn kept_first_indexes(original: Mesh, trimmed: Mesh) -> List<Size> {
   kept_lines = Set.of(trimmed.elements.map(element => element.line_number))
   var kept = List<Size>(), removed = List<Size>()
   for at, element in original.elements {
+    invariant in_order(original, kept)
+      == original.elements[..at].filter(each => is_kept(trimmed, each))
+    invariant in_order(original, removed)
+      == original.elements[..at].filter(each => not is_kept(trimmed, each))
+
+    prove kept_lines.has(element.line_number) == is_kept(trimmed, element)
     if kept_lines.has(element.line_number) { kept.push(at) } else { removed.push(at) }
   }
 

@@ -216,6 +216,10 @@ fn main() -> u8 {
 
   var findings = List<report.Findings>()
   for at, trimmed in trim(originals, options.grid) {
+    invariant writer.write.calls.size == at and report.examine.calls.size == at
+    invariant save_frame never failed
+    invariant if at >= (options.frame else 1) { io.save_or_print returned _ or io.save returned _ }
+
     output = writer.write(trimmed)
     save_frame(options, at, output) catch e { return report_lost_frame(options, at, e) }
 

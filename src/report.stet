@@ -52,7 +52,15 @@ fn greatest(distances: [Number]) -> Number {
   claim result == number.zero or distances.has(result)
 
   var found = number.zero
-  for distance in distances {
+  for done, distance in distances {
+    invariant every earlier in distances[..done] { earlier.is_at_most(found) }
+
+    prove every earlier in distances[..done] {
+      if found.is_at_most(distance) { earlier.is_at_most(distance) }
+    } by {
+      earlier.order_is_transitive(found, distance)
+    }
+
     if distance.exceeds(found) { found = distance }
   }
 

@@ -25,7 +25,9 @@ pub fn trim(frames: [Mesh], step: Step?) -> List<Mesh> {
     collapse.survivors_are_whole(snapped, frame, result[at])
   }
 
-  claim collapse.are_drawable_in_some_frame(result)
+  claim collapse.are_drawable_in_some_frame(result) by {
+    collapse.survivors_are_drawable(snapped, result)
+  }
 
   // No point is off the grid, or far from all of its own frame's.
   claim every at, frame in frames {

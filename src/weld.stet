@@ -1,8 +1,10 @@
 // Merges records that are equal in every frame, drops unused ones, and corrects the indexes.
 // Points, texture coordinates and normals are each renumbered separately.
+part proofs/weld
+
 import ./animation
-import ./compact { Column, compact }
-import ./mesh { Corner, Element, Mesh }
+import ./compact { Column, Compacted, compact, has_no_waste, is_same_record }
+import ./mesh { Corner, Element, Mesh, Numbers, Point }
 
 pub fn weld(take frames: List<Mesh>) -> List<Mesh> {
   proved require animation.is_valid(frames)
@@ -12,35 +14,15 @@ pub fn weld(take frames: List<Mesh>) -> List<Mesh> {
   claim has_no_duplicate(result)
   claim every frame in result { has_no_unused_record(frame) }
 
-  Layout { slots, starts } = lay_out(frames[0].elements)
-  points = compact(frames.map(frame => Column {
-    records: frame.points,
-    indexes: slots.map(slot => some(slot.corner_in(frame).point)),
-  }))
-
-  textures = compact(frames.map(frame => Column {
-    records: frame.textures,
-    indexes: slots.map(slot => slot.corner_in(frame).texture),
-  }))
-
-  normals = compact(frames.map(frame => Column {
-    records: frame.normals,
-    indexes: slots.map(slot => slot.corner_in(frame).normal),
-  }))
-
-  corners = List.filled_by(slots.size, at => Corner {
-    point: points.new_indexes[at] else panic("every corner has a point"),
-    texture: textures.new_indexes[at],
-    normal: normals.new_indexes[at],
-  })
-
+  plan = renumbering(frames)
   for at, edit frame in frames {
-    frame.points = points.records[at]
-    frame.textures = textures.records[at]
-    frame.normals = normals.records[at]
-    replace_corners(edit frame.elements, starts, corners)
+    invariant every done in 0..at { plan.turns(done, (old frames)[done], frames[done]) }
+
+    plan.apply(at, edit frame)
   }
 
+  proof frames_agree(plan, old frames, frames)
+  proof frames_are_renumbered(plan, old frames, frames)
   frames
 }
 
@@ -116,6 +98,57 @@ spec fn names_normal(elements: [Element], at: Int) -> Bool {
   }
 }
 
+// Each frame's new records, and the new corners that all the frames share.
+data Renumbering {
+  points: Compacted<Point>,
+  textures: Compacted<Numbers>,
+  normals: Compacted<Numbers>,
+  layout: Layout,
+  corners: List<Corner>,
+}
+
+fn renumbering(frames: [Mesh]) -> Renumbering {
+  proved require animation.is_valid(frames)
+  claim result.is_tight(frames.size)
+  claim every at, frame in frames { result.keeps_values(at, frame) }
+
+  layout = lay_out(frames[0].elements)
+  prove every frame in frames { layout.fits(frame.elements) }
+  points = compact(frames.map(frame => Column {
+    records: frame.points,
+    indexes: layout.slots.map(slot => some(slot.corner_in(frame).point)),
+  }))
+
+  textures = compact(frames.map(frame => Column {
+    records: frame.textures,
+    indexes: layout.slots.map(slot => slot.corner_in(frame).texture),
+  }))
+
+  normals = compact(frames.map(frame => Column {
+    records: frame.normals,
+    indexes: layout.slots.map(slot => slot.corner_in(frame).normal),
+  }))
+
+  corners = List.filled_by(layout.slots.size, at => Corner {
+    point: points.new_indexes[at] else panic("every corner has a point"),
+    texture: textures.new_indexes[at],
+    normal: normals.new_indexes[at],
+  })
+
+  Renumbering { points, textures, normals, layout, corners }
+}
+
+fn Renumbering.apply(self, at: Size, edit frame: Mesh) {
+  claim @turns(at, old frame, frame)
+
+  frame.points = @points.records[at]
+  frame.textures = @textures.records[at]
+  frame.normals = @normals.records[at]
+  for number, edit element in frame.elements {
+    for index, edit corner in element.corners { corner = @corners[@layout.starts[number] + index] }
+  }
+}
+
 // Where a corner is, which is the same in every frame.
 data Slot { element: Size, corner: Size }
 
@@ -125,17 +158,27 @@ fn Slot.corner_in(self, frame: Mesh) -> Corner { frame.elements[@element].corner
 data Layout { slots: List<Slot>, starts: List<Size> }
 
 fn lay_out(elements: [Element]) -> Layout {
+  claim result.fits(elements)
+
   var slots = List<Slot>(), starts = List<Size>()
   for at, element in elements {
+    invariant Layout { slots, starts }.fits(elements[..at])
+
     starts.push(slots.size)
-    for corner in 0..element.corners.size { slots.push(Slot { element: at, corner }) }
+    spec earlier = slots
+    for corner in 0..element.corners.size {
+      invariant slots.size == earlier.size + corner
+      invariant every flat, slot in slots {
+        if flat < earlier.size {
+          slot == earlier[flat]
+        } else {
+          slot.element == at and slot.corner == flat - earlier.size
+        }
+      }
+
+      slots.push(Slot { element: at, corner })
+    }
   }
 
   Layout { slots, starts }
-}
-
-fn replace_corners(edit elements: List<Element>, starts: [Size], corners: [Corner]) {
-  for at, edit element in elements {
-    for index, edit corner in element.corners { corner = corners[starts[at] + index] }
-  }
 }

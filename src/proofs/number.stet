@@ -31,6 +31,15 @@ pub proof fn Number.order_in_any_units(self, other: Number, places: Int) {
   other.scaled_further(fewest, places)
 }
 
+pub proof fn Number.order_is_transitive(self, middle: Number, last: Number) {
+  claim if @is_at_most(middle) and middle.is_at_most(last) { @is_at_most(last) }
+
+  places = max(@places, max(middle.places, last.places))
+  @order_in_any_units(middle, places)
+  middle.order_in_any_units(last, places)
+  @order_in_any_units(last, places)
+}
+
 // If lengths are counted in a finer unit, their squares grow by the square of the factor.
 pub proof fn Number.square_scaled_further(self, coarse: Int, fine: Int) {
   require @places <= 2 * coarse, coarse <= fine
