@@ -176,6 +176,18 @@ fn main() -> u8 {
     any trim(_, _) returned smaller { smaller.has(model) }
   }
 
+  // No frame's text is saved as another's.
+  claim before save_frame(_, at, output) {
+    any trim(_, _) returned smaller {
+      any writer.write(model) returned text { smaller.get(at) == model and text == output }
+    }
+  }
+
+  // A run that's refused writes no model, and makes no folder.
+  claim if result == exit_bad_model or result == exit_read_failed {
+    io.save never called and io.save_or_print never called and io.make_folders never called
+  }
+
   // The report is about that same job, and no successful run skips any frame of it.
   claim before report.examine(original, trimmed, step, _, _) {
     any trim(frames, used_step) returned smaller {
