@@ -55,8 +55,6 @@ pub fn first_mismatch(first: Mesh, frame: Mesh) -> Mismatch? {
   }
 
   for at, element in frame.elements.first_items(first.elements.size) {
-    invariant begin_alike(first, frame, at)
-
     if not is_alike(first.elements[at], element) { return :statement(element.line_number) }
   }
 

@@ -130,9 +130,7 @@ pub fn remove_collapsed(take frames: List<Mesh>) -> List<Mesh> {
 
   survivors =
     visible_elements(frames).map(at => Survivor { at, corners: needed_corners(frames, at) })
-  for at, edit frame in frames {
-    invariant every done in 0..at { has_just(survivors, (old frames)[done], frames[done]) }
-
+  for edit frame in frames {
     frame.elements = survivors.map(survivor => survivor.among(frame.elements))
   }
 

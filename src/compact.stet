@@ -58,15 +58,6 @@ pub fn compact<T: Key + Copy>(columns: [Column<T>]) -> Compacted<T> {
   firsts = first_corners(columns, groups)
   new_indexes = groups.numbered_by(firsts)
   records = columns.map(column => firsts.map(corner => column.records[column.index_at(corner)]))
-  prove every at, column in columns {
-    every index, first in firsts {
-      record_of(column.records, column.indexes, first) == records[at][index]
-    }
-  }
-
-  prove every later in 0..firsts.size {
-    every earlier in 0..later { groups.ids[firsts[earlier]] != groups.ids[firsts[later]] }
-  }
 
   Compacted { records, new_indexes }
 }
@@ -190,10 +181,6 @@ fn Groups.numbered_by(self, firsts: [Size]) -> List<Size?> {
 
   var index_of = List<Size?>.filled(@count, none)
   for index, first in firsts {
-    invariant every done in 0..index {
-      @ids[firsts[done]] is some(group) and group < index_of.size and index_of[group] == done
-    }
-
     index_of[@ids[first] else panic("it's the first of a group")] = index
   }
 

@@ -15,11 +15,7 @@ pub fn weld(take frames: List<Mesh>) -> List<Mesh> {
   claim every frame in result { has_no_unused_record(frame) }
 
   plan = renumbering(frames)
-  for at, edit frame in frames {
-    invariant every done in 0..at { plan.turns(done, (old frames)[done], frames[done]) }
-
-    plan.apply(at, edit frame)
-  }
+  for at, edit frame in frames { plan.apply(at, edit frame) }
 
   proof frames_agree(plan, old frames, frames)
   proof frames_are_renumbered(plan, old frames, frames)
@@ -162,19 +158,13 @@ fn lay_out(elements: [Element]) -> Layout {
 
   var slots = List<Slot>(), starts = List<Size>()
   for at, element in elements {
+    // The elements so far are laid out.
     invariant Layout { slots, starts }.fits(elements[..at])
 
     starts.push(slots.size)
     spec earlier = slots
     for corner in 0..element.corners.size {
       invariant slots.size == earlier.size + corner
-      invariant every flat, slot in slots {
-        if flat < earlier.size {
-          slot == earlier[flat]
-        } else {
-          slot.element == at and slot.corner == flat - earlier.size
-        }
-      }
 
       slots.push(Slot { element: at, corner })
     }

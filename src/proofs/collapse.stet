@@ -44,9 +44,6 @@ proof fn picks_needed_vertices(
     survivor.picks(before.elements, picked)
   claim after.vertices(picked)
     == without_repeats(frames, survivor.at, before.vertices(before.elements[survivor.at]))
-
-  prove before.vertices(before.elements[survivor.at]).size
-    == frames[0].elements[survivor.at].corners.size
 }
 
 proof fn frame_draws_survivors(frames: [Mesh], survivors: [Survivor], before: Mesh, after: Mesh) {
@@ -54,7 +51,6 @@ proof fn frame_draws_survivors(frames: [Mesh], survivors: [Survivor], before: Me
   require before.is_sound(), has_just(survivors, before, after)
   claim after.is_sound() and draws_what_is_visible(frames, before, after)
 
-  prove visible_indexes(frames, before) == visible_indexes(frames, frames[0])
   prove every to, survivor in survivors {
     after.vertices(after.elements[to])
       == without_repeats(frames, survivor.at, before.vertices(before.elements[survivor.at]))
@@ -112,10 +108,8 @@ proof fn visible_face_needs_a_corner(frames: [Mesh], at: Int, frame: Mesh) {
   claim any corner in 0..face.corners.size { is_needed(frames, at, corner) }
 
   vertices = frame.vertices(face)
-  prove every index, position in frame.outline(face) { position == vertices[index].point.position }
   prove any vertex in vertices { vertex != vertices[0] }
   run_has_an_end(frames, at, :face, vertices, 0)
-  prove without_repeats(frames, at, vertices).size > 0
 }
 
 proof fn same_vertices_are_drawable(
@@ -128,11 +122,7 @@ proof fn same_vertices_are_drawable(
   require every vertex in before.vertices(element) { after.vertices(survivor).has(vertex) }
   claim has_collapsed(element.shape, before.outline(element)) or is_drawable(after, survivor)
 
-  vertices = before.vertices(element)
-  prove every at, position in before.outline(element) { position == vertices[at].point.position }
   prove every position in before.outline(element) { after.outline(survivor).has(position) }
-  prove geometry.lie_on_one_line(before.outline(element))
-    or not geometry.lie_on_one_line(after.outline(survivor))
 }
 
 proof fn survivor_is_whole(frames: [Mesh], at: Int, before: Mesh, after: Mesh, survivor: Element) {
@@ -161,6 +151,8 @@ proof fn survivor_is_whole(frames: [Mesh], at: Int, before: Mesh, after: Mesh, s
 
   prove every corner in 0..vertices.size { after.vertices(survivor).has(vertices[corner]) } by {
     run_has_an_end(frames, at, element.shape, vertices, corner)
+
+    // A run that goes around the end of a face carries on from its first corner.
     run_has_an_end(frames, at, element.shape, vertices, 0)
   }
 
@@ -210,7 +202,5 @@ pub proof fn survivors_are_drawable(frames: [Mesh], after: [Mesh]) {
     any frame in after {
       frame.elements.get(to) is some(element) and is_drawable(frame, element)
     }
-  } by {
-    prove is_visible(frames, visible[to])
   }
 }

@@ -582,6 +582,8 @@ proof fn twin_was_seen(
   } by {
     twins_by_ids(model, numbering.positions, numbering.ids, elements[above], elements[at])
     rotation.same_least(id_outline(elements[above], numbering.ids), seen, outline, forward)
+
+    // The twin may also go round the other way.
     rotation.same_least(
       id_outline(elements[above], numbering.ids),
       seen,

@@ -35,8 +35,8 @@ pub proof fn Number.order_is_transitive(self, middle: Number, last: Number) {
   claim if @is_at_most(middle) and middle.is_at_most(last) { @is_at_most(last) }
 
   places = max(@places, max(middle.places, last.places))
-  @order_in_any_units(middle, places)
-  middle.order_in_any_units(last, places)
+  @order_in_any_units(middle, places)      // The first comparison holds in that finest unit.
+  middle.order_in_any_units(last, places)  // So does the second.
   @order_in_any_units(last, places)
 }
 

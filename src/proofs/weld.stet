@@ -88,15 +88,6 @@ proof fn frame_is_renumbered(plan: Renumbering, at: Int, before: Mesh, after: Me
   claim has_no_unused_record(after)
   claim is_renumbering(before, after)
 
-  prove every number, element in before.elements {
-    every index, from in element.corners {
-      to = after.elements[number].corners[index]
-      is_same_record(before.points, from.point, after.points, to.point)
-        and is_same_record(before.textures, from.texture, after.textures, to.texture)
-        and is_same_record(before.normals, from.normal, after.normals, to.normal)
-    }
-  }
-
   prove every flat, corner in plan.corners {
     slot = plan.layout.slots[flat]
     after.elements[slot.element].corners[slot.corner] == corner
