@@ -27,6 +27,23 @@ It exits with 0 if it wrote the model and the report, even if edges opened, 1 fo
 model, 2 for a wrong option or an unreadable input, and 3 if it couldn't write the model or the
 report. NOTES.md has the finer rules.
 
+## Animations
+
+Several files are the frames of an animation. They have to have the same `f`, `l` and `p`
+statements, with the same point numbers. They're trimmed together, so that any two can be blended:
+something is removed or welded only if every frame allows it.
+
+    tmp/meshtrim show/*.obj --grid 0.05 --out-dir small    # every frame, under its own name
+    tmp/meshtrim show/*.obj --grid 0.05 --frame 2          # just frame 2, to standard output
+
+Either way, each frame gets its report under a line such as `frame 2: show/b.obj`, and the last line
+sums them up:
+
+    all frames: largest movement 0.02, newly opened edges 6
+
+All the frames are held in memory. A hundred with 20,000 textured triangles each take about 5
+seconds, as they do one by one, and 1.6 GB.
+
 ## Cracks that the report misses
 
 An edge is open if just one face has it. Twins, which are faces of the input that go round the same
@@ -42,42 +59,49 @@ edge of the same piece of the input was snapped onto it. So it can say 0 of a cr
 ## What's proved
 
 The proofs are about the model in memory, after its text is read and before it's written. They cover
-every run that finishes, and don't rule out a panic or running out of memory.
+every run that finishes, and don't rule out a panic or running out of memory. One model counts as an
+animation of one frame.
 
 Of the whole trimming, with its stages put together (src/trim.stet):
 
-- Every index names a record of the trimmed model.
+- Every index names a record of its trimmed frame.
+- All the frames get the same number of each record, and the same elements with the same indexes.
 - Each coordinate goes to the nearest multiple of the step, so it moves half a step at most. A tie
   goes away from 0. With no grid, nothing moves.
-- Just the elements that have collapsed after snapping are removed. Those are a face with no three
-  corners that make a triangle, a face that comes back to a corner and walks each stretch of its
-  outline as often backward as forward, and a line that's all in one place.
-- The rest keep their order, their place among statements such as `usemtl`, and the order of their
-  corners. Each corner keeps its color or weight, its texture coordinates and its normal.
-- A corner is dropped just when the next one has the same position and all the same values. A
-  surviving element loses none of its values, a face still has three corners that make a triangle,
-  and a line still has two different positions.
-- No record is left that's unused, or equal to another. Equal numbers have one form, so positions
-  are compared by value. Texture coordinates, normals, colors and weights are compared by their
-  spelling, and equal numbers get the same spelling.
+- Just the elements that have collapsed in every frame after snapping are removed. Those are a face
+  with no three corners that make a triangle, a face that comes back to a corner and walks each
+  stretch of its outline as often backward as forward, and a line that's all in one place.
+- The rest keep their order, their place among their own frame's statements such as `usemtl`, and
+  the order of their corners. Each corner keeps its color or weight, its texture coordinates and its
+  normal.
+- A corner is dropped just when the next one has the same position and all the same values, in every
+  frame. A surviving element loses none of its values. In each frame where it hasn't collapsed, a
+  face still has three corners that make a triangle, and a line still has two different positions.
+- No record is left that's unused, or equal to another in every frame. Equal numbers have one form,
+  so positions are compared by value. Texture coordinates, normals, colors and weights are compared
+  by their spelling, and equal numbers get the same spelling.
 
-Of what's measured for the report (src/movement.stet and src/edges.stet):
+Of what's measured for each frame's report (src/movement.stet and src/edges.stet):
 
 - No point that the input draws with moves farther than the largest movement. The point that's named
   is one of those, and lands where the report says.
-- A face is left out in counting edges just when the input has a twin of it further up.
+- A face is left out in counting edges just when a twin in its frame's input comes before it. For
+  that, the faces that are kept come first, and then those that are removed, each in input order.
 - Counting the other faces, the edges that are found are just the newly opened ones, as NOTES.md
   defines them. Each is there once, with the line number that the reader gave its one face. If a
   piece had no open edge, every open edge that it has after trimming is found.
 
-Of the steps around those (src/reader.stet and src/main.stet):
+Of the steps around those (src/reader.stet, src/animation.stet and src/main.stet):
 
 - Given the records so far, each index of a corner counts among those of its own kind, and a
   negative one counts back from the last. Reading a statement adds exactly one thing to the model,
   and never changes or moves what was read before.
-- The command trims the model that it read, with the grid that it was given, and hands the writer
-  only the result. If it then exits with 0, it has made both parts of the report for that same job,
-  and has written to its output and to standard error without a failure.
+- A frame is found not to match frame 1 just when it breaks NOTES.md's rule for that. What's found
+  is its first differing element's line, or else both counts.
+- The command trims the frames that it read, with the grid that it was given, and hands the writer
+  only the results. If it then exits with 0, it has measured as many frames as it read, each against
+  its own result, and has written to an output and to standard error, with no save failing.
+- If it exits with 1 or 2, it has saved or printed no model and made no folder.
 
 ## What's checked as it runs
 
@@ -96,13 +120,19 @@ Of the steps around those (src/reader.stet and src/main.stet):
   keeps different texture coordinates from welding.
 - That the point which the report names is the one that moves farthest, and that the distance is
   too large by no more than its rounding.
-- That the first of some twins can stand for the rest, which collapse with it and have the same
-  edges. So it's only tested that drawing a face again never changes which edges are listed.
-- That `--out` never replaces the input.
-- The report's sizes and wording, and that what's written out is the model's text and the report's.
+- That one of some twins can stand for the rest, which have the same edges. So it's only tested that
+  drawing a face again never changes which edges are listed.
+- The order of the records.
+- That a frame shows what it would if trimmed alone. The rules above are proved of both runs, but
+  only a test compares the two.
+- Which options go together, which file each frame is read from and written to, and that no output
+  replaces an input.
+- The report's sizes, totals and wording, and that what's written out is the model's text and the
+  report's.
 
 The whole job is compared with a plain model on generated OBJ files (src/trim.tests). Those have
 fractional coordinates and steps, faces, lines and point lists, colors and weights, negative
 indexes, indexes of later records, and every setting. Some are scenes of closed solids, loose faces
-and twins. Other tests cover examples, very long and extreme numbers, damaged input, large models,
-and a crash or a power cut while saving.
+and twins, and some are animations of two or three frames. Other tests cover examples, very long and
+extreme numbers, damaged input, large models and animations, and a crash or a power cut while
+saving.
