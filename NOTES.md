@@ -1,8 +1,10 @@
 # Notes
 
 ## Open questions about the spec
-- **Which corners break a tie in the order of records?** "Those tied corners" is taken as just the
-  ones that have the record's lowest index in frame 1, and not all of the record's corners.
+- **What should `--no-uv` do where only some frames draw a statement under a named material?** The
+  ticket would drop its texture coordinates in just those frames, which breaks rule 10, and dropping
+  them in all breaks rule 12. So it keeps them in every frame, and rule 11 allows for that. To drop
+  them, name each of its materials.
 
 ## Rules that must always hold
 1. Every index in my trimmed model names a record that's in it.
@@ -19,8 +21,12 @@
    after trimming.
 10. All my trimmed frames have the same number of each record, and identical `f`, `l` and `p`
     statements, so any two can be blended.
-11. Each frame shows just what it would if trimmed alone, apart from collapsed faces and lines, and
-    repeated corners, that another frame needs.
+11. Each frame shows just what it would if trimmed alone, apart from collapsed faces and lines,
+    repeated corners, and a plain material's texture coordinates, that another frame needs.
+12. Whatever I draw under a material that I didn't name with `--no-uv`, or under none, keeps its
+    texture coordinates.
+13. `--no-uv` never changes which of my faces survive, the largest movement, or which edges the
+    report lists.
 
 ## Other rules
 - The grid passes through the origin. A tie goes away from 0, so mirrored halves stay mirrored.
@@ -76,7 +82,7 @@
 - Two corners share a record just when their values are equal in every frame, so one input record
   may become several.
 - Each kind of record is ordered by the lowest index that its surviving corners had in frame 1. Ties
-  go by those tied corners' lowest index in frame 2, and so on.
+  go by the lowest index in frame 2 of just the corners that had that one, and so on.
 - Several FILEs need exactly one of `--out-dir` and `--frame`. Either also works with one FILE.
 - These exit with 2: both options, an N that's no frame, standard input among several FILEs, an
   output that is any input, and `--out-dir` with `--out`, standard input or two frames of one file
@@ -90,3 +96,18 @@
   each frame's own input.
 - A face that's kept still has its edges in a frame where it's flat. As ever, a side that it also
   walks backward isn't one, so a triangle with two corners in one place has none.
+
+## Rules for `--no-uv`
+- A material is plain if `--no-uv` names it. An `f`, `l` or `p` statement loses its texture
+  coordinates just when every frame draws it under a plain material, which needn't be the same one.
+- Trimming goes on as if those corners had never had any. So a corner may now repeat and go, which
+  can reorder the points, and swap the two ends of an edge in the report.
+- A material's name is all that follows `usemtl`, even a # and what's after it, without the blanks
+  at either end. It may be empty. Where it's continued on another line, that counts as one space.
+- NAME has to equal it byte for byte, in any encoding. NAME isn't trimmed, may begin with a dash,
+  and may be given twice.
+- The first NAME that no `usemtl` of any frame has exits with 2. One with nothing drawn under it is
+  no mistake.
+- Every other refusal comes before that one. So a texture index that would be dropped still has to
+  name a record, and frames still have to match as they were given.
+- The report's first numbers count the input as it was given.
