@@ -2,10 +2,11 @@
 import ./animation
 import ./collapse
 import ./grid { Step }
+import ./materials
 import ./mesh { Mesh }
 import ./weld { can_blend, has_no_duplicate, has_no_unused_record, weld }
 
-pub fn trim(frames: [Mesh], step: Step?) -> List<Mesh> {
+pub fn trim(frames: [Mesh], step: Step?, plain: [materials.Name] = []) -> List<Mesh> {
   proved require animation.is_valid(frames)
   claim result.size == frames.size and can_blend(result)
   claim every frame in result { frame.is_sound() and has_no_unused_record(frame) }
@@ -13,20 +14,21 @@ pub fn trim(frames: [Mesh], step: Step?) -> List<Mesh> {
 
   // Each frame draws what can still be seen in any once the points are snapped, and nothing else.
   spec snapped = grid.snap_frames(frames, step)
-  claim snapped.size == frames.size and every at, frame in frames {
+  spec stripped = materials.drop_textures(snapped, plain)
+  claim snapped.size == frames.size and stripped.size == frames.size and every at, frame in frames {
     grid.is_snapped_model(frame, snapped[at], step)
-      and collapse.draws_what_is_visible(snapped, snapped[at], result[at])
+      and collapse.draws_what_is_visible(stripped, stripped[at], result[at])
   }
 
-  claim every at, frame in snapped {
-    collapse.keeps_every_vertex(snapped, frame, result[at])
+  claim every at, frame in stripped {
+    collapse.keeps_every_vertex(stripped, frame, result[at])
       and collapse.loses_nothing_visible(frame, result[at])
   } by {
-    collapse.survivors_are_whole(snapped, frame, result[at])
+    collapse.survivors_are_whole(stripped, frame, result[at])
   }
 
   claim collapse.are_drawable_in_some_frame(result) by {
-    collapse.survivors_are_drawable(snapped, result)
+    collapse.survivors_are_drawable(stripped, result)
   }
 
   // No point is off the grid, or far from all of its own frame's.
@@ -36,5 +38,5 @@ pub fn trim(frames: [Mesh], step: Step?) -> List<Mesh> {
     }
   }
 
-  weld(collapse.remove_collapsed(grid.snap_frames(frames, step)))
+  weld(collapse.remove_collapsed(materials.drop_textures(grid.snap_frames(frames, step), plain)))
 }

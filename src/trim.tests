@@ -333,6 +333,19 @@ fn plain_records(corners: [CornerTrack], kind: Int) -> List<Text> {
   Set.of(sorted.map(track => values_in(track, kind))).keys()
 }
 
+// Materials are known by their numbers. Returns the frames as if what all of them draw under one of
+// those had never had texture coordinates.
+fn untextured(frames: [PlainFrame], no_uv: [Few]) -> List<PlainFrame> {
+  frames.map(frame => Map.of_pairs(List.filled_by(frame.size, at => {
+    var element = frame.values()[at]
+    if frames.all(each => no_uv.any(name => each.values()[at].settings.get(:usemtl) == name)) {
+      for edit corner in element.corners { (corner.texture, corner.indexes[1]) = (none, none) }
+    }
+
+    (frame.keys()[at], element)
+  })))
+}
+
 fn plain_trim(frames: [PlainFrame], step: Int) -> List<PlainFrame> {
   var survivors = List<(Int, List<CornerTrack>)>()
   for at in 0..frames[0].size {
@@ -441,22 +454,28 @@ fn Grid.step(self) -> Step? {
   @written.map(word => Number.read(word) else panic("it's a number"))
 }
 
-fn trimmed_texts(texts: [Text], grid_choice: Grid) -> List<Text> {
-  trim(texts.map(text => reader.read(text)), grid_choice.step())
+fn material_names(no_uv: [Few]) -> List<materials.Name> { no_uv.map(name => "{name}".into_bytes()) }
+
+fn trimmed_texts(texts: [Text], grid_choice: Grid, no_uv: [Few]) -> List<Text> {
+  trim(texts.map(text => reader.read(text)), grid_choice.step(), material_names(no_uv))
     .map(frame => writer.write(frame).utf8_lossy())
 }
 
 // Returns the edges that the report lists for each frame.
-fn expect_plain_answers(frames: [List<Line>], grid_choice: Grid) -> List<List<Border>> {
+fn expect_plain_answers(
+  frames: [List<Line>],
+  grid_choice: Grid,
+  no_uv: [Few] = [],
+) -> List<List<Border>> {
   exports = frames.map(lines => exported(lines))
   (step, grid_step) = (grid_choice.hundredths, grid_choice.step())
   originals = exports.map(((text, _)) => reader.read(text))
-  trimmed = trim(originals, grid_step)
+  trimmed = trim(originals, grid_step, material_names(no_uv))
   outputs = trimmed.map(frame => writer.write(frame).utf8_lossy())
-  survivors = plain_trim(exports.map(export => export.1), step)
+  survivors = plain_trim(untextured(exports.map(export => export.1), no_uv), step)
 
   // There's nothing left for a second run to do.
-  expect trimmed_texts(outputs, grid_choice) == outputs
+  expect trimmed_texts(outputs, grid_choice, no_uv) == outputs
 
   List.filled_by(frames.size, at => {
     expect imported(outputs[at]) == survivors[at].values()
@@ -518,8 +537,8 @@ test "frames and their reports match a plain model's" (show: Show, grid_choice: 
   _ = expect_plain_answers(show.frames(), grid_choice)
 }
 
-fn shown_alone(text: Str, grid_choice: Grid) -> List<PlainElement> {
-  imported(trimmed_texts([text], grid_choice)[0]).map(element => PlainElement {
+fn shown_alone(text: Str, grid_choice: Grid, no_uv: [Few]) -> List<PlainElement> {
+  imported(trimmed_texts([text], grid_choice, no_uv)[0]).map(element => PlainElement {
     ..element,
     corners: element.corners.map(corner => corner.unnumbered()),
   })
@@ -529,9 +548,9 @@ fn drawing_statements(text: Str) -> List<Text> {
   text.lines().filter(line => line.cut(' ').0 is "f" | "l" | "p").map(line => "{line}")
 }
 
-test "frames can be blended, and each shows what it would alone" (show: Show, grid_choice: Grid) {
+fn expect_blendable_and_unchanged(show: Show, grid_choice: Grid, no_uv: [Few]) {
   inputs = show.frames().map(lines => exported(lines).0)
-  outputs = trimmed_texts(inputs, grid_choice)
+  outputs = trimmed_texts(inputs, grid_choice, no_uv)
   for at, output in outputs {
     expect drawing_statements(output) == drawing_statements(outputs[0])
     for keyword in ["v ", "vt ", "vn "] {
@@ -539,8 +558,41 @@ test "frames can be blended, and each shows what it would alone" (show: Show, gr
     }
 
     // Trimming it again with no grid only removes what's there for the other frames.
-    expect shown_alone(output, :off) == shown_alone(inputs[at], grid_choice)
+    expect shown_alone(output, :off, no_uv) == shown_alone(inputs[at], grid_choice, no_uv)
   }
+}
+
+test "frames can be blended, and each shows what it would alone" (show: Show, grid_choice: Grid) {
+  expect_blendable_and_unchanged(show, grid_choice, [])
+}
+
+// A show that begins under a named material, since few would come to one by chance.
+data PaintedShow { rest: Show, first_name: Few, second_name: Few? }
+
+fn PaintedShow.no_uv(self) -> List<Few> {
+  [some(@first_name), @second_name].filter_map(name => name)
+}
+
+fn PaintedShow.show(self) -> Show {
+  var show = @rest
+  show.lines[0] = :material(@first_name)
+  show
+}
+
+test "dropping texture coordinates matches a plain model" (
+  painted: PaintedShow,
+  grid_choice: Grid,
+) {
+  frames = painted.show().frames()
+  _ = expect_plain_answers(frames[..1], grid_choice, painted.no_uv())
+  _ = expect_plain_answers(frames, grid_choice, painted.no_uv())
+}
+
+test "frames with plain materials can be blended, and each shows what it would alone" (
+  painted: PaintedShow,
+  grid_choice: Grid,
+) {
+  expect_blendable_and_unchanged(painted.show(), grid_choice, painted.no_uv())
 }
 
 // Faces that are drawn one by one seldom close a surface, so a scene is built from larger parts.
@@ -654,6 +706,24 @@ test "the report on a moving scene matches a plain model's, and ignores faces dr
   more = faces + again.map(each => each.among(faces))
   listed = expect_plain_answers([scene(faces), scene(faces, moved_spots)], :one)
   expect expect_plain_answers([scene(more), scene(more, moved_spots)], :one) == listed
+}
+
+// Texture coordinates go by the point, so corners that snap together only repeat once those are
+// gone.
+fn PickedCorner.textured(self) -> PickedCorner { PickedCorner { ..self, texture: @point } }
+
+fn textured(lines: [Line], material: Few) -> List<Line> {
+  header: List<Line> = [:texture(1, false), :texture(2, false), :material(material)]
+  header + lines.map(line => {
+    :face([a, b, c], fourth, fifth) = line else return line
+    Line.face([a.textured(), b.textured(), c.textured()], fourth?.textured(), fifth?.textured())
+  })
+}
+
+test "dropping texture coordinates changes no listed edge" (parts: [Part; 4]) {
+  pinched = Part.loose_face([:origin, :near_origin, :right], [:top, none], :plain)
+  frames = [textured(scene(faces_of([pinched] + parts)), 0)]
+  expect expect_plain_answers(frames, :one, [0]) == expect_plain_answers(frames, :one)
 }
 
 const every_feature = """
