@@ -4,6 +4,7 @@ import io
 import system
 import ./animation
 import ./grid { Step }
+import ./materials
 import ./mesh { Mesh }
 import ./reader
 import ./report
@@ -18,15 +19,17 @@ const exit_write_failed: u8 = 3
 // the frames of an animation, and are trimmed together.
 data Options {
   files: List<cli.FileOrDash>,
-  grid: Step?,         // snap points to multiples of STEP, such as 0.01
-  out: cli.File?,      // write the model here, and not to standard output
-  out_dir: cli.File?,  // write each frame into DIR, under its own file name
-  frame: Int?,         // write just frame N, counting from 1
+  grid: Step?,               // snap points to multiples of STEP, such as 0.01
+  no_uv: List<cli.AnyText>,  // drop the texture coordinates of what's drawn under usemtl NAME
+  out: cli.File?,            // write the model here, and not to standard output
+  out_dir: cli.File?,        // write each frame into DIR, under its own file name
+  frame: Int?,               // write just frame N, counting from 1
 }
 
 Options is cli.Cli {
   files as "FILE",
   grid as "-g --grid STEP",
+  no_uv as "--no-uv NAME",
   out as "-o --out",
   out_dir as "--out-dir DIR",
   frame as "--frame N"
@@ -43,6 +46,11 @@ fn Options.path_in_out_dir(self, at: Size) -> Path? {
   folder = try @out_dir?.path()
   name = try @input_path(at)?.name()
   "{folder}/{name}"
+}
+
+// Returns the bytes that were typed, which needn't be UTF-8.
+fn Options.plain_materials(self) -> List<materials.Name> {
+  @no_uv.map(name => system.raw_name_bytes(name.text()))
 }
 
 fn Options.misuse(self) -> LogLine? {
@@ -166,19 +174,21 @@ fn report_lost_frame(options: Options, at: Size, error: io.Error) -> u8 {
 }
 
 fn main() -> u8 {
-  // The frames that are written are those that were read, trimmed with the user's grid.
-  claim before trim(frames, step) {
+  // The frames that are written are those that were read, trimmed with the user's options.
+  claim before trim(frames, step, plain) {
     (any read_frames(_) returned loaded { loaded.0 == frames })
-      and any cli.read<Options>(_, _, _, _, _) returned chosen { step == chosen.grid }
+      and any cli.read<Options>(_, _, _, _, _) returned chosen {
+        step == chosen.grid and plain == chosen.plain_materials()
+      }
   }
 
   claim before writer.write(model) {
-    any trim(_, _) returned smaller { smaller.has(model) }
+    any trim(_, _, _) returned smaller { smaller.has(model) }
   }
 
   // No frame's text is saved as another's.
   claim before save_frame(_, at, output) {
-    any trim(_, _) returned smaller {
+    any trim(_, _, _) returned smaller {
       any writer.write(model) returned text { smaller.get(at) == model and text == output }
     }
   }
@@ -190,7 +200,7 @@ fn main() -> u8 {
 
   // The report is about that same job, and no successful run skips any frame of it.
   claim before report.examine(original, trimmed, step, _, _) {
-    any trim(frames, used_step) returned smaller {
+    any trim(frames, used_step, _) returned smaller {
       used_step == step and any at, frame in frames { frame == original and smaller[at] == trimmed }
     }
   }
@@ -227,7 +237,7 @@ fn main() -> u8 {
   }
 
   var findings = List<report.Findings>()
-  for at, trimmed in trim(originals, options.grid) {
+  for at, trimmed in trim(originals, options.grid, options.plain_materials()) {
     invariant writer.write.calls.size == at and report.examine.calls.size == at
     invariant save_frame never failed
     invariant if at >= (options.frame else 1) { io.save_or_print returned _ or io.save returned _ }

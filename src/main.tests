@@ -402,3 +402,80 @@ test "whatever fails, a file in --out-dir is the old one or the new one" with sc
     check_all_or_nothing("in/b.obj -g 0.1 --out-dir small")
   })
 }
+
+const three_points = "v 0 0 0\nv 1 0 0\nv 0 1 0\n"
+
+// `counts` are the report's numbers of texture coordinates.
+fn expect_model(ran: CommandResult, model: Str, counts: Str) {
+  expect ran.exit_code == 0 and ran.stdout == model
+  expect ran.stderr.contains("texture coordinates: {counts}\n")
+}
+
+test "--no-uv removes the records that only its material used" with scenarios {
+  points = "{three_points}v 1 1 0\n"
+  input = "{points}vt 0 0\nvt 1 0\nvt 0 1\nvt 1 1\nvn 0 0 1\n"
+    + "usemtl paint\nf 1/1/1 2/2/1 3/3/1\nusemtl logo\nf 2/2/1 4/-1/1 3/3/1\n"
+  model = "{points}vt 1 0\nvt 0 1\nvt 1 1\nvn 0 0 1\n"
+    + "usemtl paint\nf 1//1 2//1 3//1\nusemtl logo\nf 2/1/1 4/3/1 3/2/1\n"
+  with_tool(() => expect_model(run_command("--no-uv paint", input: input), model, "4 -> 3"))
+}
+
+test "--no-uv takes several names, which have to be exact" with scenarios {
+  input = "{three_points}vt 0 0\nvt 1 0\nvt 0 1\nf 1/1 2/1 3/1\n"
+    + "usemtl dull red\nf 1/2 2/2 3/2\ng lid\nf 3/2 2/2 1/2\nusemtl Wire\nl 1/3 2/3\n"
+    + "usemtl wire\nl 2/2 3/2\np 1/2\nusemtl dull\nf 1/3 3/3 2/3\n"
+  model = "{three_points}vt 0 0\nvt 0 1\nf 1/1 2/1 3/1\n"
+    + "usemtl dull red\nf 1 2 3\ng lid\nf 3 2 1\nusemtl Wire\nl 1/2 2/2\n"
+    + "usemtl wire\nl 2 3\np 1\nusemtl dull\nf 1/2 3/2 2/2\n"
+  with_tool(() => {
+    ran = run_command("--no-uv 'dull red' --no-uv wire --no-uv wire", input: input)
+    expect_model(ran, model, "3 -> 2")
+  })
+}
+
+test "a material's name may look like an option" with scenarios {
+  with_tool(() => {
+    ran = run_command("--no-uv -glow", input: "v 0 0 0\nvt 0 0\nusemtl -glow\np 1/1\n")
+    expect_model(ran, "v 0 0 0\nusemtl -glow\np 1\n", "1 -> 0")
+  })
+}
+
+test "a corner goes if only its dropped texture coordinates set it apart" with scenarios {
+  input = "v 0 0 0\nv 1 0 0\nv 1.02 0 0\nv 0 1 0\nvt 0 0\nvt 0.9 0\nvt 1 0\nvt 0 1\n"
+    + "usemtl paint\nf 1/1 2/2 3/3 4/4\nusemtl spare\n"
+  with_tool(() => {
+    ran = run_command("--grid 0.1 --no-uv paint --no-uv spare", input: input)
+    expect_model(ran, "{three_points}usemtl paint\nf 1 2 3\n", "4 -> 0")
+    expect ran.stderr.contains("bytes: {input.size} -> {ran.stdout.size}\n")
+  })
+}
+
+test "--no-uv works on frames" with scenarios {
+  first = "{three_points}v 1 1 0\nvt 0 0\nvt 1 1\n"
+    + "usemtl paint\nf 1/1 2/1 3/1\nusemtl logo\nf 2/2 4/2 3/2\n"
+  second = "{three_points}v 1 1 1\nvt 0.5 1\nvt 0 0\n"
+    + "usemtl paint\nf 1/2 2/2 3/2\nusemtl logo\nf 2/1 4/1 3/1\n"
+  model = "{three_points}v 1 1 1\nvt 0.5 1\nusemtl paint\nf 1 2 3\nusemtl logo\nf 2/1 4/1 3/1\n"
+  with_tool(() => {
+    expect_model(run_frames([first, second], "--no-uv paint --frame 2"), model, "2 -> 1")
+    expect run_frames([first, second], "--no-uv paint --out-dir small").exit_code == 0
+    expect read_file("small/b.obj") == model
+  })
+}
+
+fn triangle_under(material: Str) -> Text {
+  "{three_points}vt 0 0\nusemtl {material}\nf 1/1 2/1 3/1\n"
+}
+
+test "a face that changes its material keeps its texture unless both are named" with scenarios {
+  (day, night) = (triangle_under("day"), triangle_under("night"))
+  with_tool(() => {
+    for name in ["day", "night"] {
+      expect_model(run_frames([day, night], "--no-uv {name} --frame 1"), day, "1 -> 1")
+      expect_model(run_frames([day, night], "--no-uv {name} --frame 2"), night, "1 -> 1")
+    }
+
+    ran = run_frames([day, night], "--no-uv day --no-uv night --frame 2")
+    expect_model(ran, "{three_points}usemtl night\nf 1 2 3\n", "1 -> 0")
+  })
+}

@@ -97,3 +97,10 @@ odd_name=$(printf 'gr\374n 1.obj')
 cp original "$odd_name"
 expect_exit 0 "$PROGRAM" in "$odd_name" --out-dir small
 diff expected "small/$odd_name"
+
+# A material can be named, whatever bytes are in its name, and even if there are none.
+for name in "$(printf 'Gr\374n #25')" 'Grün' ''; do
+  printf 'v 0 0 0\nvt 0 0\nusemtl %s\np 1/1\nusemtl Gr\366n #25\np 1/1\n' "$name" > painted
+  expect_exit 0 "$PROGRAM" painted --no-uv "$name"
+  test "$(grep -a '^p' out)" = "$(printf 'p 1\np 1/1')"
+done
