@@ -236,8 +236,16 @@ fn main() -> u8 {
     }
   }
 
+  plain_materials = options.plain_materials()
+  if materials.first_unknown(originals, plain_materials) is some(at) {
+    name = options.no_uv[at].text()
+    return cli.report(
+      cli.invalid("meshtrim", "--no-uv: no usemtl in the input has the name {name}")
+    )
+  }
+
   var findings = List<report.Findings>()
-  for at, trimmed in trim(originals, options.grid, options.plain_materials()) {
+  for at, trimmed in trim(originals, options.grid, plain_materials) {
     invariant writer.write.calls.size == at and report.examine.calls.size == at
     invariant save_frame never failed
     invariant if at >= (options.frame else 1) { io.save_or_print returned _ or io.save returned _ }

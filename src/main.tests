@@ -479,3 +479,36 @@ test "a face that changes its material keeps its texture unless both are named" 
     expect_model(ran, "{three_points}usemtl night\nf 1 2 3\n", "1 -> 0")
   })
 }
+
+test "the first name that's no material's is given, and nothing is written" with scenarios {
+  with_tool(() => {
+    write_file("a.obj", triangle_under("paint"))
+    for rest in ["", "--no-uv other", "-o old.obj", "a.obj --out-dir small"] {
+      ran = run_command("--no-uv paint --no-uv pianted {rest}", input: triangle_under("paint"))
+      expect ran.exit_code == 2 and ran.stdout == ""
+      expect ran.stderr.contains("pianted") and not ran.stderr.contains("other")
+    }
+
+    expect read_file("old.obj") == "old" and read_file("small/a.obj") is none
+  })
+}
+
+test "--no-uv doesn't change how a model is refused" with scenarios {
+  input = "{three_points}vt 0 0\nusemtl paint\nf 1/1 2/1 3/2\n"
+  with_tool(() => {
+    refused = run_command("", input: input)
+    expect refused.exit_code == 1 and refused.stdout == "" and refused.stderr.contains("line 6:")
+    expect run_command("--no-uv paint", input: input) == refused
+    expect run_command("--no-uv paint --no-uv pianted", input: input) == refused
+  })
+}
+
+test "frames have to match before their texture coordinates are dropped" with scenarios {
+  (textured, bare) = (triangle_under("paint"), "{three_points}usemtl paint\nf 1 2 3\n")
+  with_tool(() => {
+    refused = run_frames([textured, bare], "--frame 1")
+    expect refused.exit_code == 1
+    expect run_frames([textured, bare], "--frame 1 --no-uv paint") == refused
+    expect run_frames([textured, bare], "--frame 1 --no-uv pianted") == refused
+  })
+}

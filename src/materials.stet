@@ -13,6 +13,13 @@ fn name_in(directive: Directive) -> Name? {
   rest.trim()
 }
 
+// Returns the index of the first name that no frame has a `usemtl` for.
+pub fn first_unknown(frames: [Mesh], names: [Name]) -> Size? {
+  if names.is_empty() { return none }
+  known = Set.of(frames.flat_map(frame => frame.directives.filter_map(name_in)))
+  names.find_where(name => not known.has(name))
+}
+
 // Frames may draw an element under different materials, and have to stay alike. So it keeps its
 // texture coordinates in all of them if any needs those. The records are left for welding to
 // remove.

@@ -50,3 +50,9 @@ test "each frame may have a different plain material" {
   expect dropped(["usemtl day\np 1/1", "g a\nusemtl night\np 1/1"], ["day", "night"])
     == ["usemtl day\np 1", "g a\nusemtl night\np 1"]
 }
+
+test "a name is known if any frame has a usemtl for it, even with nothing under it" {
+  frames = [reader.read("usemtl a\nusemtl b\ng c\nusemap d\n# usemtl e"), reader.read("usemtl f")]
+  expect first_unknown(frames, names(["f", "a", "b", "a"])) is none
+  expect first_unknown(frames, names(["f", each("A", "c", "d", "e", ""), "0"])) == 1
+}

@@ -36,6 +36,16 @@ awk 'BEGIN {
 expect_line 'faces: 1 -> 1'
 test "$(grep usemtl trimmed.obj)" = 'usemtl m99999'
 
+# 200,000 lines, each in its own group, so that most are a long way from their material.
+awk 'BEGIN {
+  print "v 0 0 0\nv 1 0 0\nusemtl wire"
+  for (i = 0; i < 200000; i++) print "g part" i "\nvt", i, "0\nl 1/-1 2/-1"
+  print "usemtl logo\nl 1/1 2/2"
+}' > wires.obj
+timeout 60 "$PROGRAM" wires.obj --no-uv wire > trimmed.obj 2> report
+expect_line 'texture coordinates: 200000 -> 2'
+test "$(grep -cx 'l 1 2' trimmed.obj)" = 200000
+
 # A star of 30,000 spikes with no width, each of which has an extra corner on its way back.
 awk 'BEGIN {
   print "v 0 0 0"

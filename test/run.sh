@@ -82,6 +82,7 @@ cmp original frames/b
 echo 'p 1' > bad
 expect_exit 1 "$PROGRAM" frames/a bad --out-dir unmade
 expect_exit 2 "$PROGRAM" frames/a missing --out-dir unmade
+expect_exit 2 "$PROGRAM" frames/a frames/b --no-uv unknown --out-dir unmade
 test ! -e unmade
 
 # A failed write names its file. The frames before it are written, and those after it aren't.
