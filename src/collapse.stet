@@ -39,7 +39,7 @@ spec fn is_repeated(shape: Shape, vertices: [Vertex], at: Int) -> Bool {
 }
 
 // Some frame can see the element at that index.
-spec fn is_visible(frames: [Mesh], at: Int) -> Bool {
+pub spec fn is_visible(frames: [Mesh], at: Int) -> Bool {
   any frame in frames {
     frame.elements.get(at) is some(element)
       and not has_collapsed(element.shape, frame.outline(element))

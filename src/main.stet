@@ -182,6 +182,11 @@ fn main() -> u8 {
       }
   }
 
+  // Nothing is trimmed if a name may be a typing mistake.
+  claim before trim(frames, _, plain) {
+    every name in plain { materials.is_known(frames, name) }
+  }
+
   claim before writer.write(model) {
     any trim(_, _, _) returned smaller { smaller.has(model) }
   }
@@ -238,10 +243,8 @@ fn main() -> u8 {
 
   plain_materials = options.plain_materials()
   if materials.first_unknown(originals, plain_materials) is some(at) {
-    name = options.no_uv[at].text()
-    return cli.report(
-      cli.invalid("meshtrim", "--no-uv: no usemtl in the input has the name {name}")
-    )
+    name = system.unquoted_line(options.no_uv[at].text())
+    return cli.report(cli.invalid("meshtrim", "--no-uv: no usemtl has the name '{name}'"))
   }
 
   var findings = List<report.Findings>()

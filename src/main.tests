@@ -493,6 +493,12 @@ test "the first name that's no material's is given, and nothing is written" with
   })
 }
 
+test "an unknown name is shown as it was typed" with scenarios {
+  with_tool(() => {
+    expect run_command(`in.obj --no-uv 'C:\dull red '`).stderr.contains(`'C:\dull red '`)
+  })
+}
+
 test "--no-uv doesn't change how a model is refused" with scenarios {
   input = "{three_points}vt 0 0\nusemtl paint\nf 1/1 2/1 3/2\n"
   with_tool(() => {

@@ -105,6 +105,13 @@ pub spec fn Mesh.outline(self, element: Element) -> [Position] {
   element.corners.map(corner => @vertex(corner).point.position)
 }
 
+pub spec fn Mesh.has_outlines_of(self, other: Mesh) -> Bool {
+  @elements.size == other.elements.size and every at, element in @elements {
+    element.shape == other.elements[at].shape
+      and @outline(element) == other.outline(other.elements[at])
+  }
+}
+
 // The index of the next corner around a face.
 pub spec fn following(index: Int, corner_count: Int) -> Int {
   if index + 1 < corner_count { index + 1 } else { 0 }

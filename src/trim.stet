@@ -17,7 +17,16 @@ pub fn trim(frames: [Mesh], step: Step?, plain: [materials.Name] = []) -> List<M
   spec stripped = materials.drop_textures(snapped, plain)
   claim snapped.size == frames.size and stripped.size == frames.size and every at, frame in frames {
     grid.is_snapped_model(frame, snapped[at], step)
+      and materials.is_stripped(snapped, snapped[at], stripped[at], plain)
       and collapse.draws_what_is_visible(stripped, stripped[at], result[at])
+  }
+
+  // Naming a material costs no other its texture coordinates, and doesn't change what survives.
+  claim every at, frame in snapped { materials.spares_other_materials(frame, stripped[at], plain) }
+  claim every at: Int {
+    collapse.is_visible(stripped, at) == collapse.is_visible(snapped, at)
+  } by {
+    collapse.outlines_decide_what_is_visible(snapped, stripped)
   }
 
   claim every at, frame in stripped {
