@@ -25,8 +25,6 @@ pub fn trim(frames: [Mesh], step: Step?, plain: [materials.Name] = []) -> List<M
   claim every at, frame in snapped { materials.spares_other_materials(frame, stripped[at], plain) }
   claim every at: Int {
     collapse.is_visible(stripped, at) == collapse.is_visible(snapped, at)
-  } by {
-    collapse.outlines_decide_what_is_visible(snapped, stripped)
   }
 
   claim every at, frame in stripped {

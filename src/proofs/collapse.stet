@@ -204,9 +204,3 @@ pub proof fn survivors_are_drawable(frames: [Mesh], after: [Mesh]) {
     }
   }
 }
-
-pub proof fn outlines_decide_what_is_visible(frames: [Mesh], others: [Mesh]) {
-  require others.size == frames.size,
-    every at, frame in frames { others[at].has_outlines_of(frame) }
-  claim every at: Int { is_visible(others, at) == is_visible(frames, at) }
-}

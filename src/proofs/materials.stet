@@ -6,25 +6,11 @@ proof fn stripped_frame_is_sound(frames: [Mesh], before: Mesh, after: Mesh, plai
   claim after.is_sound()
 }
 
-proof fn stripped_frames_match(
-  frames: [Mesh],
-  a: Mesh,
-  new_a: Mesh,
-  b: Mesh,
-  new_b: Mesh,
-  plain: [Name],
-) {
-  require animation.matches(a, b)
-  require is_stripped(frames, a, new_a, plain), is_stripped(frames, b, new_b, plain)
-  claim animation.matches(new_a, new_b)
-}
-
 proof fn stripped_frames_are_valid(frames: [Mesh], after: [Mesh], plain: [Name]) {
   require animation.is_valid(frames), after.size == frames.size
   require every at, frame in frames { is_stripped(frames, frame, after[at], plain) }
   claim every at, frame in after { frame.is_sound() and animation.matches(after[0], frame) } by {
     stripped_frame_is_sound(frames, frames[at], frame, plain)
-    stripped_frames_match(frames, frames[0], after[0], frames[at], frame, plain)
   }
 }
 
