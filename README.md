@@ -44,6 +44,18 @@ sums them up:
 All the frames are held in memory. A hundred with 20,000 textured triangles each take about 5
 seconds, as they do one by one, and 1.6 GB.
 
+## Plain materials
+
+A material of one color needs no texture coordinates. `--no-uv NAME` drops them from whatever is
+drawn under `usemtl NAME`, and trims as if they'd never been there. Give it once for each material.
+
+    tmp/meshtrim examples/pyramid.obj --no-uv gold    # f 1/1 2/2 5/3 becomes f 1 2 5
+
+NAME has to be exact. If no `usemtl` has it, the command exits with 2 and writes nothing.
+
+Frames have to stay alike, so a statement loses its texture coordinates only if every frame draws it
+under a named material. If a face is `day` in one frame and `night` in another, name both.
+
 ## Cracks that the report misses
 
 An edge is open if just one face has it. Twins, which are faces of the input that go round the same
@@ -72,11 +84,14 @@ Of the whole trimming, with its stages put together (src/trim.stet):
   with no three corners that make a triangle, a face that comes back to a corner and walks each
   stretch of its outline as often backward as forward, and a line that's all in one place.
 - The rest keep their order, their place among their own frame's statements such as `usemtl`, and
-  the order of their corners. Each corner keeps its color or weight, its texture coordinates and its
-  normal.
-- A corner is dropped just when the next one has the same position and all the same values, in every
-  frame. A surviving element loses none of its values. In each frame where it hasn't collapsed, a
-  face still has three corners that make a triangle, and a line still has two different positions.
+  the order of their corners. Each corner keeps its color or weight, and its normal.
+- An element loses its texture coordinates just when every frame draws it under a material that
+  `--no-uv` names. So whatever a frame draws under another material, or under none, keeps them. The
+  names never change which elements survive.
+- After that, a corner is dropped just when the next one has the same position and all the same
+  values, in every frame. That costs a surviving element none of its values. In each frame where it
+  hasn't collapsed, a face still has three corners that make a triangle, and a line still has two
+  different positions.
 - No record is left that's unused, or equal to another in every frame. Equal numbers have one form,
   so positions are compared by value. Texture coordinates, normals, colors and weights are compared
   by their spelling, and equal numbers get the same spelling.
@@ -91,16 +106,20 @@ Of what's measured for each frame's report (src/movement.stet and src/edges.stet
   defines them. Each is there once, with the line number that the reader gave its one face. If a
   piece had no open edge, every open edge that it has after trimming is found.
 
-Of the steps around those (src/reader.stet, src/animation.stet and src/main.stet):
+Of the steps around those (src/reader.stet, src/animation.stet, src/materials.stet and
+src/main.stet):
 
 - Given the records so far, each index of a corner counts among those of its own kind, and a
   negative one counts back from the last. Reading a statement adds exactly one thing to the model,
   and never changes or moves what was read before.
 - A frame is found not to match frame 1 just when it breaks NOTES.md's rule for that. What's found
   is its first differing element's line, or else both counts.
-- The command trims the frames that it read, with the grid that it was given, and hands the writer
-  only the results. If it then exits with 0, it has measured as many frames as it read, each against
-  its own result, and has written to an output and to standard error, with no save failing.
+- The NAME that's found to be unknown is the first that no frame has a `usemtl` for. If there's such
+  a NAME, nothing is trimmed.
+- The command trims the frames that it read, with the grid and the names that it was given, and
+  hands the writer only the results. If it then exits with 0, it has measured as many frames as it
+  read, each as it was given and against its own result, and has written to an output and to
+  standard error, with no save failing.
 - If it exits with 1 or 2, it has saved or printed no model and made no folder.
 
 ## What's checked as it runs
@@ -123,6 +142,8 @@ Of the steps around those (src/reader.stet, src/animation.stet and src/main.stet
 - That one of some twins can stand for the rest, which have the same edges. So it's only tested that
   drawing a face again never changes which edges are listed.
 - The order of the records.
+- That `--no-uv` changes neither the largest movement nor which edges are listed. Also that a NAME
+  is taken as the bytes that were typed, and the message and exit code for an unknown one.
 - That a frame shows what it would if trimmed alone. The rules above are proved of both runs, but
   only a test compares the two.
 - Which options go together, which file each frame is read from and written to, and that no output
@@ -132,7 +153,7 @@ Of the steps around those (src/reader.stet, src/animation.stet and src/main.stet
 
 The whole job is compared with a plain model on generated OBJ files (src/trim.tests). Those have
 fractional coordinates and steps, faces, lines and point lists, colors and weights, negative
-indexes, indexes of later records, and every setting. Some are scenes of closed solids, loose faces
-and twins, and some are animations of two or three frames. Other tests cover examples, very long and
-extreme numbers, damaged input, large models and animations, and a crash or a power cut while
-saving.
+indexes, indexes of later records, plain materials and every setting. Some are scenes of closed
+solids, loose faces and twins, and some are animations of two or three frames. Other tests cover
+examples, very long and extreme numbers, damaged input, large models and animations, and a crash or
+a power cut while saving.
