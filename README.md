@@ -70,9 +70,12 @@ edge of the same piece of the input was snapped onto it. So it can say 0 of a cr
 
 ## What's proved
 
-The proofs are about the model in memory, after its text is read and before it's written. They cover
-every run that finishes, and don't rule out a panic or running out of memory. One model counts as an
-animation of one frame.
+Most of the proofs are about the model in memory, after its text is read and before it's written.
+They cover every run that finishes, and don't rule out a panic or running out of memory. They say
+nothing of how a blend of two frames looks: a face that has collapsed in every frame is removed even
+if a blend would show it, and the report may not list that hole.
+
+An element is an `f`, `l` or `p` statement. One model counts as an animation of one frame.
 
 Of the whole trimming, with its stages put together (src/trim.stet):
 
@@ -80,31 +83,33 @@ Of the whole trimming, with its stages put together (src/trim.stet):
 - All the frames get the same number of each record, and the same elements with the same indexes.
 - Each coordinate goes to the nearest multiple of the step, so it moves half a step at most. A tie
   goes away from 0. With no grid, nothing moves.
-- Just the elements that have collapsed in every frame after snapping are removed. Those are a face
-  with no three corners that make a triangle, a face that comes back to a corner and walks each
-  stretch of its outline as often backward as forward, and a line that's all in one place.
+- An element is removed just when it has collapsed in every frame after snapping. A face has
+  collapsed if its corners lie on one straight line, or if it comes back to a corner and walks each
+  stretch of its outline as often backward as forward. A line has if it's all in one place.
 - The rest keep their order, their place among their own frame's statements such as `usemtl`, and
   the order of their corners. Each corner keeps its color or weight, and its normal.
 - An element loses its texture coordinates just when every frame draws it under a material that
   `--no-uv` names. So whatever a frame draws under another material, or under none, keeps them. The
   names never change which elements survive.
 - After that, a corner is dropped just when the next one has the same position and all the same
-  values, in every frame. That costs a surviving element none of its values. In each frame where it
-  hasn't collapsed, a face still has three corners that make a triangle, and a line still has two
-  different positions.
-- No record is left that's unused, or equal to another in every frame. Equal numbers have one form,
-  so positions are compared by value. Texture coordinates, normals, colors and weights are compared
-  by their spelling, and equal numbers get the same spelling.
+  values, in every frame. One of those equal corners always stays. In each frame where it hasn't
+  collapsed, a face still has three corners that make a triangle, and a line still has two different
+  positions.
+- No record is left that's unused, or equal to another in every frame. Positions are compared by
+  value. Texture coordinates, normals, colors and weights are compared by the text that the reader
+  makes of them. It's only tested that equal ones, such as `0.5` and `0.50`, get the same text, and
+  that different ones never do.
 
 Of what's measured for each frame's report (src/movement.stet and src/edges.stet):
 
 - No point that the input draws with moves farther than the largest movement. The point that's named
   is one of those, and lands where the report says.
-- A face is left out in counting edges just when a twin in its frame's input comes before it. For
-  that, the faces that are kept come first, and then those that are removed, each in input order.
-- Counting the other faces, the edges that are found are just the newly opened ones, as NOTES.md
-  defines them. Each is there once, with the line number that the reader gave its one face. If a
-  piece had no open edge, every open edge that it has after trimming is found.
+- Of faces that are twins in a frame's input, just one has its edges counted: the first that's kept,
+  or the first of all if none is.
+- Counted that way, the edges that are found are just the newly opened ones, as NOTES.md defines
+  them. Each is there once, with the line number that the reader gave its one face. If a piece had
+  no open edge, every open edge that it has after trimming is found. Not every crack has a newly
+  opened edge: see "Cracks that the report misses".
 
 Of the steps around those (src/reader.stet, src/animation.stet, src/materials.stet and
 src/main.stet):
@@ -112,14 +117,15 @@ src/main.stet):
 - Given the records so far, each index of a corner counts among those of its own kind, and a
   negative one counts back from the last. Reading a statement adds exactly one thing to the model,
   and never changes or moves what was read before.
-- A frame is found not to match frame 1 just when it breaks NOTES.md's rule for that. What's found
-  is its first differing element's line, or else both counts.
-- The NAME that's found to be unknown is the first that no frame has a `usemtl` for. If there's such
-  a NAME, nothing is trimmed.
-- The command trims the frames that it read, with the grid and the names that it was given, and
-  hands the writer only the results. If it then exits with 0, it has measured as many frames as it
-  read, each as it was given and against its own result, and has written to an output and to
-  standard error, with no save failing.
+- A frame matches frame 1 just when it has the same elements in the same order, with the same point
+  numbers, and has texture coordinates and normals at the same corners. Otherwise the check gives
+  the line of the first element that differs, or both counts if one frame just ends sooner.
+- The check of the `--no-uv` names finds the first that no frame has a `usemtl` for. If there's one,
+  nothing is trimmed.
+- The command trims only models that it read, with the grid that it was given, and hands the writer
+  only the results. A frame's report compares that frame as it was read with its own result.
+- If it trims and exits with 0, it has written to at least one output, and to standard error. It's
+  only tested that `--out-dir` has then saved every frame.
 - If it exits with 1 or 2, it has saved or printed no model and made no folder.
 
 ## What's checked as it runs
@@ -135,19 +141,19 @@ src/main.stet):
   is, and reading each element's corners against the records above it. Also parsing numbers, filling
   in a default weight or texture coordinate, and accepting every valid file.
 - Writing the text: the indexes, each element under its material and other settings, and the digits
-  of a number. So it's only tested that different numbers are spelled differently, which is what
-  keeps different texture coordinates from welding.
+  of a number.
 - That the point which the report names is the one that moves farthest, and that the distance is
   too large by no more than its rounding.
 - That one of some twins can stand for the rest, which have the same edges. So it's only tested that
   drawing a face again never changes which edges are listed.
 - The order of the records.
-- That `--no-uv` changes neither the largest movement nor which edges are listed. Also that a NAME
-  is taken as the bytes that were typed, and the message and exit code for an unknown one.
+- That `--no-uv` changes neither the largest movement nor which edges are listed. Also that every
+  NAME reaches the check and the trimming just as it was typed, and the message and exit code for an
+  unknown one.
 - That a frame shows what it would if trimmed alone. The rules above are proved of both runs, but
   only a test compares the two.
-- Which options go together, which file each frame is read from and written to, and that no output
-  replaces an input.
+- Which options go together, that each FILE becomes its own frame and gets its own report, in order,
+  which file each frame is written to, and that no output replaces an input.
 - The report's sizes, totals and wording, and that what's written out is the model's text and the
   report's.
 
