@@ -73,3 +73,71 @@ Each of these was seen, and none breaks a written rule. The worst is first.
    open question in NOTES.md.
 7. **A file that's cut inside its last corner can pass.** A final `f 1/1/1 2/1/1 3/` is written as
    `f 1/1/1 2/1/1 3`, with exit 0. Should a face that mixes kinds of corner be refused?
+
+## 2027-01-08, at 25de8ac
+
+This looked where the review above didn't. It found one more small bug with a final backslash, and
+none in the trimming or the report. The bug above is still there.
+
+### What was tried
+- 500 spheres and tori of up to 4 frames, with seams, poles, flattened frames and five styles of
+  number. Each was trimmed again, with its frames reversed and doubled, with back faces, with
+  `--no-uv`, and as one frame alone. The runs agreed wherever NOTES.md says that they should.
+- Control characters, Unicode spaces and byte order marks around a keyword, UTF-16, a # or a comment
+  together with a backslash, and odd values of `--grid`.
+- Named pipes, `<(…)`, sockets, a terminal and non-blocking streams. Also nine kinds of link in DIR,
+  paths with `/./`, limits on file size and open files, and eight runs saving one file at once.
+- Input meant to be slow: coordinates that are multiples of 2^64 or near a double's limits, 300,000
+  materials, 20,000 `--no-uv` names, 20,000 frames, and a `p` of 500,000 points. None took over 4 s.
+  `--grid 1e-999` takes 7 s for 10,000 points, but no user would choose that.
+
+### Bugs
+1. **A name that has a # and ends in a backslash isn't refused, and is written just above a face.**
+   This is minor, since such names are rare. With no options:
+
+       o C:\Scene #2\
+
+       v 0 0 0
+       v 1 0 0
+       v 0 1 0
+       f 1 2 3
+
+   - The right answer is exit 1, with nothing written, as it is for `o C:\Scene 2\`. NOTES.md says
+     that "# may be part of a name", and that a name that ends in a backslash "is refused if the next
+     line is blank, a comment or a statement of its own".
+   - The program exits with 0 and no warning. It drops the blank line, and its output ends:
+
+         o C:\Scene #2\
+         f 1 2 3
+
+     A loader that continues every line with a final backslash would read the input's face, but lose
+     the output's. No other loader was run here. meshtrim itself reads it back, since NOTES.md also
+     says that a line with a # isn't continued.
+   - `usemtl Material #25\` above a comment goes the same way.
+
+### For the owner to decide
+Each of these was seen, and none breaks a written rule. The worst is first.
+
+1. **Welding can smooth a hard edge, with no warning.** A model with no normals may mark a crease by
+   giving each side its own points:
+
+       v 0 0 0
+       v 1 0 0
+       v 0 1 0
+       v 0 0 0
+       v 1 0 0
+       v 0 0 1
+       s 1
+       f 1 2 3
+       f 5 4 6
+
+   With no options, the second face becomes `f 2 1 4`. A player that works out normals from shared
+   points would then shade the right angle as round. Should README.md warn of that?
+2. **Some models lose their content with exit 0.** A point cloud of only `v` lines becomes an empty
+   file, though the report does count the points down to 0. Colors that are kept in comments, as in
+   ZBrush's `#MRGB ffff0000ff00ff00ff0000ff`, go with no mention. Should either be refused?
+3. **The output can be larger than the input.** 20,000 pyramids with negative indexes grew from 2.6
+   to 3.6 MB, since output indexes are positive. At `--grid 0.015625`, which is 1/64, `0.11` becomes
+   `0.109375`. The report's sizes show it. Should it warn too?
+4. **`--no-uv red` passes over `usemtl red # lid`,** since the comment is part of the name. If the
+   file also has a plain `usemtl red`, it exits with 0, and the lid keeps its texture coordinates.
