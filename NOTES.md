@@ -1,10 +1,7 @@
 # Notes
 
 ## Open questions about the spec
-- **What should `--no-uv` do where only some frames draw a statement under a named material?** The
-  ticket would drop its texture coordinates in just those frames, which breaks rule 10, and dropping
-  them in all breaks rule 12. So it keeps them in every frame, and rule 11 allows for that. To drop
-  them, name each of its materials.
+None.
 
 ## Rules that must always hold
 1. Every index in my trimmed model names a record that's in it.
