@@ -518,3 +518,38 @@ test "frames have to match before their texture coordinates are dropped" with sc
     expect run_frames([textured, bare], "--frame 1 --no-uv pianted") == refused
   })
 }
+
+test "an empty input doesn't replace the output" with scenarios {
+  with_tool(() => {
+    write_file("good.obj", "{three_points}f 1/ 2// \\\n3 # C:\\art\\\n")
+    expect run_command("--out good.obj", input: "")
+      == CommandResult { exit_code: 1, stderr: "meshtrim: nothing to draw\n" }
+
+    kept = run_command("good.obj")
+    expect kept.exit_code == 0 and kept.stdout == "{three_points}f 1 2 3\n"
+    expect kept.stderr.contains("faces: 1 -> 1")
+  })
+}
+
+test "a frame with nothing to draw is named, and isn't compared with frame 1" with scenarios {
+  with_tool(() => {
+    expect refusal_of([triangle, three_points]) == "meshtrim: b.obj: nothing to draw\n"
+    expect refusal_of([three_points, triangle]) == "meshtrim: a.obj: nothing to draw\n"
+    expect refusal_of(["", ""]) == "meshtrim: a.obj: nothing to draw\n"
+  })
+}
+
+test "having nothing to draw comes after a wrong line, and before an unknown name" with scenarios {
+  with_tool(() => {
+    expect refusal_of(["v 0 0 0\nv 1"]).starts_with("meshtrim: line 2: ")
+    expect run_command("--no-uv paint", input: "mtllib a.mtl\n{three_points}# f 1 2 3\n")
+      == CommandResult { exit_code: 1, stderr: "meshtrim: nothing to draw\n" }
+  })
+}
+
+test "a model whose faces all collapse is still written" with scenarios {
+  with_tool(() => {
+    expect run_command("in.obj --grid 100 -o old.obj").exit_code == 0
+    expect read_file("old.obj") == ""
+  })
+}
