@@ -198,6 +198,13 @@ fn main() -> u8 {
     }
   }
 
+  // Nothing is saved or printed unless every input has something to draw.
+  claim before save_frame(_, _, _) {
+    any read_frames(_) returned loaded {
+      every frame in loaded.0 { not frame.elements.is_empty() }
+    }
+  }
+
   // A run that's refused writes no model, and makes no folder.
   claim if result == exit_bad_model or result == exit_read_failed {
     io.save never called and io.save_or_print never called and io.make_folders never called
