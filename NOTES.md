@@ -24,6 +24,7 @@ None.
     texture coordinates.
 13. `--no-uv` never changes which of my faces survive, the largest movement, or which edges the
     report lists.
+14. An input with nothing to draw never replaces a file of mine.
 
 ## Other rules
 - The grid passes through the origin. A tie goes away from 0, so mirrored halves stay mirrored.
@@ -43,6 +44,8 @@ None.
 - A `usemtl`, `o`, `g`, `s` or similar setting is dropped if nothing is drawn under it. `mtllib` is
   always kept, and its file is never opened.
 - Curves, surfaces and unknown statements are refused, since their indexes can't be corrected.
+- An input with no `f`, `l` or `p` is refused with "nothing to draw", unless one of its lines has a
+  mistake, which comes first. A model whose faces all collapse is still written.
 - Lines end in LF, CR LF or CR. A final backslash continues a line that has no #.
 - A name that ends in a backslash, as in `o C:\models\`, is refused if the next line is blank, a
   comment or a statement of its own, or if the file ends there.
@@ -74,6 +77,7 @@ None.
 - Frames are read in order, and the first that's unreadable, wrong or unlike frame 1 is the one
   that's named. The message has the line of its first differing statement, or both counts of
   statements if either of the two just ends sooner. With one FILE, a mistake doesn't name the file.
+- A frame with nothing to draw is wrong, so it isn't compared with frame 1.
 - A face or line goes only if it has collapsed in every frame. A corner is dropped only if it equals
   the next in every frame.
 - Two corners share a record just when their values are equal in every frame, so one input record

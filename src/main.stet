@@ -126,7 +126,7 @@ fn read_frames(options: Options) -> (List<Mesh>, List<Size>) {
   }
 
   claim if succeeds {
-    every frame in result.0 { reader.read returned frame }
+    every frame in result.0 { reader.read returned frame and not frame.elements.is_empty() }
   }
 
   var frames = List<Mesh>(), byte_counts = List<Size>()
@@ -136,6 +136,7 @@ fn read_frames(options: Options) -> (List<Mesh>, List<Size>) {
       fail BadFrame { at, message: "line {e.line_number}: {e.problem.message}" }
     }
 
+    if frame.elements.is_empty() { fail BadFrame { at, message: "nothing to draw" } }
     if at > 0 and animation.first_mismatch(frames[0], frame) is some(mismatch) {
       fail BadFrame { at, message: mismatch.message() }
     }

@@ -286,8 +286,8 @@ test "a frame that's longer or shorter is named, with both counts" with scenario
   with_tool(() => {
     expect refusal_of([square, "{square}p 1"])
       == "meshtrim: b.obj: the number of f, l and p statements is 3, but in frame 1 it's 2\n"
-    expect refusal_of([square, square, ""])
-      == "meshtrim: c.obj: the number of f, l and p statements is 0, but in frame 1 it's 2\n"
+    expect refusal_of([square, square, "{square_points}f 1 2 3"])
+      == "meshtrim: c.obj: the number of f, l and p statements is 1, but in frame 1 it's 2\n"
   })
 }
 
