@@ -553,3 +553,13 @@ test "a model whose faces all collapse is still written" with scenarios {
     expect read_file("old.obj") == ""
   })
 }
+
+test "a file that's cut inside its last corner is refused, even with --no-uv" with scenarios {
+  (records, face) = ("{three_points}vt 0 0\nvn 0 0 1\n", "f 1/1/1 2/1/1 3/")
+  with_tool(() => {
+    expect refusal_of([records + face]).starts_with("meshtrim: line 6: ")
+
+    ran = run_command("--no-uv paint", input: "{records}usemtl paint\nf 1/1 2/1 3")
+    expect ran.exit_code == 1 and ran.stdout == "" and ran.stderr.contains("line 7:")
+  })
+}
