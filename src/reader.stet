@@ -17,11 +17,25 @@ pub table Problem | message: LogLine {
 
 pub data InvalidLine { line_number: Int, problem: Problem }
 
+// No corner lacks texture coordinates or a normal that another one has.
+spec fn are_uniform(corners: [Corner]) -> Bool {
+  every a in corners {
+    every b in corners {
+      (a.texture is none) == (b.texture is none) and (a.normal is none) == (b.normal is none)
+    }
+  }
+}
+
 pub fn read(text: [u8]) -> Mesh {
   claim if succeeds { result.is_sound() }
+  claim if succeeds {
+    every element in result.elements { are_uniform(element.corners) }
+  }
 
   var model = Mesh {}
   statements.for_each(text, (lines, line_number) => {
+    invariant every element in model.elements { are_uniform(element.corners) }
+
     add_statement(edit model, lines, line_number) catch problem {
       fail InvalidLine { line_number, problem }
     }
