@@ -39,6 +39,8 @@ None.
 - A corner that equals the next in every way is dropped, so a quad may become a triangle.
   Neighboring corners that weld, but differ in texture coordinates, both stay.
 - `l` and `p` statements are kept and renumbered. A line goes if it shrinks to one place.
+- Within one `f`, `l` or `p` of the input, every corner has texture coordinates or none has, and
+  likewise normals. Otherwise it's refused, even with `--no-uv`. An empty index counts as left out.
 - A positive index may name a record further down. Output indexes are all positive.
 - Comments are dropped, except on a statement such as `usemtl`, where # may be part of a name.
 - A `usemtl`, `o`, `g`, `s` or similar setting is dropped if nothing is drawn under it. `mtllib` is

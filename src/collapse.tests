@@ -2,7 +2,8 @@ import ./reader
 import ./writer
 
 // Points 1 to 4 are a square, 5 is the middle of its first side, and 6 is where 1 is.
-const records = "v 0 0 0\nv 1 0 0\nv 1 1 0\nv 0 1 0\nv 0.5 0 0\nv 0 0 0\nvt 0 0\nvt 1 1\nvn 0 0 1\n"
+const records = "v 0 0 0\nv 1 0 0\nv 1 1 0\nv 0 1 0\nv 0.5 0 0\nv 0 0 0\n"
+  + "vt 0 0\nvt 1 1\nvn 0 0 1\nvn 0 1 0\n"
 
 fn alone(model: Mesh) -> Mesh { remove_collapsed([model])[0] }
 
@@ -37,7 +38,7 @@ test "a quad that loses a side becomes a triangle, in the same order" {
 }
 
 test "corners that meet both stay if their texture coordinates or normals differ" {
-  face = each("f 1/1 6/2 2/1 3/1", "f 1//1 6 2 3")
+  face = each("f 1/1 6/2 2/1 3/1", "f 1//1 6//2 2//1 3//1")
   expect left_of(face) == face
 }
 

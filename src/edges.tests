@@ -44,7 +44,7 @@ test "an edge beside a crack in the input was open already" {
 
 test "twins may differ in all but their positions" {
   records = "v 0.0 0 -0 1 0 0\nv 40e-1 0 0 0.5\nvt 0 1\nvn 0 0 1\nusemtl glow\n"
-  twin = each("f -2/1/1 -1/1 4//1", "f -1 4 -2", "f 4 -1 -2", "f 1 4 2")
+  twin = each("f -2/1/1 -1/1/1 4/1/1", "f -1 4 -2", "f 4 -1 -2", "f 1 4 2")
   expect opened(pyramid("2 0.1 0") + records + twin) == opened(pyramid("2 0.1 0"))
 }
 

@@ -12,8 +12,8 @@ fn dropped(frames: [Text], plain: [Str]) -> List<Text> {
 }
 
 test "faces, lines and point lists lose their texture coordinates, and keep their normals" {
-  expect dropped(["usemtl a\nf 1/1/1 2/1 3\nl 1/1 2//1\np 3/1"], ["a"])
-    == ["usemtl a\nf 1//1 2 3\nl 1 2//1\np 3"]
+  expect dropped(["usemtl a\nf 1/1/1 2/1/1 3/1/1\nl 1/1 2/1\nl 1//1 2//1\np 3/1\np 3"], ["a"])
+    == ["usemtl a\nf 1//1 2//1 3//1\nl 1 2\nl 1//1 2//1\np 3\np 3"]
 }
 
 test "a material holds from its usemtl to the next, whatever else is between them" {

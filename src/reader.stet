@@ -11,6 +11,7 @@ pub table Problem | message: LogLine {
   bad_normal      | "a normal needs 3 numbers"
   bad_corner      | "expected a corner such as 1, 1/2, 1//3 or 1/2/3"
   too_few_corners | "there are too few corners"
+  mixed_corners   | "some corners have texture coordinates or a normal, and others don't"
   missing_record  | "an index names a record that doesn't exist"
   final_backslash | "can't tell whether a backslash ends this name or continues it on the next line"
 }
@@ -95,6 +96,7 @@ fn add_statement(edit model: Mesh, lines: [[u8]], line_number: Int) {
   } else if Shape.all.first_where(each => each.keyword == keyword) is some(shape) {
     corners = arguments.map(word => read_corner(word, model))
     if corners.size < shape.min_corners { fail Problem.too_few_corners }
+    if is_mixed(corners) { fail Problem.mixed_corners }
     directives_before = model.directives.size
     model.elements.push(Element { shape, corners, directives_before, line_number })
   } else {
@@ -103,6 +105,16 @@ fn add_statement(edit model: Mesh, lines: [[u8]], line_number: Int) {
     if lines[1..].any(could_stand_alone) { fail Problem.final_backslash }
     model.directives.push(Directive { kind, statement })
   }
+}
+
+// As when a file is cut inside its last corner.
+fn is_mixed(corners: [Corner]) -> Bool {
+  claim result == not are_uniform(corners)
+
+  corners.any(corner => {
+    (corner.texture is none) != (corners[0].texture is none)
+      or (corner.normal is none) != (corners[0].normal is none)
+  })
 }
 
 // A # just after a decimal point is no comment, since Visual C has written infinity as 1.#INF.

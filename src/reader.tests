@@ -10,8 +10,9 @@ test "a negative index counts back from its own line" {
 }
 
 test "each kind of record is counted separately" {
-  model = read("{three_points}vt 0 0\nvt 1 1\nvn 0 0 1\nf -1/-1/-1 1//1 2/1 3\nvt 2 2\nvn 1 0 0")
-  expect model.elements[0].corners == [
+  dots = "p -1/-1/-1\np 1//1\np 2/1\np 3\n"
+  model = read("{three_points}vt 0 0\nvt 1 1\nvn 0 0 1\n{dots}vt 2 2\nvn 1 0 0")
+  expect model.elements.flat_map(element => element.corners) == [
     Corner { point: 2, texture: 1, normal: 0 },
     Corner { point: 0, texture: none, normal: 0 },
     Corner { point: 1, texture: 0, normal: none },
@@ -48,7 +49,7 @@ fn problem_with(line: Str) -> Problem? {
 }
 
 test "a mistake is reported with its line" {
-  for line in ["f 1 2 4", "f 0 1 2", "f 1 2 -4", "f 1/1 2 3", "f 1//1 2 3", "p 1/-1"] {
+  for line in ["f 1 2 4", "f 0 1 2", "f 1 2 -4", "f 1/1 2/1 3/1", "f 1//1 2//1 3//1", "p 1/-1"] {
     expect problem_with(line) == :missing_record
   }
 
@@ -63,6 +64,24 @@ test "a mistake is reported with its line" {
   expect problem_with("vn 1 2") == :bad_normal
   expect problem_with("v 1 2 nan") == :bad_number
   expect problem_with("curv 0 1 1 2") == :unsupported
+}
+
+table CornerForm | text: Str | has_texture: Bool | has_normal: Bool {
+  bare           | "1"       | false             | false
+  one_slash      | "1/"      | false             | false
+  two_slashes    | "1//"     | false             | false
+  textured       | "1/1"     | true              | false
+  textured_slash | "1/1/"    | true              | false
+  lit            | "1//1"    | false             | true
+  full           | "1/1/1"   | true              | true
+}
+
+test "a statement is read just if its corners all have the same kinds of index" {
+  forms = [each(CornerForm.all), each(CornerForm.all), each(CornerForm.all)]
+  corners = forms.map(form => form.text).join(" \\\n")
+  problem = problem_with("{each("f", "l", "p")} {corners}\nvt 0 0\nvn 0 0 1")
+  kinds = Set.of(forms.map(form => (form.has_texture, form.has_normal)))
+  expect problem == if kinds.size == 1 { none } else { some(Problem.mixed_corners) }
 }
 
 test "a name that ends in a backslash doesn't swallow the next line" {

@@ -166,7 +166,10 @@ fn exported(drawn: [Line]) -> (Text, PlainFrame) {
         text.add(if line is :continued_face(_) { "{keyword} \\\n" } else { keyword })
         for picked in picks {
           (index, (place, extras), number) = picked.point.among(points)
-          (texture, normal) = (picked.texture?.among(textures), picked.normal?.among(normals))
+
+          // The first corner decides whether they all have texture coordinates, and normals.
+          texture = picks[0].texture.map(first => (picked.texture else first).among(textures))
+          normal = picks[0].normal.map(first => (picked.normal else first).among(normals))
           text.add(" {index}/{texture.map(pick => "{pick.0}") else ""}")
           text.add("/{normal.map(pick => "{pick.0}") else ""}")
           corners.push(PlainCorner {
@@ -735,8 +738,9 @@ const every_feature = """
   vt 0.5 1
   vn 0 0 1
   usemtl steel
-  f 1/1/1 -2//-1 3/1 3/1
-  l 1 2
+  f 1/1/1 -2/-1/-1 3/1/1 3/1/1
+  l 1/1 2/1
+  p 2//1
   p -1
   """
 
