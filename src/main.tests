@@ -563,3 +563,19 @@ test "a file that's cut inside its last corner is refused, even with --no-uv" wi
     expect ran.exit_code == 1 and ran.stdout == "" and ran.stderr.contains("line 7:")
   })
 }
+
+test "a name doesn't swallow an unsupported statement" with scenarios {
+  with_tool(() => {
+    expect refusal_of(["{three_points}usemtl red\\\ncurv 0 1 1 2 3\nf 1 2 3\n"])
+      .starts_with("meshtrim: line 4: ")
+    expect refusal_of(["o C:\\models\\\ncall lid.obj\n{triangle}"])
+      .starts_with("meshtrim: line 1: ")
+  })
+}
+
+test "a name with a # can't end in a backslash either" with scenarios {
+  with_tool(() => {
+    expect refusal_of(["o C:\\Scene #2\\\n\n{three_points}f 1 2 3\n"])
+      .starts_with("meshtrim: line 1: ")
+  })
+}
