@@ -39,7 +39,10 @@ pub data Element { shape: Shape, corners: List<Corner>, directives_before: Size,
 
 // A statement that holds no index, such as `usemtl steel`. It's kept as bytes, since exporters
 // write names in any encoding.
-pub data Directive { kind: DirectiveKind, statement: List<u8> }
+pub data Directive { kind: DirectiveKind, statement: WholeLine }
+
+// With a final backslash, a loader would take in whatever line is written next.
+pub type WholeLine = List<u8> where not it.ends_with("\\")
 
 // The cases are named as OBJ's keywords. A setting holds until the next one of its kind.
 pub table DirectiveKind | is_setting: Bool {

@@ -82,6 +82,11 @@ fn add_statement(edit model: Mesh, lines: [[u8]], line_number: Int) {
     element.directives_before == (old model).directives.size and element.line_number == line_number
   }
 
+  // A name takes in no other line.
+  claim every directive in model.directives[(old model).directives.size..] {
+    lines.size == 1 and directive.statement == lines[0]
+  }
+
   statement = lines.join(" ")
   before_comment = without_comment(statement)
   words = before_comment.words().list()

@@ -110,24 +110,31 @@ table NamePart | text: Str {
   keyword      | "f"
   backslash    | "\\"
   second_word  | " b"
+  hash         | " #"
+  blanks       | " \t"
 }
 
-type Line = named(DirectiveKind, [NamePart; 3]) | point | dot | comment | blank
+type Line = named(DirectiveKind, [NamePart; 3]) | point | dot | comment | blank | unsupported
 
 fn Line.text(self) -> Text {
   match self {
     :named(kind, parts) => "{kind.name} {parts.map(part => part.text).join("")}"
     :point => "v 1 2 3"
     :dot => "p 1"
-    :comment => "# a comment"
+    :comment => "# C:\\art\\"
     :blank => ""
+    :unsupported => "call lid.obj"
   }
+}
+
+fn Line.is_wrong(self) -> Bool {
+  self is :unsupported or self is :named(..) and @text().trim().ends_with("\\")
 }
 
 test "each line means what it would alone, or the model is refused" (drawn: [Line; 4]) {
   lines = [Line.point] + drawn[..]
   texts = lines.map(line => line.text())
-  if texts.find_where(text => text.ends_with("\\")) is some(at) {
+  if lines.find_where(line => line.is_wrong()) is some(at) {
     expect read(texts.join("\n")) fails InvalidLine { line_number, .. } and line_number == at + 1
     return
   }
@@ -136,10 +143,10 @@ test "each line means what it would alone, or the model is refused" (drawn: [Lin
   expect model.points.size == lines.count(line => line is :point)
   expect model.elements.size == lines.count(line => line is :dot)
   expect model.directives.map(directive => directive.statement.utf8_lossy())
-    == lines.filter(line => line is :named(..)).map(line => line.text())
+    == lines.filter(line => line is :named(..)).map(line => "{line.text().trim()}")
 }
 
-test "continuing a list of names doesn't change them" (names: [([NamePart; 2], Bool); 3]) {
+test "a list of names can't be continued" (names: [([NamePart; 2], Bool); 3]) {
   var one_line = "mtllib", continued = "mtllib"
   for (parts, starts_line) in names {
     name = "{parts.map(part => part.text.trim()).join("")}.mtl"
@@ -147,7 +154,8 @@ test "continuing a list of names doesn't change them" (names: [([NamePart; 2], B
     continued.add(if starts_line { " \\\n  {name}" } else { " {name}" })
   }
 
-  expect read(continued).directives == [Directive { kind: :mtllib, statement: one_line.bytes }]
+  expect read(one_line).directives == [Directive { kind: :mtllib, statement: one_line.bytes }]
+  if continued != one_line { expect problem_with(continued) == :final_backslash }
 }
 
 test "Visual C's spelling of NaN isn't a number and a comment" {
