@@ -25,6 +25,7 @@ None.
 13. `--no-uv` never changes which of my faces survive, the largest movement, or which edges the
     report lists.
 14. An input with nothing to draw never replaces a file of mine.
+15. A name never takes in another line, and no line of my output ends in a backslash.
 
 ## Other rules
 - The grid passes through the origin. A tie goes away from 0, so mirrored halves stay mirrored.
@@ -48,9 +49,11 @@ None.
 - Curves, surfaces and unknown statements are refused, since their indexes can't be corrected.
 - An input with no `f`, `l` or `p` is refused with "nothing to draw", unless one of its lines has a
   mistake, which comes first. A model whose faces all collapse is still written.
-- Lines end in LF, CR LF or CR. A final backslash continues a line that has no #.
-- A name that ends in a backslash, as in `o C:\models\`, is refused if the next line is blank, a
-  comment or a statement of its own, or if the file ends there.
+- Lines end in LF, CR LF or CR. A final backslash continues a record, `f`, `l` or `p`, if its line
+  has no #. A comment that's dropped may end in one.
+- Names are never continued. A statement that's copied as text, such as `usemtl`, `mtllib`, `o`, `g`
+  or `s`, is refused if its line ends in a backslash, blanks aside, with or without a #.
+- Between statements, a line of just a backslash counts as blank.
 - `nan`, `inf` and exponents beyond ±999 are refused. So are `1.#INF` and the like: a # just after a
   decimal point doesn't start a comment.
 - A number is refused if it has over 2,000 digits on either side of its point, once any exponent has
@@ -106,7 +109,7 @@ None.
 - Trimming goes on as if those corners had never had any. So a corner may now repeat and go, which
   can reorder the points, and swap the two ends of an edge in the report.
 - A material's name is all that follows `usemtl`, even a # and what's after it, without the blanks
-  at either end. It may be empty. Where it's continued on another line, that counts as one space.
+  at either end. It may be empty.
 - NAME has to equal it byte for byte, in any encoding. NAME isn't trimmed, may begin with a dash,
   and may be given twice.
 - The first NAME that no `usemtl` of any frame has exits with 2. One with nothing drawn under it is

@@ -27,7 +27,7 @@ test "a name is all that follows usemtl, without the blanks at either end" {
     ("usemtl Material #25", "Material #25"),
     ("usemtl#25", "#25"),
     ("usemtl usemtl", "usemtl"),
-    ("\\\nusemtl \\\n dull  \\\n  red", "dull red"),
+    ("\\\nusemtl dull red", "dull red"),
     ("usemtl", ""),
   )
 

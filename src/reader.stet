@@ -13,7 +13,7 @@ pub table Problem | message: LogLine {
   too_few_corners | "there are too few corners"
   mixed_corners   | "some corners have texture coordinates or a normal, and others don't"
   missing_record  | "an index names a record that doesn't exist"
-  final_backslash | "can't tell whether a backslash ends this name or continues it on the next line"
+  final_backslash | "a name can't end in a backslash, or be continued on the next line"
 }
 
 pub data InvalidLine { line_number: Int, problem: Problem }
@@ -107,7 +107,7 @@ fn add_statement(edit model: Mesh, lines: [[u8]], line_number: Int) {
   } else {
     // The whole statement is kept, since a name may have a #, as in `usemtl Material #25`.
     kind = DirectiveKind.from_name(keyword) else fail Problem.unsupported
-    if lines[1..].any(could_stand_alone) { fail Problem.final_backslash }
+    if lines.size != 1 or statement.ends_with("\\") { fail Problem.final_backslash }
     model.directives.push(Directive { kind, statement })
   }
 }
@@ -129,16 +129,6 @@ fn without_comment(statement: [u8]) -> Text {
   }
 
   statement.utf8_lossy()
-}
-
-// Such a line may follow a name that just ends in a backslash, as `o C:\models\` does. Joining the
-// two would lose it, and writing the name back would make other loaders lose a line of the output.
-fn could_stand_alone(line: [u8]) -> Bool {
-  before_comment = without_comment(line)
-  keyword = before_comment.words().first() else return true
-  keyword is "v" | "vt" | "vn"
-    or Shape.all.any(shape => shape.keyword == keyword)
-    or DirectiveKind.from_name(keyword) is not none
 }
 
 fn read_point(words: [Str]) -> Point {

@@ -101,8 +101,9 @@ test "a statement with no name may be continued by a blank line or a comment" {
   expect points_named("{three_points}f 1 2 3 \\{each("", "\n\n", "\n# a")}") == "[[0, 1, 2]]"
 }
 
-test "a continued name keeps the backslashes that it begins with" {
-  expect read("mtllib a \\\n\\\\art\\b \\\nc") == read("mtllib a \\\\art\\b c")
+test "a name keeps the backslashes that don't end its line" {
+  statement = `mtllib a\ \\art\b c`
+  expect read(statement).directives == [Directive { kind: :mtllib, statement: statement.bytes }]
 }
 
 table NamePart | text: Str {
