@@ -579,3 +579,34 @@ test "a name with a # can't end in a backslash either" with scenarios {
       .starts_with("meshtrim: line 1: ")
   })
 }
+
+test "a face that only shows halfway is kept, and reported like any other" with scenarios {
+  rest = "v 0 -2 -1\nv 3 1 -1\nv -2 1 -1\n"
+    + "f 1 2 3\nf 2 1 4\nf 3 2 5\nf 1 3 6\nf 2 4 5\nf 3 5 6\nf 1 6 4\nf 4 6 5\n"
+  first = "v 0 0 0\nv 0.02 0 0\nv 0 1 0\n{rest}"
+  second = "v 0 0 0\nv 1 0 0\nv 0 0.02 0\n{rest}"
+  with_tool(() => {
+    ran = run_frames([first, second], "--grid 0.1 --frame 1")
+    expect ran.exit_code == 0 and ran.stdout == "v 0 0 0\nv 0 0 0\nv 0 1 0\n{rest}"
+    expect ran.stderr.count("faces: 8 -> 8") == 2 and ran.stderr.ends_with("opened edges 0\n")
+  })
+}
+
+test "frames that aren't neighbors are blended too, and aren't snapped again" with scenarios {
+  frames = [
+    "0 0 0,0 0 0,0 0 0,0 0 5,0 0 5,1 0 5,0 0 9,1 0 9,3 0 9",
+    "1 0 0,0 0 0,0 0 0,0 0 5,0 0 5,0 1 5,0 0 9,2 0 9,3 0 9",
+    "0 0 0,0 0 0,0 0 0,0 0 5,0.1 0 5,0 0 6,0 1 9,0 1 9,3 1 9",
+    "1 0 0,1 0 0,1 1 0,1 0 5,1 0 5,2 2 5,0 0 9,3 0 9,3 0 9",
+  ]
+
+  with_tool(() => {
+    for at, points in frames {
+      write_file("{at}.obj", "v {points.replace(",", "\nv ")}\nf 1 2 3\nf 4 5 6\nf 7 8 9\n")
+    }
+
+    ran = run_command("0.obj 1.obj 2.obj 3.obj --grid 1 --frame 4")
+    expect ran.exit_code == 0 and ran.stdout == "v 1 0 0\nv 1 0 0\nv 1 1 0\nf 1 2 3\n"
+    expect ran.stderr.contains("faces: 3 -> 1")
+  })
+}
