@@ -3,6 +3,7 @@
 part proofs/collapse
 
 import ./animation
+import ./blend
 import ./geometry { Direction }
 import ./mesh { Element, Mesh, Position, Shape, Vertex, following, sides }
 
@@ -38,8 +39,31 @@ spec fn is_repeated(shape: Shape, vertices: [Vertex], at: Int) -> Bool {
     and vertices[at] == vertices[following(at, vertices.size)]
 }
 
-// Some frame can see the element at that index.
+// A face with these outlines in two frames hasn't collapsed halfway between them.
+spec fn shows_between(a: [Position], b: [Position]) -> Bool {
+  any middle: List<Position> {
+    blend.is_halfway(middle, a, b) and not has_collapsed(:face, middle)
+  }
+}
+
+// The element at that index can be seen in some frame, or halfway between any two.
 pub spec fn is_visible(frames: [Mesh], at: Int) -> Bool {
+  shows_in_a_frame(frames, at) or shows_halfway(frames, at)
+}
+
+// A line that's in one place in two frames is in one place between them, so only faces count.
+spec fn shows_halfway(frames: [Mesh], at: Int) -> Bool {
+  any first in frames {
+    any second in frames {
+      first.elements.get(at) is some(a)
+        and second.elements.get(at) is some(b)
+        and a.shape == :face
+        and shows_between(first.outline(a), second.outline(b))
+    }
+  }
+}
+
+spec fn shows_in_a_frame(frames: [Mesh], at: Int) -> Bool {
   any frame in frames {
     frame.elements.get(at) is some(element)
       and not has_collapsed(element.shape, frame.outline(element))

@@ -135,6 +135,11 @@ pub fn Number.nearest_multiple(self, step: Number) -> Number {
   nearest
 }
 
+pub spec fn Number.is_mean_of(self, a: Number, b: Number) -> Bool {
+  places = max(@places, max(a.places, b.places))
+  2 * @scaled(places) == a.scaled(places) + b.scaled(places)
+}
+
 pub spec fn Number.is_at_least_root_of(self, square: Number) -> Bool {
   places = max(@places, square.places)
   @scaled(places) >= 0 and @scaled(places) * @scaled(places) >= square.scaled(2 * places)

@@ -302,6 +302,16 @@ fn PlainElement.has_collapsed(self) -> Bool {
     or not @corners.any(a => @corners.any(b => @has_border_toward(a.place, b.place)))
 }
 
+// It's drawn at twice its size, so that it's still in whole hundredths.
+fn PlainElement.halfway_to(self, other: PlainElement) -> PlainElement {
+  corners = List.filled_by(@corners.size, at => {
+    (a, b) = (@corners[at].place, other.corners[at].place)
+    PlainCorner { ..@corners[at], place: (a.0 + b.0, a.1 + b.1, a.2 + b.2) }
+  })
+
+  PlainElement { ..self, corners }
+}
+
 fn PlainElement.repeats_at(self, at: Int) -> Bool {
   (corner, next) = @sides()[at]
   corner.unnumbered() == next.unnumbered() and (@keyword == "f" or at < @corners.size - 1)
@@ -353,7 +363,8 @@ fn plain_trim(frames: [PlainFrame], step: Int) -> List<PlainFrame> {
   var survivors = List<(Int, List<CornerTrack>)>()
   for at in 0..frames[0].size {
     track = frames.map(frame => frame.values()[at].snapped(step))
-    if not track.all(element => element.has_collapsed()) {
+    blends = track.flat_map(a => track.map(b => a.halfway_to(b)))
+    if not (track + blends).all(element => element.has_collapsed()) {
       survivors.push((at, needed_corners(track)))
     }
   }
@@ -678,13 +689,18 @@ fn scene(faces: [Face], moved_spots: [(Layer, Spot)] = []) -> List<Line> {
     layer => Spot.all.map(spot => spot.point(layer, moved_spots.has((layer, spot))))
   )
   points + faces.map(face => {
-    corners = face.spots.map(spot => {
-      choice = u8(first_lines.size + Int(face.layer) * Spot.all.size + Int(spot))
-      PickedCorner { point: Pick { choice, is_negative: false }, texture: none, normal: none }
-    })
-
-    Line.face([corners[0], corners[1], corners[2]], corners.get(3), corners.get(4))
+    face_through(face.spots.map(spot => Int(face.layer) * Spot.all.size + Int(spot)))
   })
+}
+
+// The points count from 0, after those of `first_lines`.
+fn face_through(points: [Int]) -> Line {
+  corners = points.map(point => {
+    choice = u8(first_lines.size + point)
+    PickedCorner { point: Pick { choice, is_negative: false }, texture: none, normal: none }
+  })
+
+  :face([corners[0], corners[1], corners[2]], corners.get(3), corners.get(4))
 }
 
 test "the report on a scene matches a plain model's" (scenes: [[Part?; 5]; 8]) {
@@ -709,6 +725,67 @@ test "the report on a moving scene matches a plain model's, and ignores faces dr
   more = faces + again.map(each => each.among(faces))
   listed = expect_plain_answers([scene(faces), scene(faces, moved_spots)], :one)
   expect expect_plain_answers([scene(more), scene(more, moved_spots)], :one) == listed
+}
+
+// Faces that are drawn freely seldom collapse in every frame, so these are ways for five points to
+// do so. A digit is that many steps along a line, and x is one step across it.
+table Fold     | stops: Str {
+  dot          | "00000"
+  early        | "01111"
+  late         | "00111"
+  even         | "01210"
+  uneven       | "02102"
+  forked       | "010x0"
+  forked_later | "10x01"
+}
+
+table Heading | x: Int | y: Int | z: Int {
+  right       | 1      | 0      | 0
+  left        | -1     | 0      | 0
+  far_right   | 2      | 0      | 0
+  back        | 0      | 1      | 0
+  up          | 0      | 0      | 1
+  slanted     | 1      | -1     | 2
+}
+
+// It counts in halves. With no fold or heading, it has the one that its animation usually does.
+data Pose { start: Whole, fold: Fold?, along: Heading?, across: Heading }
+
+fn in_halves(count: Int) -> Coordinate {
+  Coordinate {
+    whole: Whole(count.floor_div(2)),
+    fraction: if count % 2 == 0 { none } else { :half },
+  }
+}
+
+fn Pose.lines(self, usual_fold: Fold, usual_heading: Heading) -> List<Line> {
+  points = (@fold else usual_fold).stops.bytes.map(stop => {
+    way = if stop == 'x' { @across } else { @along else usual_heading }
+    steps = stop.to_digit(10) else 1
+    z = in_halves(steps * way.z)
+    Line.point(
+      in_halves(@start + steps * way.x),
+      in_halves(steps * way.y),
+      Few(z.whole),
+      z.fraction,
+      none,
+    )
+  })
+
+  faces = ["012", "123", "420", "0123", "1234", "01234"].map(digits => {
+    face_through(digits.bytes.map(digit => Int(digit - '0')))
+  })
+
+  points + faces
+}
+
+test "a collapsed face stays just if it shows halfway between two frames" (
+  poses: [Pose; 5],
+  fold: Fold,
+  heading: Heading,
+) {
+  frames = poses.map(pose => pose.lines(fold, heading))
+  for count in [2, 3, 5] { _ = expect_plain_answers(frames[..count], :off) }
 }
 
 // Texture coordinates go by the point, so corners that snap together only repeat once those are
