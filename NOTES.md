@@ -19,13 +19,14 @@ None.
 10. All my trimmed frames have the same number of each record, and identical `f`, `l` and `p`
     statements, so any two can be blended.
 11. Each frame shows just what it would if trimmed alone, apart from collapsed faces and lines,
-    repeated corners, and a plain material's texture coordinates, that another frame needs.
+    repeated corners, and a plain material's texture coordinates, that another frame or a blend needs.
 12. Whatever I draw under a material that I didn't name with `--no-uv`, or under none, keeps its
     texture coordinates.
 13. `--no-uv` never changes which of my faces survive, the largest movement, or which edges the
     report lists.
 14. An input with nothing to draw never replaces a file of mine.
 15. A name never takes in another line, and no line of my output ends in a backslash.
+16. No face is removed that would show halfway between two of my frames.
 
 ## Other rules
 - The grid passes through the origin. A tie goes away from 0, so mirrored halves stay mirrored.
@@ -83,8 +84,11 @@ None.
   that's named. The message has the line of its first differing statement, or both counts of
   statements if either of the two just ends sooner. With one FILE, a mistake doesn't name the file.
 - A frame with nothing to draw is wrong, so it isn't compared with frame 1.
-- A face or line goes only if it has collapsed in every frame. A corner is dropped only if it equals
-  the next in every frame.
+- A face goes only if it has collapsed in every frame, and also halfway between every two, neighbors
+  or not. There each corner is at the exact mean of its two snapped positions, and isn't snapped
+  again. A face that's kept this way is like any other, in the report too.
+- A line goes only if it has collapsed in every frame. A corner is dropped only if it equals the next
+  in every frame.
 - Two corners share a record just when their values are equal in every frame, so one input record
   may become several.
 - Each kind of record is ordered by the lowest index that its surviving corners had in frame 1. Ties

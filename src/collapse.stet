@@ -1,5 +1,5 @@
-// Removes the elements that have nothing left to draw in any frame, and the corners that only
-// repeat another in all of them.
+// Removes the elements that have nothing left to draw in any frame, or halfway between any two, and
+// the corners that only repeat another in every frame.
 part proofs/collapse
 
 import ./animation
@@ -88,9 +88,9 @@ spec fn visible_indexes(frames: [Mesh], frame: Mesh) -> [Int] {
   range_list(0, frame.elements.size).filter(at => is_visible(frames, at))
 }
 
-// `before` is one of the frames. Just the elements that have collapsed in all of those are gone,
-// with the corners that repeat in all. The rest are in their old order, under the same directives,
-// and with the same values, however the records are numbered.
+// `before` is one of the frames. Just the elements that aren't visible are gone, with the corners
+// that repeat in every frame. The rest are in their old order, under the same directives, and with
+// the same values, however the records are numbered.
 pub spec fn draws_what_is_visible(frames: [Mesh], before: Mesh, after: Mesh) -> Bool {
   visible = visible_indexes(frames, before)
   after.directives == before.directives
@@ -169,7 +169,7 @@ fn visible_elements(frames: [Mesh]) -> List<Int> {
   for at in 0..frames[0].elements.size {
     invariant visible == range_list(0, at).filter(each => is_visible(frames, each))
 
-    if frames.any(frame => not is_collapsed(frame, frame.elements[at])) { visible.push(at) }
+    if can_be_seen(frames, at) { visible.push(at) }
   }
 
   visible
@@ -185,12 +185,33 @@ fn Survivor.among(self, elements: [Element]) -> Element {
   Element { ..element, corners: @corners.map(index => element.corners[index]) }
 }
 
-fn is_collapsed(model: Mesh, element: Element) -> Bool {
-  claim result == has_collapsed(element.shape, model.outline(element))
+fn can_be_seen(frames: [Mesh], at: Size) -> Bool {
+  claim result == is_visible(frames, at)
 
-  outline = element.corners.map(corner => model.points[corner.point].position)
-  prove outline == model.outline(element)
-  match element.shape {
+  shape = frames[0].elements[at].shape
+  var outlines = List<List<Position>>()
+  for frame in frames {
+    outline = frame.elements[at].corners.map(corner => frame.points[corner.point].position)
+    if not is_collapsed(shape, outline) { return true }
+    outlines.push(outline)
+  }
+
+  shape == :face and opens_halfway(outlines)
+}
+
+// Takes one face's outline in each frame.
+fn opens_halfway(outlines: [List<Position>]) -> Bool {
+  claim result == any a in outlines {
+    any b in outlines { shows_between(a, b) }
+  }
+
+  outlines.any(a => outlines.any(b => not is_collapsed(:face, blend.halfway(a, b))))
+}
+
+fn is_collapsed(shape: Shape, outline: [Position]) -> Bool {
+  claim result == has_collapsed(shape, outline)
+
+  match shape {
     :face => geometry.are_collinear(outline) or retraces_itself(outline)
     :line => outline.all(position => position == outline[0])
     :dots => false

@@ -140,6 +140,14 @@ pub spec fn Number.is_mean_of(self, a: Number, b: Number) -> Bool {
   2 * @scaled(places) == a.scaled(places) + b.scaled(places)
 }
 
+// It's exact, since a half is five tenths.
+pub fn mean(a: Number, b: Number) -> Number {
+  claim result.is_mean_of(a, b)
+
+  places = max(a.places, b.places)
+  Number(a.units_at(places).add(b.units_at(places)).mul_int(5), places + 1)
+}
+
 pub spec fn Number.is_at_least_root_of(self, square: Number) -> Bool {
   places = max(@places, square.places)
   @scaled(places) >= 0 and @scaled(places) * @scaled(places) >= square.scaled(2 * places)
