@@ -196,7 +196,7 @@ fn can_be_seen(frames: [Mesh], at: Size) -> Bool {
     outlines.push(outline)
   }
 
-  shape == :face and opens_halfway(outlines)
+  shape == :face and frames.size > 1 and opens_halfway(outlines)
 }
 
 // Takes one face's outline in each frame.
@@ -205,7 +205,28 @@ fn opens_halfway(outlines: [List<Position>]) -> Bool {
     any b in outlines { shows_between(a, b) }
   }
 
-  outlines.any(a => outlines.any(b => not is_collapsed(:face, blend.halfway(a, b))))
+  if stays_pinched(outlines) { return false }
+
+  picked = blend.worth_blending(outlines)
+  for done, second in picked {
+    for first in picked[..done + 1] {
+      if not is_collapsed(:face, blend.halfway(outlines[first], outlines[second])) { return true }
+    }
+  }
+
+  false
+}
+
+// The same two corners of a triangle, or opposite ones of a quad, meet in every frame, and so in
+// every blend.
+fn stays_pinched(outlines: [List<Position>]) -> Bool {
+  count = outlines[0].size
+  if count is not 3 | 4 { return false }
+  for at in 0..count {
+    if outlines.all(outline => outline[at] == outline[(at + 2) % count]) { return true }
+  }
+
+  false
 }
 
 fn is_collapsed(shape: Shape, outline: [Position]) -> Bool {

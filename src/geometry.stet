@@ -6,21 +6,21 @@ import ./mesh { Position }
 import ./number { Number }
 
 // Whole numbers of some unit, which is the same for vectors that are used together.
-data Vector { x: Integer, y: Integer, z: Integer }
+pub data Vector { x: Integer, y: Integer, z: Integer }
 
-fn places_in(position: Position) -> Size {
+pub fn places_in(position: Position) -> Size {
   claim fits_in(position, result)
 
   max(position.x.places, max(position.y.places, position.z.places))
 }
 
 // A Vector's value, for claims.
-spec data Arrow { x: Int, y: Int, z: Int }
+pub spec data Arrow { x: Int, y: Int, z: Int }
 
-spec fn Vector.value(self) -> Arrow { Arrow { x: @x.value(), y: @y.value(), z: @z.value() } }
+pub spec fn Vector.value(self) -> Arrow { Arrow { x: @x.value(), y: @y.value(), z: @z.value() } }
 
 // From one position to another, in units of 10^-`places`.
-spec fn arrow(from: Position, to: Position, places: Int) -> Arrow {
+pub spec fn arrow(from: Position, to: Position, places: Int) -> Arrow {
   Arrow {
     x: to.x.scaled(places) - from.x.scaled(places),
     y: to.y.scaled(places) - from.y.scaled(places),
@@ -28,11 +28,11 @@ spec fn arrow(from: Position, to: Position, places: Int) -> Arrow {
   }
 }
 
-spec fn Arrow.is_parallel_to(self, other: Arrow) -> Bool {
+pub spec fn Arrow.is_parallel_to(self, other: Arrow) -> Bool {
   @y * other.z == @z * other.y and @z * other.x == @x * other.z and @x * other.y == @y * other.x
 }
 
-spec fn fits_in(position: Position, places: Int) -> Bool {
+pub spec fn fits_in(position: Position, places: Int) -> Bool {
   position.x.places <= places and position.y.places <= places and position.z.places <= places
 }
 
@@ -52,7 +52,7 @@ pub spec fn lie_on_one_line(positions: [Position]) -> Bool {
   }
 }
 
-fn offset(from: Position, to: Position, places: Size) -> Vector {
+pub fn offset(from: Position, to: Position, places: Size) -> Vector {
   claim result.value() == arrow(from, to, places)
 
   Vector {
@@ -60,6 +60,16 @@ fn offset(from: Position, to: Position, places: Size) -> Vector {
     y: to.y.units_at(places).sub(from.y.units_at(places)),
     z: to.z.units_at(places).sub(from.z.units_at(places)),
   }
+}
+
+pub fn Vector.is_zero(self) -> Bool { @x.is_zero() and @y.is_zero() and @z.is_zero() }
+
+pub fn Vector.times(self, factor: Integer) -> Vector {
+  Vector { x: @x.mul(factor), y: @y.mul(factor), z: @z.mul(factor) }
+}
+
+pub fn Vector.dot(self, other: Vector) -> Integer {
+  @x.mul(other.x).add(@y.mul(other.y)).add(@z.mul(other.z))
 }
 
 spec fn Arrow.squared_length(self) -> Int { @x * @x + @y * @y + @z * @z }
@@ -90,7 +100,7 @@ pub fn squared_distance(from: Position, to: Position) -> Number {
 }
 
 // The cross product is zero.
-fn are_parallel(a: Vector, b: Vector) -> Bool {
+pub fn are_parallel(a: Vector, b: Vector) -> Bool {
   claim result == a.value().is_parallel_to(b.value())
 
   proof equal_integers_by_value()

@@ -127,3 +127,25 @@ test "$(grep -cx 'faces: 20000 -> 10000' report)" = 100
 
 grep '^f' small/001.obj > faces
 for frame in small/*.obj; do grep '^f' "$frame" | cmp faces -; done
+
+# A hundred frames of 20,000 faces that have collapsed in each, and have another form in each. Trying
+# every two frames would take minutes. Only the last kind shows in a blend, and
+# only in that of the last two frames.
+mkdir slivers
+awk 'BEGIN {
+  for (frame = 1; frame <= 100; frame++) {
+    file = sprintf("slivers/%03d.obj", frame)
+    for (z = 0; z < 4000; z++) {
+      print "v 0 0", z "\nv", frame, "0", z "\nv 200 0", z > file
+      print "v", frame, "1", z "\nv", 2 * frame, "2", z > file
+      print "v", (frame == 99 ? 0 : frame), (frame == 99), z "\nv", (frame == 100), "0", z > file
+
+      # Sliding along a line, turning, pinched, folded and late to open.
+      print "f -7 -6 -5\nf -7 -4 -3\nf -7 -4 -4\nf -7 -5 -7 -4\nf -7 -2 -1" > file
+    }
+
+    close(file)
+  }
+}'
+timeout 60 "$PROGRAM" slivers/*.obj --grid 1 --frame 1 > trimmed.obj 2> report
+test "$(grep -cx 'faces: 20000 -> 4000' report)" = 100

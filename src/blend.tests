@@ -1,0 +1,28 @@
+import ./reader
+
+// Takes points with commas between them.
+fn outline_of(points: Str) -> List<Position> {
+  reader.read("v {points.replace(",", "\nv ")}").points.map(point => point.position)
+}
+
+test "halfway is exact" {
+  expect halfway(outline_of("0 -1 0.25,1e-30 3 7"), outline_of("0.1 1 -3,0 5 7"))
+    == outline_of("0.05 0 -1.375,5e-31 4 7")
+}
+
+test "nothing needs blending if the corners slide along parallel lines, or keep their spacing" {
+  sliding = List.filled_by(100, n => outline_of("0 0 {n},{n} {2 * n} {n},0.5 1 {n}"))
+  turning = List.filled_by(100, n => outline_of("0 0 {n},{n} 0.5 {n},{-2 * n} -1 {n}"))
+  expect worth_blending(sliding).is_empty() and worth_blending(turning).is_empty()
+}
+
+test "an outline that has only moved isn't blended again" {
+  moving = List.filled_by(100, n => outline_of("0 0 {n}.5,1 0 {n}.5,0 0 {n}.5,0 1 {n}.5"))
+  expect Set.of(worth_blending(moving)).size <= 2
+}
+
+test "the frames whose blend shows a triangle are tried first" {
+  stretching = List.filled_by(98, n => outline_of("0 0 0,{n} 0 0,0 0 0"))
+  late = [outline_of("0 0 0,0 1 0,0 0 0"), outline_of("0 0 0,1 0 0,1 0 0")]
+  expect worth_blending(stretching + late)[..3] == [1, 98, 99]
+}
