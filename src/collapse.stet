@@ -1,6 +1,6 @@
 // Removes the elements that have nothing left to draw in any frame, or halfway between any two, and
 // the corners that only repeat another in every frame.
-part proofs/collapse
+part proofs/collapse, proofs/halfway
 
 import ./animation
 import ./blend
@@ -33,7 +33,7 @@ spec fn net_departures(walked: [(Position, Position)], at: Position, direction: 
 }
 
 // The next corner has the same position, color, texture coordinates and normal.
-spec fn is_repeated(shape: Shape, vertices: [Vertex], at: Int) -> Bool {
+spec fn is_repeated<T: Exact + Equal>(shape: Shape, vertices: [T], at: Int) -> Bool {
   0 <= at < vertices.size
     and (shape == :face or at < vertices.size - 1)
     and vertices[at] == vertices[following(at, vertices.size)]
@@ -41,6 +41,7 @@ spec fn is_repeated(shape: Shape, vertices: [Vertex], at: Int) -> Bool {
 
 // A face with these outlines in two frames hasn't collapsed halfway between them.
 spec fn shows_between(a: [Position], b: [Position]) -> Bool {
+  opaque
   any middle: List<Position> {
     blend.is_halfway(middle, a, b) and not has_collapsed(:face, middle)
   }
@@ -53,6 +54,7 @@ pub spec fn is_visible(frames: [Mesh], at: Int) -> Bool {
 
 // A line that's in one place in two frames is in one place between them, so only faces count.
 spec fn shows_halfway(frames: [Mesh], at: Int) -> Bool {
+  opaque
   any first in frames {
     any second in frames {
       first.elements.get(at) is some(a)
@@ -78,7 +80,7 @@ spec fn is_needed(frames: [Mesh], at: Int, corner: Int) -> Bool {
   }
 }
 
-spec fn without_repeats(frames: [Mesh], at: Int, vertices: [Vertex]) -> [Vertex] {
+spec fn without_repeats<T: Exact>(frames: [Mesh], at: Int, vertices: [T]) -> [T] {
   range_list(0, vertices.size)
     .filter(corner => is_needed(frames, at, corner))
     .map(corner => vertices[corner])
@@ -132,10 +134,24 @@ pub spec fn loses_nothing_visible(before: Mesh, after: Mesh) -> Bool {
   }
 }
 
-pub spec fn are_drawable_in_some_frame(frames: [Mesh]) -> Bool {
+// Halfway between two of the frames, the face at that index has three corners that make a triangle.
+spec fn is_drawable_halfway(frames: [Mesh], at: Int) -> Bool {
+  opaque
+  any first in frames {
+    any second in frames {
+      first.elements.get(at) is some(a)
+        and second.elements.get(at) is some(b)
+        and a.shape == :face
+        and a.corners.size >= 3
+        and not blend.is_flat_between(first.outline(a), second.outline(b))
+    }
+  }
+}
+
+pub spec fn are_drawable_somewhere(frames: [Mesh]) -> Bool {
   every model in frames {
     every at in 0..model.elements.size {
-      any frame in frames {
+      is_drawable_halfway(frames, at) or any frame in frames {
         frame.elements.get(at) is some(element) and is_drawable(frame, element)
       }
     }
@@ -163,6 +179,7 @@ pub fn remove_collapsed(take frames: List<Mesh>) -> List<Mesh> {
 }
 
 fn visible_elements(frames: [Mesh]) -> List<Int> {
+  proved require animation.is_valid(frames)
   claim result == visible_indexes(frames, frames[0])
 
   var visible = List<Int>()
@@ -186,21 +203,27 @@ fn Survivor.among(self, elements: [Element]) -> Element {
 }
 
 fn can_be_seen(frames: [Mesh], at: Size) -> Bool {
+  proved require animation.is_valid(frames)
   claim result == is_visible(frames, at)
 
   shape = frames[0].elements[at].shape
   var outlines = List<List<Position>>()
-  for frame in frames {
+  for done, frame in frames {
+    invariant are_collapsed_outlines(outlines, frames[..done], at, shape)
+
     outline = frame.elements[at].corners.map(corner => frame.points[corner.point].position)
+    prove outline == frame.outline(frame.elements[at])
     if not is_collapsed(shape, outline) { return true }
     outlines.push(outline)
   }
 
+  proof only_blends_can_show(outlines, frames, at, shape)
   shape == :face and frames.size > 1 and opens_halfway(outlines)
 }
 
 // Takes one face's outline in each frame.
 fn opens_halfway(outlines: [List<Position>]) -> Bool {
+  proved require every outline in outlines { outline.size == outlines[0].size }
   claim result == any a in outlines {
     any b in outlines { shows_between(a, b) }
   }
@@ -209,21 +232,43 @@ fn opens_halfway(outlines: [List<Position>]) -> Bool {
 
   picked = blend.worth_blending(outlines)
   for done, second in picked {
-    for first in picked[..done + 1] {
-      if not is_collapsed(:face, blend.halfway(outlines[first], outlines[second])) { return true }
+    invariant every a in picked[..done] {
+      every b in picked[..done] { stays_shut(outlines[a], outlines[b]) }
+    }
+
+    if picked[..done + 1].any(first => opens_between(outlines[first], outlines[second])) {
+      return true
     }
   }
 
   false
 }
 
+fn opens_between(a: [Position], b: [Position]) -> Bool {
+  claim if result { shows_between(a, b) } else { stays_shut(a, b) and stays_shut(b, a) }
+
+  middle = blend.halfway(a, b)
+  proof one_blend_stands_for_shifted_ones(middle, a, b)
+  not is_collapsed(:face, middle)
+}
+
 // The same two corners of a triangle, or opposite ones of a quad, meet in every frame, and so in
 // every blend.
 fn stays_pinched(outlines: [List<Position>]) -> Bool {
+  proved require every outline in outlines { outline.size == outlines[0].size }
+  claim if result {
+    every a in outlines {
+      every b in outlines { not shows_between(a, b) }
+    }
+  }
+
   count = outlines[0].size
   if count is not 3 | 4 { return false }
   for at in 0..count {
-    if outlines.all(outline => outline[at] == outline[(at + 2) % count]) { return true }
+    if outlines.all(outline => outline[at] == outline[(at + 2) % count]) {
+      proof pinched_outlines_stay_shut(outlines, count, at)
+      return true
+    }
   }
 
   false

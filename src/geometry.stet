@@ -28,6 +28,8 @@ pub spec fn arrow(from: Position, to: Position, places: Int) -> Arrow {
   }
 }
 
+pub spec fn Arrow.is_zero(self) -> Bool { @x == 0 and @y == 0 and @z == 0 }
+
 pub spec fn Arrow.is_parallel_to(self, other: Arrow) -> Bool {
   @y * other.z == @z * other.y and @z * other.x == @x * other.z and @x * other.y == @y * other.x
 }
@@ -62,13 +64,21 @@ pub fn offset(from: Position, to: Position, places: Size) -> Vector {
   }
 }
 
-pub fn Vector.is_zero(self) -> Bool { @x.is_zero() and @y.is_zero() and @z.is_zero() }
+pub fn Vector.is_zero(self) -> Bool {
+  claim result == @value().is_zero()
+
+  @x.is_zero() and @y.is_zero() and @z.is_zero()
+}
 
 pub fn Vector.times(self, factor: Integer) -> Vector {
+  claim result.value() == @value().times(factor.value())
+
   Vector { x: @x.mul(factor), y: @y.mul(factor), z: @z.mul(factor) }
 }
 
 pub fn Vector.dot(self, other: Vector) -> Integer {
+  claim if other == self and not @value().is_zero() { result.value() > 0 }
+
   @x.mul(other.x).add(@y.mul(other.y)).add(@z.mul(other.z))
 }
 

@@ -136,8 +136,8 @@ pub fn Number.nearest_multiple(self, step: Number) -> Number {
 }
 
 pub spec fn Number.is_mean_of(self, a: Number, b: Number) -> Bool {
-  places = max(@places, max(a.places, b.places))
-  2 * @scaled(places) == a.scaled(places) + b.scaled(places)
+  places = max(a.places, b.places) + 1
+  @places <= places and 2 * @scaled(places) == a.scaled(places) + b.scaled(places)
 }
 
 // It's exact, since a half is five tenths.

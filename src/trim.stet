@@ -12,7 +12,8 @@ pub fn trim(frames: [Mesh], step: Step?, plain: [materials.Name] = []) -> List<M
   claim every frame in result { frame.is_sound() and has_no_unused_record(frame) }
   claim has_no_duplicate(result)
 
-  // Each frame draws what can still be seen in any once the points are snapped, and nothing else.
+  // Once the points are snapped, each frame draws what can still be seen in any, or halfway between
+  // any two, and nothing else.
   spec snapped = grid.snap_frames(frames, step)
   spec stripped = materials.drop_textures(snapped, plain)
   claim snapped.size == frames.size and stripped.size == frames.size and every at, frame in frames {
@@ -34,7 +35,7 @@ pub fn trim(frames: [Mesh], step: Step?, plain: [materials.Name] = []) -> List<M
     collapse.survivors_are_whole(stripped, frame, result[at])
   }
 
-  claim collapse.are_drawable_in_some_frame(result) by {
+  claim collapse.are_drawable_somewhere(result) by {
     collapse.survivors_are_drawable(stripped, result)
   }
 

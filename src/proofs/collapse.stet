@@ -78,7 +78,13 @@ proof fn survivors_are_what_is_visible(frames: [Mesh], survivors: [Survivor], af
 }
 
 // A run of dropped corners ends in one that stays, unless it goes on around the end of a face.
-proof fn run_has_an_end(frames: [Mesh], at: Int, shape: Shape, vertices: [Vertex], corner: Int) {
+proof fn run_has_an_end<T: Exact + Equal>(
+  frames: [Mesh],
+  at: Int,
+  shape: Shape,
+  vertices: [T],
+  corner: Int,
+) {
   require 0 <= corner < vertices.size
   require every each in 0..vertices.size {
     is_needed(frames, at, each) or is_repeated(shape, vertices, each)
@@ -145,6 +151,7 @@ proof fn survivor_is_whole(frames: [Mesh], at: Int, before: Mesh, after: Mesh, s
     visible_face_needs_a_corner(frames, at, frame)
   }
 
+  if shows_halfway(frames, at) { blended_face_needs_a_corner(frames, at) }
   prove if element.shape == :face {
     any corner in 0..vertices.size { is_needed(frames, at, corner) }
   }
@@ -181,7 +188,7 @@ pub proof fn survivors_are_whole(frames: [Mesh], before: Mesh, after: Mesh) {
 pub proof fn survivors_are_drawable(frames: [Mesh], after: [Mesh]) {
   require animation.is_valid(frames), after.size == frames.size
   require every at, frame in frames { draws_what_is_visible(frames, frame, after[at]) }
-  claim are_drawable_in_some_frame(after)
+  claim are_drawable_somewhere(after)
 
   visible = visible_indexes(frames, frames[0])
   prove every frame in frames { visible_indexes(frames, frame) == visible }
@@ -198,8 +205,14 @@ pub proof fn survivors_are_drawable(frames: [Mesh], after: [Mesh]) {
     survivor_is_whole(frames, from, frame, after[at], after[at].elements[to])
   }
 
+  prove every to, from in visible {
+    if shows_halfway(frames, from) { is_drawable_halfway(after, to) }
+  } by {
+    survivor_is_drawable_halfway(frames, from, after, to)
+  }
+
   prove every to in 0..visible.size {
-    any frame in after {
+    is_drawable_halfway(after, to) or any frame in after {
       frame.elements.get(to) is some(element) and is_drawable(frame, element)
     }
   }

@@ -9,11 +9,11 @@ proof fn equal_integers_by_value() {
   }
 }
 
-spec fn Arrow.times(self, factor: Int) -> Arrow {
+pub spec fn Arrow.times(self, factor: Int) -> Arrow {
   Arrow { x: @x * factor, y: @y * factor, z: @z * factor }
 }
 
-proof fn arrow_in_finer_units(from: Position, to: Position, coarse: Int, fine: Int) {
+pub proof fn arrow_in_finer_units(from: Position, to: Position, coarse: Int, fine: Int) {
   require fits_in(from, coarse), fits_in(to, coarse), coarse <= fine
   claim arrow(from, to, fine) == arrow(from, to, coarse).times(big.power(10, fine - coarse))
 
@@ -30,7 +30,7 @@ proof fn factor_cancels(factor: Int, a: Int, b: Int) {
   claim (factor * a == factor * b) == (a == b)
 }
 
-proof fn scaling_keeps_parallel(a: Arrow, b: Arrow, factor: Int) {
+pub proof fn scaling_keeps_parallel(a: Arrow, b: Arrow, factor: Int) {
   require factor > 0
   claim a.times(factor).is_parallel_to(b.times(factor)) == a.is_parallel_to(b)
 
@@ -39,7 +39,7 @@ proof fn scaling_keeps_parallel(a: Arrow, b: Arrow, factor: Int) {
   factor_cancels(factor * factor, a.z * b.x, a.x * b.z)  // One step for each component.
 }
 
-proof fn in_line_in_any_units(a: Position, b: Position, c: Position, places: Int) {
+pub proof fn in_line_in_any_units(a: Position, b: Position, c: Position, places: Int) {
   require fits_in(a, places), fits_in(b, places), fits_in(c, places)
   claim are_in_line(a, b, c) == arrow(a, b, places).is_parallel_to(arrow(a, c, places))
 
@@ -77,7 +77,7 @@ proof fn cross_vanishes(
   factor_cancels(along * along, b1 * c2, b2 * c1)
 }
 
-proof fn parallel_is_transitive(a: Arrow, b: Arrow, c: Arrow) {
+pub proof fn parallel_is_transitive(a: Arrow, b: Arrow, c: Arrow) {
   require a.x != 0 or a.y != 0 or a.z != 0
   require a.is_parallel_to(b), a.is_parallel_to(c)
   claim b.is_parallel_to(c)
@@ -281,4 +281,49 @@ proof fn has_one_direction(from: Position, to: Position, found: Direction, other
     parallel_in_lowest_terms(found.vector.value(), other.vector.value())
     equal_integers_by_value()
   }
+}
+
+proof fn runs_along_in_any_units(way: Direction, from: Position, to: Position, places: Int) {
+  require fits_in(from, places), fits_in(to, places)
+  claim way.runs_along(from, to) == arrow(from, to, places).is_parallel_to(way.vector.value())
+
+  fewest = max(places_in(from), places_in(to))
+  factor = big.power(10, places - fewest)
+  (a, b) = (arrow(from, to, fewest), way.vector.value())
+  arrow_in_finer_units(from, to, fewest, places)
+  factor_cancels(factor, a.x * b.y, a.y * b.x)
+  factor_cancels(factor, a.y * b.z, a.z * b.y)
+  factor_cancels(factor, a.z * b.x, a.x * b.z)
+}
+
+pub proof fn equal_arrows_run_alike(
+  a: Position,
+  b: Position,
+  c: Position,
+  d: Position,
+  places: Int,
+) {
+  require fits_in(a, places), fits_in(b, places), fits_in(c, places), fits_in(d, places)
+  require arrow(a, b, places) == arrow(c, d, places)
+  claim (a == b) == (c == d)
+  claim every way: Direction { way.runs_along(a, b) == way.runs_along(c, d) } by {
+    runs_along_in_any_units(way, a, b, places)
+    runs_along_in_any_units(way, c, d, places)
+  }
+
+  zero_arrow_has_one_end(a, b, places)
+  zero_arrow_has_one_end(c, d, places)
+}
+
+pub proof fn zero_arrow_has_one_end(from: Position, to: Position, places: Int) {
+  require fits_in(from, places), fits_in(to, places)
+  claim arrow(from, to, places).is_zero() == (from == to)
+
+  from.x.equals_in_any_units(to.x, places)
+  from.y.equals_in_any_units(to.y, places)
+  from.z.equals_in_any_units(to.z, places)
+}
+
+pub proof fn Direction.runs_both_ways(self, a: Position, b: Position) {
+  claim @runs_along(a, b) == @runs_along(b, a)
 }

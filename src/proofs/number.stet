@@ -68,3 +68,16 @@ pub proof fn Number.has_one_nearest_multiple(self, step: Number, a: Number, b: N
   places = max(@places, step.places)
   a.equals_in_any_units(b, places)
 }
+
+pub proof fn Number.mean_in_any_units(self, a: Number, b: Number, places: Int) {
+  require @is_mean_of(a, b), a.places <= places, b.places <= places
+  claim @places <= places + 1 and @scaled(places + 1) == 5 * (a.scaled(places) + b.scaled(places))
+
+  fewest = max(a.places, b.places) + 1
+  @scaled_further(fewest, places + 1)
+  a.scaled_further(fewest, places + 1)
+  b.scaled_further(fewest, places + 1)
+  prove 2 * @scaled(places + 1) == a.scaled(places + 1) + b.scaled(places + 1)
+  a.scaled_further(places, places + 1)
+  b.scaled_further(places, places + 1)
+}
