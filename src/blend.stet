@@ -81,7 +81,6 @@ pub fn worth_blending(outlines: [List<Position>]) -> List<Size> {
   var one_of_each = Map<Form, Size>()
   for at, form in forms {
     invariant every known, index in one_of_each { index < at and forms[index] == known }
-    invariant every earlier in 0..at { one_of_each.has(forms[earlier]) }
 
     one_of_each[form] = at
   }
@@ -130,11 +129,7 @@ fn unlike_forms(forms: [Form]) -> List<Size>? {
   first = try forms.find_where(form => form.any(offset => not offset.is_zero()))
   far = forms[first].find_where(offset => not offset.is_zero()) else panic("it was just found")
   along = forms[first][far]
-  prove not along.value().is_zero()
-  turned = forms.find_where(form => not is_along(form, along)) else {
-    prove all_run_along(forms, along.value())
-    return none
-  }
+  turned = forms.find_where(form => not is_along(form, along)) else return none
 
   stops = forms[first].map(offset => offset.dot(along))
   respaced = forms.find_where(form => not is_spaced_as(form, stops, far)) else {

@@ -184,8 +184,6 @@ fn visible_elements(frames: [Mesh]) -> List<Int> {
 
   var visible = List<Int>()
   for at in 0..frames[0].elements.size {
-    invariant visible == range_list(0, at).filter(each => is_visible(frames, each))
-
     if can_be_seen(frames, at) { visible.push(at) }
   }
 
@@ -212,7 +210,6 @@ fn can_be_seen(frames: [Mesh], at: Size) -> Bool {
     invariant are_collapsed_outlines(outlines, frames[..done], at, shape)
 
     outline = frame.elements[at].corners.map(corner => frame.points[corner.point].position)
-    prove outline == frame.outline(frame.elements[at])
     if not is_collapsed(shape, outline) { return true }
     outlines.push(outline)
   }

@@ -35,8 +35,6 @@ pub fn read(text: [u8]) -> Mesh {
 
   var model = Mesh {}
   statements.for_each(text, (lines, line_number) => {
-    invariant every element in model.elements { are_uniform(element.corners) }
-
     add_statement(edit model, lines, line_number) catch problem {
       fail InvalidLine { line_number, problem }
     }

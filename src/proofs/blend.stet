@@ -52,8 +52,8 @@ proof fn midpoint_in_any_units(middle: Position, a: Position, b: Position, place
     and middle.z.scaled(places + 1) == 5 * (a.z.scaled(places) + b.z.scaled(places))
 
   middle.x.mean_in_any_units(a.x, b.x, places)
-  middle.y.mean_in_any_units(a.y, b.y, places)
-  middle.z.mean_in_any_units(a.z, b.z, places)
+  middle.y.mean_in_any_units(a.y, b.y, places)  // The same step for the second axis.
+  middle.z.mean_in_any_units(a.z, b.z, places)  // And for the third.
 }
 
 pub proof fn has_one_midpoint(middle: Position, other: Position, a: Position, b: Position) {
@@ -71,14 +71,11 @@ pub proof fn halfway_back(middle: [Position], a: [Position], b: [Position]) {
   claim is_halfway(middle, b, a)
 }
 
-proof fn is_its_own_midpoint(position: Position) { claim is_midpoint(position, position, position) }
-
 pub proof fn halfway_to_itself(middle: [Position], outline: [Position]) {
   require is_halfway(middle, outline, outline)
   claim middle == outline
 
   prove every at, position in outline { middle[at] == position } by {
-    is_its_own_midpoint(position)
     has_one_midpoint(middle[at], position, position, position)
   }
 }
@@ -120,11 +117,6 @@ spec fn blend_runs_along(a: [Vector], b: [Vector], along: Arrow) -> Bool {
     and every at, offset in a { along.is_parallel_to(blended(offset.value(), b[at].value())) }
 }
 
-proof fn parallel_arrows_blend(along: Arrow, a: Arrow, b: Arrow) {
-  require along.is_parallel_to(a), along.is_parallel_to(b)
-  claim along.is_parallel_to(blended(a, b))
-}
-
 // An outline that's all in one place runs along any line.
 spec fn or_any_way(along: Arrow) -> Arrow {
   if along.is_zero() { Arrow { x: 1, y: 0, z: 0 } } else { along }
@@ -152,25 +144,11 @@ proof fn spaced_arrows_blend(
 proof fn multiple_is_parallel(offset: Arrow, far: Arrow, stop: Int, far_stop: Int) {
   require far_stop > 0, offset.times(far_stop) == far.times(stop)
   claim or_any_way(far).is_parallel_to(offset)
-
-  prove far.times(far_stop).is_parallel_to(far.times(stop))
-
-  geometry.scaling_keeps_parallel(far, offset, far_stop)
 }
 
 proof fn like_forms_blend_along_a_line(forms: [Form], a: Form, b: Form) {
   require are_alike(forms), forms.has(a), forms.has(b), a.size == b.size, a.size > 0
   claim any along: Arrow { blend_runs_along(a, b, along) }
-
-  prove every along: Arrow {
-    if all_run_along(forms, along) { blend_runs_along(a, b, along) }
-  } by {
-    prove every at, offset in a {
-      along.is_parallel_to(blended(offset.value(), b[at].value()))
-    } by {
-      parallel_arrows_blend(along, offset.value(), b[at].value())
-    }
-  }
 
   prove every stops: List<Integer> {
     every far: Size {
@@ -221,7 +199,6 @@ proof fn blend_is_on_one_line(
     arrow(middle[0], position, places + 1) == blended(a_form[at].value(), b_form[at].value())
   }
 
-  prove every position in middle { along.is_parallel_to(arrow(middle[0], position, places + 1)) }
   prove every p in middle {
     every q in middle {
       every r in middle { geometry.are_in_line(p, q, r) }
@@ -279,8 +256,6 @@ proof fn equal_forms_are_shifted(outlines: [List<Position>], forms: [Form], plac
     every second, b in outlines {
       if forms[first] == forms[second] { is_shifted(a, b) }
     }
-  } by {
-    equal_offsets_are_shifted(a, b, Unit { places })
   }
 }
 

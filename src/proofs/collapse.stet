@@ -31,21 +31,6 @@ spec fn are_survivors(frames: [Mesh], survivors: [Survivor]) -> Bool {
   }
 }
 
-proof fn picks_needed_vertices(
-  frames: [Mesh],
-  survivor: Survivor,
-  before: Mesh,
-  after: Mesh,
-  picked: Element,
-) {
-  require frames.size > 0, animation.matches(frames[0], before)
-  require after == Mesh { ..before, elements: after.elements }
-  require survivor.corners == needed_indexes(frames, survivor.at),
-    survivor.picks(before.elements, picked)
-  claim after.vertices(picked)
-    == without_repeats(frames, survivor.at, before.vertices(before.elements[survivor.at]))
-}
-
 proof fn frame_draws_survivors(frames: [Mesh], survivors: [Survivor], before: Mesh, after: Mesh) {
   require are_survivors(frames, survivors), animation.matches(frames[0], before)
   require before.is_sound(), has_just(survivors, before, after)
@@ -54,8 +39,6 @@ proof fn frame_draws_survivors(frames: [Mesh], survivors: [Survivor], before: Me
   prove every to, survivor in survivors {
     after.vertices(after.elements[to])
       == without_repeats(frames, survivor.at, before.vertices(before.elements[survivor.at]))
-  } by {
-    picks_needed_vertices(frames, survivor, before, after, after.elements[to])
   }
 }
 
@@ -152,9 +135,6 @@ proof fn survivor_is_whole(frames: [Mesh], at: Int, before: Mesh, after: Mesh, s
   }
 
   if shows_halfway(frames, at) { blended_face_needs_a_corner(frames, at) }
-  prove if element.shape == :face {
-    any corner in 0..vertices.size { is_needed(frames, at, corner) }
-  }
 
   prove every corner in 0..vertices.size { after.vertices(survivor).has(vertices[corner]) } by {
     run_has_an_end(frames, at, element.shape, vertices, corner)

@@ -30,7 +30,7 @@ proof fn factor_cancels(factor: Int, a: Int, b: Int) {
   claim (factor * a == factor * b) == (a == b)
 }
 
-pub proof fn scaling_keeps_parallel(a: Arrow, b: Arrow, factor: Int) {
+proof fn scaling_keeps_parallel(a: Arrow, b: Arrow, factor: Int) {
   require factor > 0
   claim a.times(factor).is_parallel_to(b.times(factor)) == a.is_parallel_to(b)
 
@@ -308,7 +308,7 @@ pub proof fn equal_arrows_run_alike(
   claim (a == b) == (c == d)
   claim every way: Direction { way.runs_along(a, b) == way.runs_along(c, d) } by {
     runs_along_in_any_units(way, a, b, places)
-    runs_along_in_any_units(way, c, d, places)
+    runs_along_in_any_units(way, c, d, places)  // Both come down to the same arrow.
   }
 
   zero_arrow_has_one_end(a, b, places)

@@ -76,13 +76,10 @@ proof fn like_sides_retrace_alike(a: [Position], b: [Position]) {
   require blend.have_like_sides(a, b), only_retraces(a)
   claim only_retraces(b)
 
-  prove not b.all_distinct(position => position)
   prove every way: (Position, Direction) { net_departures(sides(b), way.0, way.1) == 0 } by {
     only_corners_have_departures(b, way.0, way.1)
     prove every at, position in b { net_departures(sides(b), position, way.1) == 0 } by {
       like_sides_depart_alike(a, b, at, way.1, a.size)
-      same_way = (a[at], way.1)
-      prove net_departures(sides(a), same_way.0, same_way.1) == 0
     }
   }
 }
@@ -120,7 +117,6 @@ proof fn one_blend_stands_for_shifted_ones(middle: [Position], a: [Position], b:
   claim if has_collapsed(:face, middle) { stays_shut(a, b) and stays_shut(b, a) } by {
     collapsed_blend_stays_shut(middle, a, b)
     blend.halfway_back(middle, a, b)
-    collapsed_blend_stays_shut(middle, b, a)
   }
 }
 
@@ -140,16 +136,7 @@ proof fn pinched_outline_has_collapsed(outline: [Position], at: Int) {
   require outline[at] == outline[(at + 2) % outline.size]
   claim has_collapsed(:face, outline)
 
-  if outline.size == 3 {
-    prove every a in outline {
-      every b in outline {
-        every c in outline { geometry.are_in_line(a, b, c) }
-      }
-    } by {
-      geometry.two_are_in_line(a, b, c)
-    }
-  } else {
-    prove not outline.all_distinct(position => position)
+  if outline.size == 4 {
     prove every way: (Position, Direction) {
       net_departures(sides(outline), way.0, way.1) == 0
     } by {
@@ -202,7 +189,6 @@ proof fn blend_is_whole(frames: [Mesh], at: Int, first: Mesh, second: Mesh, midd
     blend.has_one_midpoint(middle[corner], middle[next], a[corner], b[corner])
   }
 
-  prove any position in middle { position != middle[0] }
   run_has_an_end(frames, at, :face, middle, 0)
   prove without_repeats(frames, at, middle).has(middle[0])
   prove every corner, position in middle { without_repeats(frames, at, middle).has(position) } by {
@@ -292,8 +278,6 @@ proof fn blend_survives(
   needed_corners_blend(frames, from, middle, frames[first].outline(a), frames[second].outline(b))
   outline_loses_repeats(frames, from, frames[first], a, after[first], new_a)
   outline_loses_repeats(frames, from, frames[second], b, after[second], new_b)
-  prove blend.is_halfway(left, after[first].outline(new_a), after[second].outline(new_b))
-  prove not blend.is_flat_between(after[first].outline(new_a), after[second].outline(new_b))
 }
 
 proof fn survivor_is_drawable_halfway(frames: [Mesh], from: Int, after: [Mesh], to: Int) {

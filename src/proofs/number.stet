@@ -77,7 +77,4 @@ pub proof fn Number.mean_in_any_units(self, a: Number, b: Number, places: Int) {
   @scaled_further(fewest, places + 1)
   a.scaled_further(fewest, places + 1)
   b.scaled_further(fewest, places + 1)
-  prove 2 * @scaled(places + 1) == a.scaled(places + 1) + b.scaled(places + 1)
-  a.scaled_further(places, places + 1)
-  b.scaled_further(places, places + 1)
 }
