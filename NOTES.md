@@ -87,8 +87,8 @@ None.
 - A face goes only if it has collapsed in every frame, and also halfway between every two, neighbors
   or not. There each corner is at the exact mean of its two snapped positions, and isn't snapped
   again. A face that's kept this way is like any other, in the report too.
-- A line goes only if it has collapsed in every frame. A corner is dropped only if it equals the next
-  in every frame.
+- A line goes only if it has collapsed in every frame. A corner is dropped only if it equals the
+  next in every frame.
 - Two corners share a record just when their values are equal in every frame, so one input record
   may become several.
 - Each kind of record is ordered by the lowest index that its surviving corners had in frame 1. Ties

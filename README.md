@@ -24,14 +24,15 @@ With no file it reads standard input, and with no `--out` it writes to standard 
 with a million textured triangles takes about 6 seconds and 1 GB of memory.
 
 It exits with 0 if it wrote the model and the report, even if edges opened, 1 for a mistake in the
-model, 2 for a wrong option or an unreadable input, and 3 if it couldn't write the model or the
-report. NOTES.md has the finer rules.
+model or an input with nothing to draw, 2 for a wrong option or an unreadable input, and 3 if it
+couldn't write the model or the report. NOTES.md has the finer rules.
 
 ## Animations
 
 Several files are the frames of an animation. They have to have the same `f`, `l` and `p`
 statements, with the same point numbers. They're trimmed together, so that any two can be blended:
-something is removed or welded only if every frame allows it.
+something is removed or welded only if every frame allows it. A face also stays if it would show
+halfway between any two frames, neighbors or not.
 
     tmp/meshtrim show/*.obj --grid 0.05 --out-dir small    # every frame, under its own name
     tmp/meshtrim show/*.obj --grid 0.05 --frame 2          # just frame 2, to standard output
@@ -42,7 +43,9 @@ sums them up:
     all frames: largest movement 0.02, newly opened edges 6
 
 All the frames are held in memory. A hundred with 20,000 textured triangles each take about 5
-seconds, as they do one by one, and 1.6 GB.
+seconds, as they do one by one, and 1.6 GB. Checking the blends adds little to that, or about half
+if every triangle is a sliver that changes its shape in every frame. But a collapsed face with more
+corners can need a blend of every two of its shapes, which is slow if it keeps changing shape.
 
 ## Plain materials
 
@@ -55,6 +58,19 @@ NAME has to be exact. If no `usemtl` has it, the command exits with 2 and writes
 
 Frames have to stay alike, so a statement loses its texture coordinates only if every frame draws it
 under a named material. If a face is `day` in one frame and `night` in another, name both.
+
+## Limits
+
+- Names are never continued. If the line of a `usemtl`, `mtllib`, `o`, `g`, `s` or other statement
+  that's copied as text ends in a backslash, the model is refused, with or without a #.
+- Blends are checked only halfway. A face that would show only at some other stage is removed, and
+  the report is about the frames alone.
+- A file that's cut short can still pass, as when the cut falls between lines or inside a number.
+- Snapping can turn a thin face over.
+- Welding can smooth a crease in a model with no normals.
+- Colors that are kept in comments, such as ZBrush's `#MRGB`, go.
+- The output can be larger than the input, since its indexes are positive and a grid can add digits.
+- `--out` can replace the file that feeds a pipe, as in `cat a.obj | meshtrim --out a.obj`.
 
 ## Cracks that the report misses
 
@@ -71,9 +87,8 @@ edge of the same piece of the input was snapped onto it. So it can say 0 of a cr
 ## What's proved
 
 Most of the proofs are about the model in memory, after its text is read and before it's written.
-They cover every run that finishes, and don't rule out a panic or running out of memory. They say
-nothing of how a blend of two frames looks: a face that has collapsed in every frame is removed even
-if a blend would show it, and the report may not list that hole.
+They cover every run that finishes, and don't rule out a panic or running out of memory. Of a
+blend, they only say which faces have collapsed halfway.
 
 An element is an `f`, `l` or `p` statement. One model counts as an animation of one frame.
 
@@ -83,9 +98,11 @@ Of the whole trimming, with its stages put together (src/trim.stet):
 - All the frames get the same number of each record, and the same elements with the same indexes.
 - Each coordinate goes to the nearest multiple of the step, so it moves half a step at most. A tie
   goes away from 0. With no grid, nothing moves.
-- An element is removed just when it has collapsed in every frame after snapping. A face has
-  collapsed if its corners lie on one straight line, or if it comes back to a corner and walks each
-  stretch of its outline as often backward as forward. A line has if it's all in one place.
+- An element is removed just when it has collapsed in every frame after snapping and, if it's a
+  face, also halfway between every two, with each corner at the exact mean of its two positions. A
+  face has collapsed if its corners lie on one straight line, or if it comes back to a corner and
+  walks each stretch of its outline as often backward as forward. A line has if it's all in one
+  place.
 - The rest keep their order, their place among their own frame's statements such as `usemtl`, and
   the order of their corners. Each corner keeps its color or weight, and its normal.
 - An element loses its texture coordinates just when every frame draws it under a material that
@@ -94,7 +111,7 @@ Of the whole trimming, with its stages put together (src/trim.stet):
 - After that, a corner is dropped just when the next one has the same position and all the same
   values, in every frame. One of those equal corners always stays. In each frame where it hasn't
   collapsed, a face still has three corners that make a triangle, and a line still has two different
-  positions.
+  positions. A face that only shows halfway still makes a triangle between two trimmed frames.
 - No record is left that's unused, or equal to another in every frame. Positions are compared by
   value. Texture coordinates, normals, colors and weights are compared by the text that the reader
   makes of them. It's only tested that equal ones, such as `0.5` and `0.50`, get the same text, and
@@ -117,6 +134,10 @@ src/main.stet):
 - Given the records so far, each index of a corner counts among those of its own kind, and a
   negative one counts back from the last. Reading a statement adds exactly one thing to the model,
   and never changes or moves what was read before.
+- In each element that's read, every corner has texture coordinates or none has, and likewise
+  normals.
+- A statement such as `usemtl` is only accepted as a single line, and never ends in a backslash.
+  Splitting the text into lines, and writing them out, are only tested.
 - A frame matches frame 1 just when it has the same elements in the same order, with the same point
   numbers, and has texture coordinates and normals at the same corners. Otherwise the check gives
   the line of the first element that differs, or both counts if one frame just ends sooner.
@@ -126,6 +147,8 @@ src/main.stet):
   only the results. A frame's report compares that frame as it was read with its own result.
 - If it trims and exits with 0, it has written to at least one output, and to standard error. It's
   only tested that `--out-dir` has then saved every frame.
+- It saves or prints a frame only if every input has an element. The message and exit code for one
+  that has none are only tested.
 - If it exits with 1 or 2, it has saved or printed no model and made no folder.
 
 ## What's checked as it runs
@@ -160,6 +183,7 @@ src/main.stet):
 The whole job is compared with a plain model on generated OBJ files (src/trim.tests). Those have
 fractional coordinates and steps, faces, lines and point lists, colors and weights, negative
 indexes, indexes of later records, plain materials and every setting. Some are scenes of closed
-solids, loose faces and twins, and some are animations of two or three frames. Other tests cover
-examples, very long and extreme numbers, damaged input, large models and animations, and a crash or
-a power cut while saving.
+solids, loose faces and twins, and some are animations of two or three frames. Others have up to five
+frames, with faces that have collapsed in each. The remaining tests cover examples, very long and
+extreme numbers, damaged input, large models and animations, and a crash or a power cut while
+saving.

@@ -128,9 +128,9 @@ test "$(grep -cx 'faces: 20000 -> 10000' report)" = 100
 grep '^f' small/001.obj > faces
 for frame in small/*.obj; do grep '^f' "$frame" | cmp faces -; done
 
-# A hundred frames of 20,000 faces that have collapsed in each, and have another form in each. Trying
-# every two frames would take minutes. Only the last kind shows in a blend, and
-# only in that of the last two frames.
+# A hundred frames of 20,000 faces that have collapsed in each, and have another form in each.
+# Trying every two frames would take minutes. Only the last kind of face shows in a blend, and only
+# in a blend with frame 99.
 mkdir slivers
 awk 'BEGIN {
   for (frame = 1; frame <= 100; frame++) {
