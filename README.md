@@ -44,8 +44,8 @@ sums them up:
 
 All the frames are held in memory. A hundred with 20,000 textured triangles each take about 5
 seconds, as they do one by one, and 1.6 GB. Checking the blends adds little to that, or about half
-if every triangle is a sliver that changes its shape in every frame. But a collapsed face with more
-corners can need a blend of every two of its shapes, which is slow if it keeps changing shape.
+if every triangle is a sliver that changes its shape in every frame. Rarely, a collapsed face with
+more corners needs a blend of every two of its shapes, as when it retraces a side in two steps.
 
 ## Plain materials
 

@@ -225,7 +225,7 @@ fn opens_halfway(outlines: [List<Position>]) -> Bool {
     any b in outlines { shows_between(a, b) }
   }
 
-  if stays_pinched(outlines) { return false }
+  if stays_folded(outlines) { return false }
 
   picked = blend.worth_blending(outlines)
   for done, second in picked {
@@ -249,9 +249,9 @@ fn opens_between(a: [Position], b: [Position]) -> Bool {
   not is_collapsed(:face, middle)
 }
 
-// The same two corners of a triangle, or opposite ones of a quad, meet in every frame, and so in
-// every blend.
-fn stays_pinched(outlines: [List<Position>]) -> Bool {
+// The outline comes back the way it went, through corners that meet in every frame, and so in every
+// blend. A triangle does if the same two of its corners always meet.
+fn stays_folded(outlines: [List<Position>]) -> Bool {
   proved require every outline in outlines { outline.size == outlines[0].size }
   claim if result {
     every a in outlines {
@@ -259,16 +259,31 @@ fn stays_pinched(outlines: [List<Position>]) -> Bool {
     }
   }
 
+  // The corners that lead from the first to the current one, less any stretch that was retraced.
+  var path: List<Int> = [0]
   count = outlines[0].size
-  if count is not 3 | 4 { return false }
-  for at in 0..count {
-    if outlines.all(outline => outline[at] == outline[(at + 2) % count]) {
-      proof pinched_outlines_stay_shut(outlines, count, at)
-      return true
+  for done in 0..count {
+    invariant always_stands_for(path, outlines, count, done)
+
+    spec before = path
+    next = (done + 1) % count
+    if path.size > 1 and always_meet(outlines, path[path.size - 2], next) {
+      _ = path.pop()
+    } else if not always_meet(outlines, path[path.size - 1], next) {
+      path.push(next)
     }
+
+    proof path_always_keeps_up(before, path, outlines, count, done)
   }
 
-  false
+  proof folded_outlines_stay_shut(path, outlines, count)
+  path.size == 1
+}
+
+fn always_meet(outlines: [List<Position>], a: Int, b: Int) -> Bool {
+  claim result == meet_in_all(outlines, a, b)
+
+  outlines.all(outline => outline[a] == outline[b])
 }
 
 fn is_collapsed(shape: Shape, outline: [Position]) -> Bool {

@@ -116,3 +116,9 @@ test "a quad that folds along each diagonal in turn stays, unless it's flat half
   expect face_survives("f 1 2 3 4", [folded, "0 3 0,0 0 0,0 -3 0,0 0 0"])
   expect not face_survives("f 1 2 3 4", [folded, "0 0 0,-2 0 0,-2 2 0,-2 0 0"])
 }
+
+test "a face of many corners goes if it's folded the same way in every frame" {
+  frames = ["0 0 0,1 0 0,1 1 0,2 0 1", "0 0 0,0 1 0,0 1 1,3 2 0"]
+  expect not face_survives(each("f 1 2 3 2 4 2", "f 3 2 2 4 2 1 2 3"), frames)
+  expect face_survives("f 1 2 3 2 4", ["0 0 0,1 0 0,1 1 0,1 0 0", "0 0 0,0 1 0,0 1 1,0 0 0"])
+}

@@ -141,7 +141,7 @@ awk 'BEGIN {
       print "v", (frame == 99 ? 0 : frame), (frame == 99), z "\nv", (frame == 100), "0", z > file
 
       # Sliding along a line, turning, pinched, folded and late to open.
-      print "f -7 -6 -5\nf -7 -4 -3\nf -7 -4 -4\nf -7 -5 -7 -4\nf -7 -2 -1" > file
+      print "f -7 -6 -5\nf -7 -4 -3\nf -7 -4 -4\nf -7 -5 -7 -4 -4\nf -7 -2 -1" > file
     }
 
     close(file)

@@ -120,45 +120,155 @@ proof fn one_blend_stands_for_shifted_ones(middle: [Position], a: [Position], b:
   }
 }
 
-proof fn pinched_quad_retraces(outline: [Position], at: Position, direction: Direction) {
-  require outline.size == 4, outline[0] == outline[2] or outline[1] == outline[3]
-  claim net_departures(sides(outline), at, direction) == 0
-
-  (a, b, c, d) = (outline[0], outline[1], outline[2], outline[3])
-  prove sides(outline) == [(a, b), (b, c), (c, d), (d, a)]
-  direction.runs_both_ways(a, b)
-  direction.runs_both_ways(b, c)
-  direction.runs_both_ways(c, d)
+spec fn meet_in(outline: [Position], a: Int, b: Int) -> Bool {
+  0 <= a < outline.size and 0 <= b < outline.size and outline[a] == outline[b]
 }
 
-proof fn pinched_outline_has_collapsed(outline: [Position], at: Int) {
-  require 3 <= outline.size <= 4, 0 <= at < outline.size
-  require outline[at] == outline[(at + 2) % outline.size]
-  claim has_collapsed(:face, outline)
+spec fn meet_in_all(outlines: [List<Position>], a: Int, b: Int) -> Bool {
+  every outline in outlines { meet_in(outline, a, b) }
+}
 
-  if outline.size == 4 {
-    prove every way: (Position, Direction) {
-      net_departures(sides(outline), way.0, way.1) == 0
-    } by {
-      pinched_quad_retraces(outline, way.0, way.1)
+// The corners that meet in all the outlines meet in `middle` too.
+spec fn folds_with(middle: [Position], outlines: [List<Position>], count: Int) -> Bool {
+  opaque
+  middle.size == count and count > 2 and every a in 0..count {
+    every b in 0..count {
+      if meet_in_all(outlines, a, b) { meet_in(middle, a, b) }
     }
   }
 }
 
-proof fn pinched_outlines_stay_shut(outlines: [List<Position>], count: Int, at: Int) {
-  require 3 <= count <= 4, 0 <= at < count
-  require every outline in outlines {
-    outline.size == count and outline[at] == outline[(at + 2) % count]
+spec fn side_departures(outline: [Position], a: Int, b: Int, way: (Position, Direction)) -> Int {
+  from = outline.get(a) else return 0
+  to = outline.get(b) else return 0
+  if way.1.runs_along(from, to) { Int(from == way.0) - Int(to == way.0) } else { 0 }
+}
+
+spec fn path_departures(outline: [Position], path: [Int], way: (Position, Direction)) -> Int {
+  decreases path.size
+
+  if path.size < 2 { return 0 }
+  path_departures(outline, path[..path.size - 1], way)
+    + side_departures(outline, path[path.size - 2], path[path.size - 1], way)
+}
+
+// The path ends where the first `done` sides do, and has their departures. It's only shorter than
+// they are if the outline has come back to a corner.
+spec fn stands_for(path: [Int], outline: [Position], done: Int) -> Bool {
+  opaque
+  path.size > 0
+    and 0 <= done <= outline.size
+    and (every corner in path { 0 <= corner <= done and corner < outline.size })
+    and meet_in(outline, path[path.size - 1], following(done - 1, outline.size))
+    and (path.size == done + 1
+      or not outline.all_distinct(position => position)
+      or done == outline.size and path.size >= done - 1)
+    and every way: (Position, Direction) {
+      path_departures(outline, path, way) == net_departures(sides(outline)[..done], way.0, way.1)
+    }
+}
+
+spec fn always_stands_for(path: [Int], outlines: [List<Position>], count: Int, done: Int) -> Bool {
+  every middle: List<Position> {
+    if folds_with(middle, outlines, count) { stands_for(path, middle, done) }
+  }
+}
+
+proof fn one_more_side(outline: [Position], done: Int, way: (Position, Direction)) {
+  require 0 <= done < outline.size
+  claim net_departures(sides(outline)[..done + 1], way.0, way.1)
+    == net_departures(sides(outline)[..done], way.0, way.1)
+      + side_departures(outline, done, following(done, outline.size), way)
+
+  prove sides(outline)[done] == (outline[done], outline[following(done, outline.size)])
+}
+
+proof fn path_keeps_up(before: [Int], after: [Int], outline: [Position], done: Int) {
+  require 0 <= done < outline.size, stands_for(before, outline, done), before.size > 0
+
+  spec next = following(done, outline.size)
+  spec last = before.size - 1
+
+  require after == before + [next]
+    or after == before and meet_in(outline, before[last], next)
+    or last > 0 and after == before[..last] and meet_in(outline, before[last - 1], next)
+
+  claim stands_for(after, outline, done + 1)
+
+  prove meet_in(outline, before[last], done)
+  prove every way: (Position, Direction) {
+    path_departures(outline, after, way)
+      == path_departures(outline, before, way) + side_departures(outline, done, next, way)
+  } by {
+    way.1.runs_both_ways(outline[done], outline[next])
   }
 
+  prove every way: (Position, Direction) {
+    path_departures(outline, after, way) == net_departures(sides(outline)[..done + 1], way.0, way.1)
+  } by {
+    one_more_side(outline, done, way)
+  }
+}
+
+proof fn path_always_keeps_up(
+  before: [Int],
+  after: [Int],
+  outlines: [List<Position>],
+  count: Int,
+  done: Int,
+) {
+  require 0 <= done < count, always_stands_for(before, outlines, count, done), before.size > 0
+
+  spec next = following(done, count)
+  spec last = before.size - 1
+
+  require after == before + [next]
+    or after == before and meet_in_all(outlines, before[last], next)
+    or last > 0 and after == before[..last] and meet_in_all(outlines, before[last - 1], next)
+
+  claim every middle: List<Position> {
+    if folds_with(middle, outlines, count) { stands_for(after, middle, done + 1) }
+  } by {
+    path_keeps_up(before, after, middle, done)
+  }
+}
+
+proof fn blend_folds_too(
+  middle: [Position],
+  a: List<Position>,
+  b: List<Position>,
+  outlines: [List<Position>],
+) {
+  require outlines.has(a), outlines.has(b), blend.is_halfway(middle, a, b), middle.size > 2
+  claim folds_with(middle, outlines, middle.size)
+
+  prove every i in 0..middle.size {
+    every j in 0..middle.size {
+      if meet_in_all(outlines, i, j) { middle[i] == middle[j] }
+    }
+  } by {
+    blend.has_one_midpoint(middle[i], middle[j], a[i], b[i])
+  }
+}
+
+proof fn folded_outline_has_collapsed(path: [Int], outline: [Position]) {
+  require path.size == 1, outline.size <= 2 or stands_for(path, outline, outline.size)
+  claim has_collapsed(:face, outline)
+}
+
+proof fn folded_outlines_stay_shut(path: [Int], outlines: [List<Position>], count: Int) {
+  require always_stands_for(path, outlines, count, count)
+  require every outline in outlines { outline.size == count }
   claim every a in outlines {
-    every b in outlines { not shows_between(a, b) }
+    every b in outlines {
+      if path.size == 1 { not shows_between(a, b) }
+    }
   } by {
     prove every middle: List<Position> {
       if blend.is_halfway(middle, a, b) { has_collapsed(:face, middle) }
     } by {
-      blend.has_one_midpoint(middle[at], middle[(at + 2) % count], a[at], b[at])
-      pinched_outline_has_collapsed(middle, at)
+      if count > 2 { blend_folds_too(middle, a, b, outlines) }
+      folded_outline_has_collapsed(path, middle)
     }
   }
 }
