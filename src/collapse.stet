@@ -263,6 +263,7 @@ fn stays_folded(outlines: [List<Position>]) -> Bool {
   var path: List<Int> = [0]
   count = outlines[0].size
   for done in 0..count {
+    // In any blend, walking the path comes to the same as walking the sides so far.
     invariant always_stands_for(path, outlines, count, done)
 
     spec before = path

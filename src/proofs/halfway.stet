@@ -68,16 +68,11 @@ proof fn like_sides_depart_alike(
   }
 }
 
-proof fn only_corners_have_departures(outline: [Position], at: Position, direction: Direction) {
-  claim outline.has(at) or net_departures(sides(outline), at, direction) == 0
-}
-
 proof fn like_sides_retrace_alike(a: [Position], b: [Position]) {
   require blend.have_like_sides(a, b), only_retraces(a)
   claim only_retraces(b)
 
   prove every way: (Position, Direction) { net_departures(sides(b), way.0, way.1) == 0 } by {
-    only_corners_have_departures(b, way.0, way.1)
     prove every at, position in b { net_departures(sides(b), position, way.1) == 0 } by {
       like_sides_depart_alike(a, b, at, way.1, a.size)
     }
@@ -179,8 +174,6 @@ proof fn one_more_side(outline: [Position], done: Int, way: (Position, Direction
   claim net_departures(sides(outline)[..done + 1], way.0, way.1)
     == net_departures(sides(outline)[..done], way.0, way.1)
       + side_departures(outline, done, following(done, outline.size), way)
-
-  prove sides(outline)[done] == (outline[done], outline[following(done, outline.size)])
 }
 
 proof fn path_keeps_up(before: [Int], after: [Int], outline: [Position], done: Int) {
@@ -195,7 +188,6 @@ proof fn path_keeps_up(before: [Int], after: [Int], outline: [Position], done: I
 
   claim stands_for(after, outline, done + 1)
 
-  prove meet_in(outline, before[last], done)
   prove every way: (Position, Direction) {
     path_departures(outline, after, way)
       == path_departures(outline, before, way) + side_departures(outline, done, next, way)
