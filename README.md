@@ -43,9 +43,9 @@ sums them up:
     all frames: largest movement 0.02, newly opened edges 6
 
 All the frames are held in memory. A hundred with 20,000 textured triangles each take about 5
-seconds, as they do one by one, and 1.6 GB. Checking the blends adds little to that, or about half
-if every triangle is a sliver that changes its shape in every frame. Rarely, a collapsed face with
-more corners needs a blend of every two of its shapes, as when it retraces a side in two steps.
+seconds, as they do one by one, and 1.6 GB. Checking the blends adds little to that, or up to about
+half if nearly every face has collapsed in every frame. Rarely, a collapsed face of four or more
+corners needs a blend of every two of its shapes, as when it retraces a side in two steps.
 
 ## Plain materials
 
