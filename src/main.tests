@@ -610,3 +610,71 @@ test "frames that aren't neighbors are blended too, and aren't snapped again" wi
     expect ran.stderr.contains("faces: 3 -> 1")
   })
 }
+
+// Expects a run that writes this model, and has this in its report.
+fn expect_trimmed(ran: CommandResult, model: Str, in_report: Str) {
+  expect ran.exit_code == 0 and ran.stdout == model
+  expect ran.stderr.contains(in_report)
+}
+
+test "positions are snapped exactly, and other numbers keep every digit" with scenarios {
+  input = "v 0.15 -0.15 0\nv 1.0500 0.14999999999999999999 -0.04\nv 9.05 9.05 9.05\nv 0 1e0 +.25\n"
+    + "vt 0.123456789 0.000000000001\nvn -0 0 1.000\nf 1/1/1 2/1/1 4/1/1\n"
+  model = "v 0.2 -0.2 0\nv 1.1 0.1 0\nv 0 1 0.3\n"
+    + "vt 0.123456789 1e-12\nvn 0 0 1\nf 1/1/1 2/1/1 3/1/1\n"
+  with_tool(() => {
+    expect_trimmed(run_command("--grid 0.1", input: input), model, "largest movement: 0.0812404,")
+  })
+}
+
+test "records weld if they differ only in a default value, but not in color" with scenarios {
+  colored = "v 0 0 0 1 0 0\nv 0 0 0 0 1 0\n"
+  input = "{colored}v 1 0 0 1.0\nv 1 0 0\nv 0 1 0 0.50\nvt .5\nvt 0.5 0 0\nvt 1 1\n"
+    + "f 1/1 3/1 4/3 5/2\nf 2/2 4/1 3/2 5/3\nf 1 2 5\n"
+  model = "{colored}v 1 0 0\nv 0 1 0 0.5\nvt 0.5 0\nvt 1 1\nf 1/1 3/1 3/2 4/1\nf 2/1 3/1 4/2\n"
+  with_tool(() => expect_trimmed(run_command("", input: input), model, "points: 5 -> 4"))
+}
+
+test "a setting stays just if something is drawn under it, however lines end" with scenarios {
+  input = "\u{feff}mtllib a.mtl\r\nusemtl unused\r\ng lid\rusemtl Material #25\nf 1 2 3 # early\n"
+    + "s 1\nf 1 1 2\n{three_points}s off\np -1\nusemtl last\nmtllib b.mtl\n"
+  model = "mtllib a.mtl\n{three_points}g lid\nusemtl Material #25\nf 1 2 3\n"
+    + "s off\np 3\nmtllib b.mtl\n"
+  with_tool(() => expect_trimmed(run_command("", input: input), model, "point lists: 1 -> 1"))
+}
+
+test "collapsed faces and lines go, and so do repeated corners" with scenarios {
+  input = "{square_points}v 0.5 0 0\nf 1 2 1 4\nf 1 2 5 3 5\nf 1 3 2 4\nl 5 5\nl 1 1 2 1\np 3 3 4\n"
+  model = "{square_points}f 1 3 2 4\nl 1 2 1\np 3 4\n"
+  with_tool(() => expect_trimmed(run_command("", input: input), model, "lines: 2 -> 1"))
+}
+
+test "a folded quad stays only if its fold moves to other corners" with scenarios {
+  elements = "f 1 2 3 4\nf 5 6 7 8\nl 5 7\n"
+  first = "v 0 0 0\nv 2 0 0\nv 0 0 0\nv 0 2 0\nv 0 0 5\nv 1 0 5\nv 0 0 5\nv 0 1 5\n{elements}"
+  second = "v 0 0 0\nv 2 0 0\nv 2 2 0\nv 2 0 0\nv 1 0 5\nv 0 0 6\nv 1 0 5\nv 3 1 5\n{elements}"
+  model = "v 0 0 0\nv 2 0 0\nv 2 2 0\nv 2 0 0\nf 1 2 3 4\n"
+  with_tool(() => expect_trimmed(run_frames([first, second], "--frame 2"), model, "faces: 2 -> 1"))
+}
+
+test "a backslash continues a record or a face, and is blank on a line of its own" with scenarios {
+  input = "v 0 0 0\nv 1 \\\n0 0\nv 0 1 0\n\\\nusemtl C:\\art\\red\nf 1 2 \\\n3 \\"
+  model = "{three_points}usemtl C:\\art\\red\nf 1 2 3\n"
+  with_tool(() => expect_trimmed(run_command("", input: input), model, "faces: 1 -> 1"))
+}
+
+test "a name can't end in a backslash at the end of the input" with scenarios {
+  with_tool(() => {
+    ran = run_command("", input: "{three_points}f 1 2 3\n\\\ng lid \\")
+    expect ran.exit_code == 1 and ran.stdout == "" and ran.stderr.contains("line 6:")
+  })
+}
+
+test "a frame that ends too soon comes before an unknown name" with scenarios {
+  (long, short) = ("{three_points}f 1 2 3\np 1\n", "{three_points}f -3 -2 -1\n")
+  with_tool(() => {
+    stderr = "meshtrim: b.obj: the number of f, l and p statements is 1, but in frame 1 it's 2\n"
+    expect run_frames([long, short], "--frame 1 --no-uv unknown")
+      == CommandResult { exit_code: 1, stderr }
+  })
+}
