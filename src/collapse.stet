@@ -1,43 +1,12 @@
-// Removes the elements that have nothing left to draw in any frame, or halfway between any two, and
-// the corners that only repeat another in every frame.
+// The stage that removes the elements that aren't visible, and the corners that aren't needed.
 part proofs/collapse, proofs/halfway
 
 import ./animation
 import ./blend
 import ./geometry { Direction }
 import ./mesh { Element, Mesh, Position, Shape, Vertex, following, sides }
-
-// The spec functions here share no code with the functions that they judge.
-spec fn has_collapsed(shape: Shape, outline: [Position]) -> Bool {
-  match shape {
-    :face => geometry.lie_on_one_line(outline) or only_retraces(outline)
-    :line => every position in outline { position == outline[0] }
-    :dots => false
-  }
-}
-
-// The outline comes back to a corner, and walks every stretch of every line as often backward as
-// forward, wherever its corners are along the way.
-spec fn only_retraces(outline: [Position]) -> Bool {
-  not outline.all_distinct(position => position)
-    and every way: (Position, Direction) { net_departures(sides(outline), way.0, way.1) == 0 }
-}
-
-// Of the sides in that direction, how many more start at the position than end there.
-spec fn net_departures(walked: [(Position, Position)], at: Position, direction: Direction) -> Int {
-  walked.sum(((from, to)) => if direction.runs_along(from, to) {
-    Int(from == at) - Int(to == at)
-  } else {
-    0
-  })
-}
-
-// The next corner has the same position, color, texture coordinates and normal.
-spec fn is_repeated<T: Exact + Equal>(shape: Shape, vertices: [T], at: Int) -> Bool {
-  0 <= at < vertices.size
-    and (shape == :face or at < vertices.size - 1)
-    and vertices[at] == vertices[following(at, vertices.size)]
-}
+import ./outline { has_collapsed, is_collapsed, net_departures, only_retraces }
+import ./repeats { is_needed, is_repeated, needed_indexes, run_has_an_end, without_repeats }
 
 // A face with these outlines in two frames hasn't collapsed halfway between them.
 spec fn shows_between(a: [Position], b: [Position]) -> Bool {
@@ -70,20 +39,6 @@ spec fn shows_in_a_frame(frames: [Mesh], at: Int) -> Bool {
     frame.elements.get(at) is some(element)
       and not has_collapsed(element.shape, frame.outline(element))
   }
-}
-
-// In some frame, that corner of the element differs from the next.
-spec fn is_needed(frames: [Mesh], at: Int, corner: Int) -> Bool {
-  any frame in frames {
-    frame.elements.get(at) is some(element)
-      and not is_repeated(element.shape, frame.vertices(element), corner)
-  }
-}
-
-spec fn without_repeats<T: Exact>(frames: [Mesh], at: Int, vertices: [T]) -> [T] {
-  range_list(0, vertices.size)
-    .filter(corner => is_needed(frames, at, corner))
-    .map(corner => vertices[corner])
 }
 
 spec fn visible_indexes(frames: [Mesh], frame: Mesh) -> [Int] {
@@ -169,7 +124,7 @@ pub fn remove_collapsed(take frames: List<Mesh>) -> List<Mesh> {
   }
 
   survivors =
-    visible_elements(frames).map(at => Survivor { at, corners: needed_corners(frames, at) })
+    visible_elements(frames).map(at => Survivor { at, corners: repeats.needed_corners(frames, at) })
   for edit frame in frames {
     frame.elements = survivors.map(survivor => survivor.among(frame.elements))
   }
@@ -285,77 +240,4 @@ fn always_meet(outlines: [List<Position>], a: Int, b: Int) -> Bool {
   claim result == meet_in_all(outlines, a, b)
 
   outlines.all(outline => outline[a] == outline[b])
-}
-
-fn is_collapsed(shape: Shape, outline: [Position]) -> Bool {
-  claim result == has_collapsed(shape, outline)
-
-  match shape {
-    :face => geometry.are_collinear(outline) or retraces_itself(outline)
-    :line => outline.all(position => position == outline[0])
-    :dots => false
-  }
-}
-
-// As when a quad's opposite corners meet, or a letter's strokes lose their width. A test for zero
-// signed area would be shorter, but would also remove a twisted quad, which can be seen.
-fn retraces_itself(outline: [Position]) -> Bool {
-  claim result == only_retraces(outline)
-
-  if not has_repeat(outline) { return false }
-
-  var departures = Map<(Position, Direction), Int>()
-  for index, from in outline {
-    invariant every way: (Position, Direction) {
-      (departures.get(way) else 0) == net_departures(sides(outline)[..index], way.0, way.1)
-    }
-
-    to = outline[(index + 1) % outline.size]
-    prove sides(outline)[index] == (from, to)
-    if from == to { continue }
-    direction = geometry.direction(from, to)
-    departures.get_or_insert((from, direction), 0) += 1
-    departures.get_or_insert((copy to, direction), 0) -= 1
-  }
-
-  prove every way: (Position, Direction) {
-    (departures.get(way) else 0) == net_departures(sides(outline), way.0, way.1)
-  }
-
-  departures.all((_, net) => net == 0)
-}
-
-fn has_repeat(outline: [Position]) -> Bool {
-  claim result == not outline.all_distinct(position => position)
-
-  Set.of(outline).size < outline.size
-}
-
-fn needed_corners(frames: [Mesh], at: Int) -> List<Int> {
-  claim result == needed_indexes(frames, at)
-
-  var needed = List<Int>()
-  for index in 0..frames[0].elements[at].corners.size {
-    invariant needed == range_list(0, index).filter(corner => is_needed(frames, at, corner))
-
-    if frames.any(frame => not repeats_next(frame, frame.elements[at], index)) {
-      needed.push(index)
-    }
-  }
-
-  needed
-}
-
-// Only a face goes on from its last corner to its first.
-fn repeats_next(model: Mesh, element: Element, index: Size) -> Bool {
-  claim result == is_repeated(element.shape, model.vertices(element), index)
-
-  is_last = index == element.corners.size - 1
-  if is_last and element.shape != :face { return false }
-
-  corner = element.corners[index]
-  next = element.corners[if is_last { 0 } else { index + 1 }]
-  model.points[corner.point] == model.points[next.point]
-    and model.texture_at(corner) == model.texture_at(next)
-    and model.normal_at(corner) == model.normal_at(next)
 }

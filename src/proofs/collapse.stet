@@ -1,12 +1,6 @@
 // Invariants and lemmas for the claims in collapse.stet.
 part of collapse
 
-spec fn needed_indexes(frames: [Mesh], at: Int) -> [Int] {
-  first = frames.first() else return []
-  element = first.elements.get(at) else return []
-  range_list(0, element.corners.size).filter(corner => is_needed(frames, at, corner))
-}
-
 spec fn Survivor.picks(self, elements: [Element], picked: Element) -> Bool {
   0 <= @at < elements.size
     and picked == Element { ..elements[@at], corners: picked.corners }
@@ -57,32 +51,6 @@ proof fn survivors_are_what_is_visible(frames: [Mesh], survivors: [Survivor], af
   } by {
     frame_draws_survivors(frames, survivors, frames[at], frame)
     survivors_match(survivors, frames[0], after[0], frames[at], frame)
-  }
-}
-
-// A run of dropped corners ends in one that stays, unless it goes on around the end of a face.
-proof fn run_has_an_end<T: Exact + Equal>(
-  frames: [Mesh],
-  at: Int,
-  shape: Shape,
-  vertices: [T],
-  corner: Int,
-) {
-  require 0 <= corner < vertices.size
-  require every each in 0..vertices.size {
-    is_needed(frames, at, each) or is_repeated(shape, vertices, each)
-  }
-
-  decreases vertices.size - corner
-  claim without_repeats(frames, at, vertices).has(vertices[corner])
-    or shape == :face and every later in corner..vertices.size {
-      vertices[later] == vertices[0] and not is_needed(frames, at, later)
-    }
-
-  if is_needed(frames, at, corner) {
-    prove range_list(0, vertices.size)[corner] == corner
-  } else if corner + 1 < vertices.size {
-    run_has_an_end(frames, at, shape, vertices, corner + 1)
   }
 }
 
