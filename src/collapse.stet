@@ -1,37 +1,16 @@
 // The stage that removes the elements that aren't visible, and the corners that aren't needed.
-part proofs/collapse, proofs/halfway
+part proofs/collapse
 
 import ./animation
-import ./blend
-import ./geometry { Direction }
-import ./mesh { Element, Mesh, Position, Shape, Vertex, following, sides }
-import ./outline { has_collapsed, is_collapsed, net_departures, only_retraces }
+import ./geometry
+import ./halfway
+import ./mesh { Element, Mesh, Position, Shape, Vertex, following }
+import ./outline { has_collapsed, is_collapsed }
 import ./repeats { is_needed, is_repeated, needed_indexes, run_has_an_end, without_repeats }
-
-// A face with these outlines in two frames hasn't collapsed halfway between them.
-spec fn shows_between(a: [Position], b: [Position]) -> Bool {
-  opaque
-  any middle: List<Position> {
-    blend.is_halfway(middle, a, b) and not has_collapsed(:face, middle)
-  }
-}
 
 // The element at that index can be seen in some frame, or halfway between any two.
 pub spec fn is_visible(frames: [Mesh], at: Int) -> Bool {
-  shows_in_a_frame(frames, at) or shows_halfway(frames, at)
-}
-
-// A line that's in one place in two frames is in one place between them, so only faces count.
-spec fn shows_halfway(frames: [Mesh], at: Int) -> Bool {
-  opaque
-  any first in frames {
-    any second in frames {
-      first.elements.get(at) is some(a)
-        and second.elements.get(at) is some(b)
-        and a.shape == :face
-        and shows_between(first.outline(a), second.outline(b))
-    }
-  }
+  shows_in_a_frame(frames, at) or halfway.shows_halfway(frames, at)
 }
 
 spec fn shows_in_a_frame(frames: [Mesh], at: Int) -> Bool {
@@ -98,7 +77,7 @@ spec fn is_drawable_halfway(frames: [Mesh], at: Int) -> Bool {
         and second.elements.get(at) is some(b)
         and a.shape == :face
         and a.corners.size >= 3
-        and not blend.is_flat_between(first.outline(a), second.outline(b))
+        and not halfway.is_flat_between(first.outline(a), second.outline(b))
     }
   }
 }
@@ -170,74 +149,5 @@ fn can_be_seen(frames: [Mesh], at: Size) -> Bool {
   }
 
   proof only_blends_can_show(outlines, frames, at, shape)
-  shape == :face and frames.size > 1 and opens_halfway(outlines)
-}
-
-// Takes one face's outline in each frame.
-fn opens_halfway(outlines: [List<Position>]) -> Bool {
-  proved require every outline in outlines { outline.size == outlines[0].size }
-  claim result == any a in outlines {
-    any b in outlines { shows_between(a, b) }
-  }
-
-  if stays_folded(outlines) { return false }
-
-  picked = blend.worth_blending(outlines)
-  for done, second in picked {
-    invariant every a in picked[..done] {
-      every b in picked[..done] { stays_shut(outlines[a], outlines[b]) }
-    }
-
-    if picked[..done + 1].any(first => opens_between(outlines[first], outlines[second])) {
-      return true
-    }
-  }
-
-  false
-}
-
-fn opens_between(a: [Position], b: [Position]) -> Bool {
-  claim if result { shows_between(a, b) } else { stays_shut(a, b) and stays_shut(b, a) }
-
-  middle = blend.halfway(a, b)
-  proof one_blend_stands_for_shifted_ones(middle, a, b)
-  not is_collapsed(:face, middle)
-}
-
-// The outline comes back the way it went, through corners that meet in every frame, and so in every
-// blend. A triangle does if the same two of its corners always meet.
-fn stays_folded(outlines: [List<Position>]) -> Bool {
-  proved require every outline in outlines { outline.size == outlines[0].size }
-  claim if result {
-    every a in outlines {
-      every b in outlines { not shows_between(a, b) }
-    }
-  }
-
-  // The corners that lead from the first to the current one, less any stretch that was retraced.
-  var path: List<Int> = [0]
-  count = outlines[0].size
-  for done in 0..count {
-    // In any blend, walking the path comes to the same as walking the sides so far.
-    invariant always_stands_for(path, outlines, count, done)
-
-    spec before = path
-    next = (done + 1) % count
-    if path.size > 1 and always_meet(outlines, path[path.size - 2], next) {
-      _ = path.pop()
-    } else if not always_meet(outlines, path[path.size - 1], next) {
-      path.push(next)
-    }
-
-    proof path_always_keeps_up(before, path, outlines, count, done)
-  }
-
-  proof folded_outlines_stay_shut(path, outlines, count)
-  path.size == 1
-}
-
-fn always_meet(outlines: [List<Position>], a: Int, b: Int) -> Bool {
-  claim result == meet_in_all(outlines, a, b)
-
-  outlines.all(outline => outline[a] == outline[b])
+  shape == :face and frames.size > 1 and halfway.opens_halfway(outlines)
 }

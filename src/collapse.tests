@@ -100,25 +100,3 @@ test "an element or a corner stays if any frame needs it" {
 test "a face goes if it collapses in a different way in each frame, and no blend shows it" {
   expect left_beside("v 0 0 0\nv 1 0 0\nv 2 0 0\nv 0 1 0\n", "f 1 2 3\nf 1 2 1 4") == ""
 }
-
-// Each frame is its points, with commas between them.
-fn face_survives(face: Str, frames: [Str]) -> Bool {
-  models = frames.map(points => reader.read("v {points.replace(",", "\nv ")}\n{face}"))
-  not remove_collapsed(models)[0].elements.is_empty()
-}
-
-test "the thinnest blend keeps its face" {
-  expect face_survives("f 1 2 3", ["0 0 0,0 0 0,1e30 0 0", "0 0 0,0 1e-30 0,0 0 0"])
-}
-
-test "a quad that folds along each diagonal in turn stays, unless it's flat halfway" {
-  folded = "0 0 0,1 1 0,0 0 0,2 0 0"
-  expect face_survives("f 1 2 3 4", [folded, "0 3 0,0 0 0,0 -3 0,0 0 0"])
-  expect not face_survives("f 1 2 3 4", [folded, "0 0 0,-2 0 0,-2 2 0,-2 0 0"])
-}
-
-test "a face of many corners goes if it's folded the same way in every frame" {
-  frames = ["0 0 0,1 0 0,1 1 0,2 0 1", "0 0 0,0 1 0,0 1 1,3 2 0"]
-  expect not face_survives(each("f 1 2 3 2 4 2", "f 3 2 2 4 2 1 2 3"), frames)
-  expect face_survives("f 1 2 3 2 4", ["0 0 0,1 0 0,1 1 0,1 0 0", "0 0 0,0 1 0,0 1 1,0 0 0"])
-}

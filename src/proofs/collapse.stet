@@ -102,7 +102,7 @@ proof fn survivor_is_whole(frames: [Mesh], at: Int, before: Mesh, after: Mesh, s
     visible_face_needs_a_corner(frames, at, frame)
   }
 
-  if shows_halfway(frames, at) { blended_face_needs_a_corner(frames, at) }
+  if halfway.shows_halfway(frames, at) { blended_face_needs_a_corner(frames, at) }
 
   prove every corner in 0..vertices.size { after.vertices(survivor).has(vertices[corner]) } by {
     run_has_an_end(frames, at, element.shape, vertices, corner)
@@ -154,7 +154,7 @@ pub proof fn survivors_are_drawable(frames: [Mesh], after: [Mesh]) {
   }
 
   prove every to, from in visible {
-    if shows_halfway(frames, from) { is_drawable_halfway(after, to) }
+    if halfway.shows_halfway(frames, from) { is_drawable_halfway(after, to) }
   } by {
     survivor_is_drawable_halfway(frames, from, after, to)
   }
@@ -163,5 +163,166 @@ pub proof fn survivors_are_drawable(frames: [Mesh], after: [Mesh]) {
     is_drawable_halfway(after, to) or any frame in after {
       frame.elements.get(to) is some(element) and is_drawable(frame, element)
     }
+  }
+}
+
+spec fn are_collapsed_outlines(
+  outlines: [List<Position>],
+  frames: [Mesh],
+  at: Int,
+  shape: Shape,
+) -> Bool {
+  outlines.size == frames.size and every number, frame in frames {
+    frame.elements.get(at) is some(element)
+      and element.shape == shape
+      and outlines[number] == frame.outline(element)
+      and has_collapsed(shape, outlines[number])
+  }
+}
+
+proof fn only_blends_can_show(outlines: [List<Position>], frames: [Mesh], at: Int, shape: Shape) {
+  require animation.is_valid(frames), are_collapsed_outlines(outlines, frames, at, shape)
+  claim every outline in outlines { outline.size == outlines[0].size }
+  claim not shows_in_a_frame(frames, at)
+  claim halfway.shows_halfway(frames, at)
+    == (shape == :face and frames.size > 1 and any a in outlines {
+      any b in outlines { halfway.shows_between(a, b) }
+    })
+
+  halfway.blend_with_itself(outlines[0])
+}
+
+// The face at that index shows halfway between those two frames, with `middle` as its outline.
+spec fn shows_as(frames: [Mesh], at: Int, first: Mesh, second: Mesh, middle: [Position]) -> Bool {
+  frames.has(first)
+    and frames.has(second)
+    and first.elements.get(at) is some(a)
+    and second.elements.get(at) is some(b)
+    and a.shape == :face
+    and halfway.is_halfway(middle, first.outline(a), second.outline(b))
+    and not has_collapsed(:face, middle)
+}
+
+// A corner that repeats in every frame also repeats halfway, so dropping it loses nothing there.
+proof fn blend_is_whole(frames: [Mesh], at: Int, first: Mesh, second: Mesh, middle: [Position]) {
+  require shows_as(frames, at, first, second, middle)
+  claim any corner in 0..middle.size { is_needed(frames, at, corner) }
+  claim every position in middle { without_repeats(frames, at, middle).has(position) }
+
+  (a, b) = (first.outline(first.elements[at]), second.outline(second.elements[at]))
+  prove every corner in 0..middle.size {
+    if not is_needed(frames, at, corner) { is_repeated(:face, middle, corner) }
+  } by {
+    next = following(corner, middle.size)
+    prove a[corner] == a[next] and b[corner] == b[next]
+    halfway.has_one_midpoint(middle[corner], middle[next], a[corner], b[corner])
+  }
+
+  run_has_an_end(frames, at, :face, middle, 0)
+  prove without_repeats(frames, at, middle).has(middle[0])
+  prove every corner, position in middle { without_repeats(frames, at, middle).has(position) } by {
+    run_has_an_end(frames, at, :face, middle, corner)
+  }
+}
+
+proof fn blended_face_needs_a_corner(frames: [Mesh], at: Int) {
+  require animation.is_valid(frames),
+    halfway.shows_halfway(frames, at),
+    0 <= at < frames[0].elements.size
+
+  spec count = frames[0].elements[at].corners.size
+  claim any corner in 0..count { is_needed(frames, at, corner) }
+
+  prove every first in frames {
+    every second in frames {
+      every middle: List<Position> {
+        if shows_as(frames, at, first, second, middle) {
+          any corner in 0..count { is_needed(frames, at, corner) }
+        }
+      }
+    }
+  } by {
+    blend_is_whole(frames, at, first, second, middle)
+  }
+}
+
+proof fn same_positions_make_a_triangle(outline: [Position], left: [Position]) {
+  require not geometry.lie_on_one_line(outline), every position in outline { left.has(position) }
+  claim left.size >= 3 and not geometry.lie_on_one_line(left)
+}
+
+proof fn needed_corners_blend(
+  frames: [Mesh],
+  at: Int,
+  middle: [Position],
+  a: [Position],
+  b: [Position],
+) {
+  require halfway.is_halfway(middle, a, b)
+  claim halfway.is_halfway(
+    without_repeats(frames, at, middle),
+    without_repeats(frames, at, a),
+    without_repeats(frames, at, b),
+  )
+}
+
+proof fn outline_loses_repeats(
+  frames: [Mesh],
+  at: Int,
+  before: Mesh,
+  element: Element,
+  after: Mesh,
+  survivor: Element,
+) {
+  require after.vertices(survivor) == without_repeats(frames, at, before.vertices(element))
+  claim after.outline(survivor) == without_repeats(frames, at, before.outline(element))
+}
+
+// The element at `to` in `after` is what's left of the one at `from` in `before`.
+spec fn survives_as(frames: [Mesh], before: Mesh, from: Int, after: Mesh, to: Int) -> Bool {
+  before.elements.get(from) is some(element)
+    and after.elements.get(to) is some(survivor)
+    and survivor.shape == element.shape
+    and after.vertices(survivor) == without_repeats(frames, from, before.vertices(element))
+}
+
+proof fn blend_survives(
+  frames: [Mesh],
+  from: Int,
+  after: [Mesh],
+  to: Int,
+  first: Int,
+  second: Int,
+  middle: List<Position>,
+) {
+  require after.size == frames.size, 0 <= first < frames.size, 0 <= second < frames.size
+  require survives_as(frames, frames[first], from, after[first], to)
+  require survives_as(frames, frames[second], from, after[second], to)
+  require shows_as(frames, from, frames[first], frames[second], middle)
+  claim is_drawable_halfway(after, to)
+
+  (a, b) = (frames[first].elements[from], frames[second].elements[from])
+  (new_a, new_b) = (after[first].elements[to], after[second].elements[to])
+  left = without_repeats(frames, from, middle)
+  blend_is_whole(frames, from, frames[first], frames[second], middle)
+  same_positions_make_a_triangle(middle, left)
+  needed_corners_blend(frames, from, middle, frames[first].outline(a), frames[second].outline(b))
+  outline_loses_repeats(frames, from, frames[first], a, after[first], new_a)
+  outline_loses_repeats(frames, from, frames[second], b, after[second], new_b)
+}
+
+proof fn survivor_is_drawable_halfway(frames: [Mesh], from: Int, after: [Mesh], to: Int) {
+  require after.size == frames.size, halfway.shows_halfway(frames, from)
+  require every at, frame in frames { survives_as(frames, frame, from, after[at], to) }
+  claim is_drawable_halfway(after, to)
+
+  prove every first, a in frames {
+    every second, b in frames {
+      every middle: List<Position> {
+        if shows_as(frames, from, a, b, middle) { is_drawable_halfway(after, to) }
+      }
+    }
+  } by {
+    blend_survives(frames, from, after, to, first, second, middle)
   }
 }

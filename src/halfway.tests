@@ -1,3 +1,4 @@
+import ./collapse { remove_collapsed }
 import ./reader
 
 // Takes points with commas between them.
@@ -6,7 +7,7 @@ fn outline_of(points: Str) -> List<Position> {
 }
 
 test "halfway is exact" {
-  expect halfway(outline_of("0 -1 0.25,1e-30 3 7"), outline_of("0.1 1 -3,0 5 7"))
+  expect blend(outline_of("0 -1 0.25,1e-30 3 7"), outline_of("0.1 1 -3,0 5 7"))
     == outline_of("0.05 0 -1.375,5e-31 4 7")
 }
 
@@ -25,4 +26,26 @@ test "the frames whose blend shows a triangle are tried first" {
   stretching = List.filled_by(98, n => outline_of("0 0 0,{n} 0 0,0 0 0"))
   late = [outline_of("0 0 0,0 1 0,0 0 0"), outline_of("0 0 0,1 0 0,1 0 0")]
   expect worth_blending(stretching + late)[..3] == [1, 98, 99]
+}
+
+// Each frame is its points, with commas between them.
+fn face_survives(face: Str, frames: [Str]) -> Bool {
+  models = frames.map(points => reader.read("v {points.replace(",", "\nv ")}\n{face}"))
+  not remove_collapsed(models)[0].elements.is_empty()
+}
+
+test "the thinnest blend keeps its face" {
+  expect face_survives("f 1 2 3", ["0 0 0,0 0 0,1e30 0 0", "0 0 0,0 1e-30 0,0 0 0"])
+}
+
+test "a quad that folds along each diagonal in turn stays, unless it's flat halfway" {
+  folded = "0 0 0,1 1 0,0 0 0,2 0 0"
+  expect face_survives("f 1 2 3 4", [folded, "0 3 0,0 0 0,0 -3 0,0 0 0"])
+  expect not face_survives("f 1 2 3 4", [folded, "0 0 0,-2 0 0,-2 2 0,-2 0 0"])
+}
+
+test "a face of many corners goes if it's folded the same way in every frame" {
+  frames = ["0 0 0,1 0 0,1 1 0,2 0 1", "0 0 0,0 1 0,0 1 1,3 2 0"]
+  expect not face_survives(each("f 1 2 3 2 4 2", "f 3 2 2 4 2 1 2 3"), frames)
+  expect face_survives("f 1 2 3 2 4", ["0 0 0,1 0 0,1 1 0,1 0 0", "0 0 0,0 1 0,0 1 1,0 0 0"])
 }

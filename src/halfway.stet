@@ -1,12 +1,14 @@
-// Finds where a face's outline is halfway between two frames, and which frames are worth blending.
-part proofs/blend
+// The halfway rule: a face that has collapsed in every frame stays if it's visible halfway between
+// any two of them, neighbors or not. Its outline there is called a blend.
+part proofs/halfway
 
 import big { Integer }
 import ./geometry { Arrow, Direction, Vector, arrow, fits_in, lie_on_one_line }
-import ./mesh { Position }
+import ./mesh { Mesh, Position, following, sides }
 import ./number { mean }
+import ./outline { has_collapsed, is_collapsed, net_departures, only_retraces }
 
-pub spec fn is_midpoint(middle: Position, a: Position, b: Position) -> Bool {
+spec fn is_midpoint(middle: Position, a: Position, b: Position) -> Bool {
   opaque
   middle.x.is_mean_of(a.x, b.x) and middle.y.is_mean_of(a.y, b.y) and middle.z.is_mean_of(a.z, b.z)
 }
@@ -17,37 +19,25 @@ pub spec fn is_halfway(middle: [Position], a: [Position], b: [Position]) -> Bool
     and every at, position in middle { is_midpoint(position, a[at], b[at]) }
 }
 
-fn midpoint(a: Position, b: Position) -> Position {
-  claim is_midpoint(result, a, b)
-
-  Position { x: mean(a.x, b.x), y: mean(a.y, b.y), z: mean(a.z, b.z) }
-}
-
-pub fn halfway(a: [Position], b: [Position]) -> List<Position> {
-  require a.size == b.size
-  claim is_halfway(result, a, b)
-
-  List.filled_by(a.size, at => midpoint(a[at], b[at]))
-}
-
-spec fn all_fit(outline: [Position], places: Int) -> Bool {
-  every position in outline { fits_in(position, places) }
-}
-
-spec fn have_equal_offsets(a: [Position], b: [Position], places: Int) -> Bool {
+// A face with these outlines in two frames hasn't collapsed halfway between them.
+pub spec fn shows_between(a: [Position], b: [Position]) -> Bool {
   opaque
-  a.size == b.size
-    and all_fit(a, places)
-    and all_fit(b, places)
-    and every at, position in a { arrow(a[0], position, places) == arrow(b[0], b[at], places) }
+  any middle: List<Position> {
+    is_halfway(middle, a, b) and not has_collapsed(:face, middle)
+  }
 }
 
-// A step of 10^-`places`. An `any` over a bare Int would stop at 64 bits.
-spec data Unit { places: Int }
-
-// One outline is the other, moved without being turned.
-pub spec fn is_shifted(a: [Position], b: [Position]) -> Bool {
-  any unit: Unit { have_equal_offsets(a, b, unit.places) }
+// A line that's in one place in two frames is in one place between them, so only faces count.
+pub spec fn shows_halfway(frames: [Mesh], at: Int) -> Bool {
+  opaque
+  any first in frames {
+    any second in frames {
+      first.elements.get(at) is some(a)
+        and second.elements.get(at) is some(b)
+        and a.shape == :face
+        and shows_between(first.outline(a), second.outline(b))
+    }
+  }
 }
 
 pub spec fn is_flat_between(a: [Position], b: [Position]) -> Bool {
@@ -56,12 +46,94 @@ pub spec fn is_flat_between(a: [Position], b: [Position]) -> Bool {
   }
 }
 
+// Takes one face's outline in each frame.
+pub fn opens_halfway(outlines: [List<Position>]) -> Bool {
+  proved require every outline in outlines { outline.size == outlines[0].size }
+  claim result == any a in outlines {
+    any b in outlines { shows_between(a, b) }
+  }
+
+  if stays_folded(outlines) { return false }
+
+  picked = worth_blending(outlines)
+  for done, second in picked {
+    invariant every a in picked[..done] {
+      every b in picked[..done] { stays_shut(outlines[a], outlines[b]) }
+    }
+
+    if picked[..done + 1].any(first => opens_between(outlines[first], outlines[second])) {
+      return true
+    }
+  }
+
+  false
+}
+
+fn opens_between(a: [Position], b: [Position]) -> Bool {
+  claim if result { shows_between(a, b) } else { stays_shut(a, b) and stays_shut(b, a) }
+
+  middle = blend(a, b)
+  proof one_blend_stands_for_shifted_ones(middle, a, b)
+  not is_collapsed(:face, middle)
+}
+
+fn blend(a: [Position], b: [Position]) -> List<Position> {
+  require a.size == b.size
+  claim is_halfway(result, a, b)
+
+  List.filled_by(a.size, at => midpoint(a[at], b[at]))
+}
+
+fn midpoint(a: Position, b: Position) -> Position {
+  claim is_midpoint(result, a, b)
+
+  Position { x: mean(a.x, b.x), y: mean(a.y, b.y), z: mean(a.z, b.z) }
+}
+
+// The outline comes back the way it went, through corners that meet in every frame, and so in every
+// blend. A triangle does if the same two of its corners always meet.
+fn stays_folded(outlines: [List<Position>]) -> Bool {
+  proved require every outline in outlines { outline.size == outlines[0].size }
+  claim if result {
+    every a in outlines {
+      every b in outlines { not shows_between(a, b) }
+    }
+  }
+
+  // The corners that lead from the first to the current one, less any stretch that was retraced.
+  var path: List<Int> = [0]
+  count = outlines[0].size
+  for done in 0..count {
+    // In any blend, walking the path comes to the same as walking the sides so far.
+    invariant always_stands_for(path, outlines, count, done)
+
+    spec before = path
+    next = (done + 1) % count
+    if path.size > 1 and always_meet(outlines, path[path.size - 2], next) {
+      _ = path.pop()
+    } else if not always_meet(outlines, path[path.size - 1], next) {
+      path.push(next)
+    }
+
+    proof path_always_keeps_up(before, path, outlines, count, done)
+  }
+
+  proof folded_outlines_stay_shut(path, outlines, count)
+  path.size == 1
+}
+
+fn always_meet(outlines: [List<Position>], a: Int, b: Int) -> Bool {
+  claim result == meet_in_all(outlines, a, b)
+
+  outlines.all(outline => outline[a] == outline[b])
+}
+
 // The offset from an outline's first corner to each, which doesn't depend on where the outline is.
 type Form = List<Vector>
 
 // Takes one face's outline in each frame, and returns the indexes of those that need blending with
 // each other. Any other blend is on one line, or looks like one of theirs.
-pub fn worth_blending(outlines: [List<Position>]) -> List<Size> {
+fn worth_blending(outlines: [List<Position>]) -> List<Size> {
   claim every at in result { at < outlines.size }
   claim if result.is_empty() {
     every a in outlines {
