@@ -8,12 +8,12 @@ import ./mesh { Element, Mesh, Position, Shape, Vertex, following }
 import ./outline { has_collapsed, is_collapsed }
 import ./repeats { is_needed, is_repeated, needed_indexes, run_has_an_end, without_repeats }
 
-// The element at that index can be seen in some frame, or halfway between any two.
+// The element at that index is visible in some frame, or halfway between any two.
 pub spec fn is_visible(frames: [Mesh], at: Int) -> Bool {
-  shows_in_a_frame(frames, at) or halfway.shows_halfway(frames, at)
+  is_visible_in_a_frame(frames, at) or halfway.is_visible_halfway(frames, at)
 }
 
-spec fn shows_in_a_frame(frames: [Mesh], at: Int) -> Bool {
+spec fn is_visible_in_a_frame(frames: [Mesh], at: Int) -> Bool {
   any frame in frames {
     frame.elements.get(at) is some(element)
       and not has_collapsed(element.shape, frame.outline(element))
@@ -47,7 +47,7 @@ pub spec fn keeps_every_vertex(frames: [Mesh], before: Mesh, after: Mesh) -> Boo
   }
 }
 
-// Nor may it leave a face or a line that a loader would refuse, or that can't be seen.
+// Nor may it leave a face or a line that a loader would refuse, or that isn't visible.
 pub spec fn is_drawable(model: Mesh, element: Element) -> Bool {
   outline = model.outline(element)
   match element.shape {
@@ -57,7 +57,7 @@ pub spec fn is_drawable(model: Mesh, element: Element) -> Bool {
   }
 }
 
-// Whatever the other frames do, this one still draws all that it can see.
+// Whatever the other frames do, this one still draws all that's visible in it.
 pub spec fn loses_nothing_visible(before: Mesh, after: Mesh) -> Bool {
   every element in before.elements {
     has_collapsed(element.shape, before.outline(element)) or any survivor in after.elements {
@@ -118,7 +118,7 @@ fn visible_elements(frames: [Mesh]) -> List<Int> {
 
   var visible = List<Int>()
   for at in 0..frames[0].elements.size {
-    if can_be_seen(frames, at) { visible.push(at) }
+    if has_visible_outline(frames, at) { visible.push(at) }
   }
 
   visible
@@ -134,7 +134,7 @@ fn Survivor.among(self, elements: [Element]) -> Element {
   Element { ..element, corners: @corners.map(index => element.corners[index]) }
 }
 
-fn can_be_seen(frames: [Mesh], at: Size) -> Bool {
+fn has_visible_outline(frames: [Mesh], at: Size) -> Bool {
   proved require animation.is_valid(frames)
   claim result == is_visible(frames, at)
 
@@ -148,6 +148,6 @@ fn can_be_seen(frames: [Mesh], at: Size) -> Bool {
     outlines.push(outline)
   }
 
-  proof only_blends_can_show(outlines, frames, at, shape)
-  shape == :face and frames.size > 1 and halfway.opens_halfway(outlines)
+  proof only_blends_can_be_visible(outlines, frames, at, shape)
+  shape == :face and frames.size > 1 and halfway.has_visible_blend(outlines)
 }

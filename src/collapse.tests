@@ -86,15 +86,15 @@ test "an outline that comes back the way it went is removed, unless it goes arou
 
 // Returns what's left of the statements in the first frame, which has all four points in one place.
 fn left_beside(other_points: Str, statements: Str) -> Text {
-  shut = "v 0 0 0\n".repeat(4)
-  frames = [shut, other_points, shut].map(points => reader.read(points + statements))
-  writer.write(remove_collapsed(frames)[0]).utf8_lossy().trim_prefix(shut).trim()
+  collapsed = "v 0 0 0\n".repeat(4)
+  frames = [collapsed, other_points, collapsed].map(points => reader.read(points + statements))
+  writer.write(remove_collapsed(frames)[0]).utf8_lossy().trim_prefix(collapsed).trim()
 }
 
 test "an element or a corner stays if any frame needs it" {
-  open = "v 0 0 0\nv 1 0 0\nv 0 1 0\nv 0 1 0\n"
-  expect left_beside(open, "f 1 2 3\nf 1 3 4\nl 1 2\nl 3 4") == "f 1 2 3\nl 1 2"
-  expect left_beside(open, "f 1 2 3 4\nl 3 4 1\np 3 4 2") == "f 1 2 4\nl 4 1\np 4 2"
+  spread = "v 0 0 0\nv 1 0 0\nv 0 1 0\nv 0 1 0\n"
+  expect left_beside(spread, "f 1 2 3\nf 1 3 4\nl 1 2\nl 3 4") == "f 1 2 3\nl 1 2"
+  expect left_beside(spread, "f 1 2 3 4\nl 3 4 1\np 3 4 2") == "f 1 2 4\nl 4 1\np 4 2"
 }
 
 test "a face goes if it collapses in a different way in each frame, and no blend shows it" {

@@ -20,7 +20,7 @@ pub spec fn is_halfway(middle: [Position], a: [Position], b: [Position]) -> Bool
 }
 
 // A face with these outlines in two frames hasn't collapsed halfway between them.
-pub spec fn shows_between(a: [Position], b: [Position]) -> Bool {
+pub spec fn is_visible_between(a: [Position], b: [Position]) -> Bool {
   opaque
   any middle: List<Position> {
     is_halfway(middle, a, b) and not has_collapsed(:face, middle)
@@ -28,14 +28,14 @@ pub spec fn shows_between(a: [Position], b: [Position]) -> Bool {
 }
 
 // A line that's in one place in two frames is in one place between them, so only faces count.
-pub spec fn shows_halfway(frames: [Mesh], at: Int) -> Bool {
+pub spec fn is_visible_halfway(frames: [Mesh], at: Int) -> Bool {
   opaque
   any first in frames {
     any second in frames {
       first.elements.get(at) is some(a)
         and second.elements.get(at) is some(b)
         and a.shape == :face
-        and shows_between(first.outline(a), second.outline(b))
+        and is_visible_between(first.outline(a), second.outline(b))
     }
   }
 }
@@ -47,10 +47,14 @@ pub spec fn is_flat_between(a: [Position], b: [Position]) -> Bool {
 }
 
 // Takes one face's outline in each frame.
-pub fn opens_halfway(outlines: [List<Position>]) -> Bool {
+//
+// Blending every pair would give the same answer, but that's 4,950 blends of each collapsed face in
+// a hundred frames. `stays_folded` and `worth_blending` are only there to avoid it, and they leave
+// few pairs or none for nearly every face.
+pub fn has_visible_blend(outlines: [List<Position>]) -> Bool {
   proved require every outline in outlines { outline.size == outlines[0].size }
   claim result == any a in outlines {
-    any b in outlines { shows_between(a, b) }
+    any b in outlines { is_visible_between(a, b) }
   }
 
   if stays_folded(outlines) { return false }
@@ -58,10 +62,10 @@ pub fn opens_halfway(outlines: [List<Position>]) -> Bool {
   picked = worth_blending(outlines)
   for done, second in picked {
     invariant every a in picked[..done] {
-      every b in picked[..done] { stays_shut(outlines[a], outlines[b]) }
+      every b in picked[..done] { stays_invisible(outlines[a], outlines[b]) }
     }
 
-    if picked[..done + 1].any(first => opens_between(outlines[first], outlines[second])) {
+    if picked[..done + 1].any(first => blend_is_visible(outlines[first], outlines[second])) {
       return true
     }
   }
@@ -69,8 +73,13 @@ pub fn opens_halfway(outlines: [List<Position>]) -> Bool {
   false
 }
 
-fn opens_between(a: [Position], b: [Position]) -> Bool {
-  claim if result { shows_between(a, b) } else { stays_shut(a, b) and stays_shut(b, a) }
+// If it isn't, nor is the blend of any two outlines that are just these moved elsewhere.
+fn blend_is_visible(a: [Position], b: [Position]) -> Bool {
+  claim if result {
+    is_visible_between(a, b)
+  } else {
+    stays_invisible(a, b) and stays_invisible(b, a)
+  }
 
   middle = blend(a, b)
   proof one_blend_stands_for_shifted_ones(middle, a, b)
@@ -96,7 +105,7 @@ fn stays_folded(outlines: [List<Position>]) -> Bool {
   proved require every outline in outlines { outline.size == outlines[0].size }
   claim if result {
     every a in outlines {
-      every b in outlines { not shows_between(a, b) }
+      every b in outlines { not is_visible_between(a, b) }
     }
   }
 
@@ -118,7 +127,7 @@ fn stays_folded(outlines: [List<Position>]) -> Bool {
     proof path_always_keeps_up(before, path, outlines, count, done)
   }
 
-  proof folded_outlines_stay_shut(path, outlines, count)
+  proof folded_outlines_stay_invisible(path, outlines, count)
   path.size == 1
 }
 

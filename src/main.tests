@@ -197,10 +197,10 @@ fn run_frames(frames: [Str], options: Str) -> CommandResult {
 
 test "what collapses in one frame is kept for another" with scenarios {
   rest = "f 2 4 3\nf 1 5 3\nl 2 4\nl 1 5\n"
-  shut = "v 0 0 0\nv 1 0 0\nv 0 1 0\nv 1.02 0 0\nv 0.01 0 0\nv 9 9 9\nf 1 2 3\nf 5 4 3\n{rest}"
-  open = "v 0 0 0\nv 1 0 0\nv 0 1 0\nv 1 0 0.98\nv 0 0 0\nf -5 -4 -3\nf -1 -2 -3\n{rest}"
+  collapsed = "v 0 0 0\nv 1 0 0\nv 0 1 0\nv 1.02 0 0\nv 0.01 0 0\nv 9 9 9\nf 1 2 3\nf 5 4 3\n{rest}"
+  spread = "v 0 0 0\nv 1 0 0\nv 0 1 0\nv 1 0 0.98\nv 0 0 0\nf -5 -4 -3\nf -1 -2 -3\n{rest}"
   with_tool(() => {
-    ran = run_frames([shut, open], "--grid 0.1 --frame 1")
+    ran = run_frames([collapsed, spread], "--grid 0.1 --frame 1")
     expect ran.exit_code == 0
     expect ran.stdout == "v 0 0 0\nv 1 0 0\nv 0 1 0\nv 1 0 0\nf 1 2 3\nf 1 4 3\nf 2 4 3\nl 2 4\n"
     expect ran.stderr == """

@@ -42,7 +42,7 @@ pub fn is_collapsed(shape: Shape, outline: [Position]) -> Bool {
 }
 
 // As when a quad's opposite corners meet, or a letter's strokes lose their width. A test for zero
-// signed area would be shorter, but would also remove a twisted quad, which can be seen.
+// signed area would be shorter, but would also remove a twisted quad, which is visible.
 fn retraces_itself(outline: [Position]) -> Bool {
   claim result == only_retraces(outline)
 

@@ -12,7 +12,7 @@ pub fn trim(frames: [Mesh], step: Step?, plain: [materials.Name] = []) -> List<M
   claim every frame in result { frame.is_sound() and has_no_unused_record(frame) }
   claim has_no_duplicate(result)
 
-  // Once the points are snapped, each frame draws what can still be seen in any, or halfway between
+  // Once the points are snapped, each frame draws what's still visible in any, or halfway between
   // any two, and nothing else.
   spec snapped = grid.snap_frames(frames, step)
   spec stripped = materials.drop_textures(snapped, plain)

@@ -140,7 +140,7 @@ awk 'BEGIN {
       print "v", frame, "1", z "\nv", 2 * frame, "2", z > file
       print "v", (frame == 99 ? 0 : frame), (frame == 99), z "\nv", (frame == 100), "0", z > file
 
-      # Sliding along a line, turning, pinched, folded and late to open.
+      # Sliding along a line, turning, pinched, folded and late to become visible.
       print "f -7 -6 -5\nf -7 -4 -3\nf -7 -4 -4\nf -7 -5 -7 -4 -4\nf -7 -2 -1" > file
     }
 

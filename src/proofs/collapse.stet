@@ -102,7 +102,7 @@ proof fn survivor_is_whole(frames: [Mesh], at: Int, before: Mesh, after: Mesh, s
     visible_face_needs_a_corner(frames, at, frame)
   }
 
-  if halfway.shows_halfway(frames, at) { blended_face_needs_a_corner(frames, at) }
+  if halfway.is_visible_halfway(frames, at) { blended_face_needs_a_corner(frames, at) }
 
   prove every corner in 0..vertices.size { after.vertices(survivor).has(vertices[corner]) } by {
     run_has_an_end(frames, at, element.shape, vertices, corner)
@@ -154,7 +154,7 @@ pub proof fn survivors_are_drawable(frames: [Mesh], after: [Mesh]) {
   }
 
   prove every to, from in visible {
-    if halfway.shows_halfway(frames, from) { is_drawable_halfway(after, to) }
+    if halfway.is_visible_halfway(frames, from) { is_drawable_halfway(after, to) }
   } by {
     survivor_is_drawable_halfway(frames, from, after, to)
   }
@@ -180,20 +180,31 @@ spec fn are_collapsed_outlines(
   }
 }
 
-proof fn only_blends_can_show(outlines: [List<Position>], frames: [Mesh], at: Int, shape: Shape) {
+proof fn only_blends_can_be_visible(
+  outlines: [List<Position>],
+  frames: [Mesh],
+  at: Int,
+  shape: Shape,
+) {
   require animation.is_valid(frames), are_collapsed_outlines(outlines, frames, at, shape)
   claim every outline in outlines { outline.size == outlines[0].size }
-  claim not shows_in_a_frame(frames, at)
-  claim halfway.shows_halfway(frames, at)
+  claim not is_visible_in_a_frame(frames, at)
+  claim halfway.is_visible_halfway(frames, at)
     == (shape == :face and frames.size > 1 and any a in outlines {
-      any b in outlines { halfway.shows_between(a, b) }
+      any b in outlines { halfway.is_visible_between(a, b) }
     })
 
   halfway.blend_with_itself(outlines[0])
 }
 
-// The face at that index shows halfway between those two frames, with `middle` as its outline.
-spec fn shows_as(frames: [Mesh], at: Int, first: Mesh, second: Mesh, middle: [Position]) -> Bool {
+// The face at that index is visible halfway between those two frames, with `middle` as its outline.
+spec fn is_visible_as(
+  frames: [Mesh],
+  at: Int,
+  first: Mesh,
+  second: Mesh,
+  middle: [Position],
+) -> Bool {
   frames.has(first)
     and frames.has(second)
     and first.elements.get(at) is some(a)
@@ -205,7 +216,7 @@ spec fn shows_as(frames: [Mesh], at: Int, first: Mesh, second: Mesh, middle: [Po
 
 // A corner that repeats in every frame also repeats halfway, so dropping it loses nothing there.
 proof fn blend_is_whole(frames: [Mesh], at: Int, first: Mesh, second: Mesh, middle: [Position]) {
-  require shows_as(frames, at, first, second, middle)
+  require is_visible_as(frames, at, first, second, middle)
   claim any corner in 0..middle.size { is_needed(frames, at, corner) }
   claim every position in middle { without_repeats(frames, at, middle).has(position) }
 
@@ -227,7 +238,7 @@ proof fn blend_is_whole(frames: [Mesh], at: Int, first: Mesh, second: Mesh, midd
 
 proof fn blended_face_needs_a_corner(frames: [Mesh], at: Int) {
   require animation.is_valid(frames),
-    halfway.shows_halfway(frames, at),
+    halfway.is_visible_halfway(frames, at),
     0 <= at < frames[0].elements.size
 
   spec count = frames[0].elements[at].corners.size
@@ -236,7 +247,7 @@ proof fn blended_face_needs_a_corner(frames: [Mesh], at: Int) {
   prove every first in frames {
     every second in frames {
       every middle: List<Position> {
-        if shows_as(frames, at, first, second, middle) {
+        if is_visible_as(frames, at, first, second, middle) {
           any corner in 0..count { is_needed(frames, at, corner) }
         }
       }
@@ -298,7 +309,7 @@ proof fn blend_survives(
   require after.size == frames.size, 0 <= first < frames.size, 0 <= second < frames.size
   require survives_as(frames, frames[first], from, after[first], to)
   require survives_as(frames, frames[second], from, after[second], to)
-  require shows_as(frames, from, frames[first], frames[second], middle)
+  require is_visible_as(frames, from, frames[first], frames[second], middle)
   claim is_drawable_halfway(after, to)
 
   (a, b) = (frames[first].elements[from], frames[second].elements[from])
@@ -312,14 +323,14 @@ proof fn blend_survives(
 }
 
 proof fn survivor_is_drawable_halfway(frames: [Mesh], from: Int, after: [Mesh], to: Int) {
-  require after.size == frames.size, halfway.shows_halfway(frames, from)
+  require after.size == frames.size, halfway.is_visible_halfway(frames, from)
   require every at, frame in frames { survives_as(frames, frame, from, after[at], to) }
   claim is_drawable_halfway(after, to)
 
   prove every first, a in frames {
     every second, b in frames {
       every middle: List<Position> {
-        if shows_as(frames, from, a, b, middle) { is_drawable_halfway(after, to) }
+        if is_visible_as(frames, from, a, b, middle) { is_drawable_halfway(after, to) }
       }
     }
   } by {

@@ -377,7 +377,7 @@ proof fn shifting_keeps_lines(a: [Position], b: [Position]) {
 }
 
 pub proof fn blend_with_itself(outline: [Position]) {
-  claim if has_collapsed(:face, outline) { not shows_between(outline, outline) }
+  claim if has_collapsed(:face, outline) { not is_visible_between(outline, outline) }
 
   prove every middle: List<Position> {
     if is_halfway(middle, outline, outline) { middle == outline }
@@ -386,11 +386,11 @@ pub proof fn blend_with_itself(outline: [Position]) {
   }
 }
 
-// Nothing shows between these outlines, wherever either is moved to.
-spec fn stays_shut(a: [Position], b: [Position]) -> Bool {
+// Nothing is visible between these outlines, wherever either is moved to.
+spec fn stays_invisible(a: [Position], b: [Position]) -> Bool {
   every new_a: List<Position> {
     every new_b: List<Position> {
-      if is_shifted(a, new_a) and is_shifted(b, new_b) { not shows_between(new_a, new_b) }
+      if is_shifted(a, new_a) and is_shifted(b, new_b) { not is_visible_between(new_a, new_b) }
     }
   }
 }
@@ -434,9 +434,9 @@ proof fn shifted_outline_has_collapsed(a: [Position], b: [Position]) {
   if only_retraces(a) { like_sides_retrace_alike(a, b) }
 }
 
-proof fn collapsed_blend_stays_shut(middle: [Position], a: [Position], b: [Position]) {
+proof fn collapsed_blend_stays_invisible(middle: [Position], a: [Position], b: [Position]) {
   require is_halfway(middle, a, b), has_collapsed(:face, middle)
-  claim stays_shut(a, b)
+  claim stays_invisible(a, b)
 
   prove every new_a: List<Position> {
     every new_b: List<Position> {
@@ -454,8 +454,8 @@ proof fn collapsed_blend_stays_shut(middle: [Position], a: [Position], b: [Posit
 
 proof fn one_blend_stands_for_shifted_ones(middle: [Position], a: [Position], b: [Position]) {
   require is_halfway(middle, a, b)
-  claim if has_collapsed(:face, middle) { stays_shut(a, b) and stays_shut(b, a) } by {
-    collapsed_blend_stays_shut(middle, a, b)
+  claim if has_collapsed(:face, middle) { stays_invisible(a, b) and stays_invisible(b, a) } by {
+    collapsed_blend_stays_invisible(middle, a, b)
     halfway_back(middle, a, b)
   }
 }
@@ -593,12 +593,12 @@ proof fn folded_outline_has_collapsed(path: [Int], outline: [Position]) {
   claim has_collapsed(:face, outline)
 }
 
-proof fn folded_outlines_stay_shut(path: [Int], outlines: [List<Position>], count: Int) {
+proof fn folded_outlines_stay_invisible(path: [Int], outlines: [List<Position>], count: Int) {
   require always_stands_for(path, outlines, count, count)
   require every outline in outlines { outline.size == count }
   claim every a in outlines {
     every b in outlines {
-      if path.size == 1 { not shows_between(a, b) }
+      if path.size == 1 { not is_visible_between(a, b) }
     }
   } by {
     prove every middle: List<Position> {
