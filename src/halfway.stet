@@ -141,9 +141,11 @@ fn always_meet(outlines: [List<Position>], a: Int, b: Int) -> Bool {
 type Form = List<Vector>
 
 // Takes one face's outline in each frame, and returns the indexes of those that need blending with
-// each other. Any other blend is on one line, or looks like one of theirs.
+// each other, one for each form. Any other blend is on one line, or looks like one of theirs. The
+// likeliest to have a visible blend come first, so that the search can stop early.
 fn worth_blending(outlines: [List<Position>]) -> List<Size> {
   claim every at in result { at < outlines.size }
+  claim result.all_distinct(at => at)
   claim if result.is_empty() {
     every a in outlines {
       every b in outlines { is_flat_between(a, b) }
@@ -160,17 +162,18 @@ fn worth_blending(outlines: [List<Position>]) -> List<Size> {
   proof equal_forms_are_shifted(outlines, forms, places)
   likeliest = unlike_forms(forms) else return []
   var one_of_each = Map<Form, Size>()
+  for at in likeliest { one_of_each[forms[at]] = at }
   for at, form in forms {
-    invariant every known, index in one_of_each { index < at and forms[index] == known }
+    invariant every known, index in one_of_each { index < forms.size and forms[index] == known }
 
-    one_of_each[form] = at
+    _ = one_of_each.get_or_insert(form, at)
   }
 
   prove every form in forms {
     any index in one_of_each.values() { forms[index] == form }
   }
 
-  likeliest + one_of_each.values()
+  one_of_each.values()
 }
 
 fn finest_places(outlines: [List<Position>]) -> Size {

@@ -19,7 +19,7 @@ test "nothing needs blending if the corners slide along parallel lines, or keep 
 
 test "an outline that has only moved isn't blended again" {
   moving = List.filled_by(100, n => outline_of("0 0 {n}.5,1 0 {n}.5,0 0 {n}.5,0 1 {n}.5"))
-  expect Set.of(worth_blending(moving)).size <= 2
+  expect worth_blending(moving) == [0]
 }
 
 test "the frames whose blend shows a triangle are tried first" {
