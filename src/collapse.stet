@@ -38,12 +38,17 @@ pub spec fn draws_what_is_visible(frames: [Mesh], before: Mesh, after: Mesh) -> 
     }
 }
 
-// Dropping repeated corners mustn't lose any of a survivor's values.
+// Each vertex of the element in `before` is still one of the survivor's in `after`.
+spec fn is_whole(before: Mesh, element: Element, after: Mesh, survivor: Element) -> Bool {
+  every vertex in before.vertices(element) { after.vertices(survivor).has(vertex) }
+}
+
+// Dropping repeated corners mustn't lose any of a survivor's values, even in a frame where it has
+// collapsed.
 pub spec fn keeps_every_vertex(frames: [Mesh], before: Mesh, after: Mesh) -> Bool {
   every to, from in visible_indexes(frames, before) {
-    to < after.elements.size and every vertex in before.vertices(before.elements[from]) {
-      after.vertices(after.elements[to]).has(vertex)
-    }
+    after.elements.get(to) is some(survivor)
+      and is_whole(before, before.elements[from], after, survivor)
   }
 }
 
@@ -57,13 +62,14 @@ pub spec fn is_drawable(model: Mesh, element: Element) -> Bool {
   }
 }
 
-// Whatever the other frames do, this one still draws all that's visible in it.
+// Whatever the other frames do, this one still draws all that's visible in it. This doesn't go by
+// `visible_indexes`, so that it would catch a mistake there.
 pub spec fn loses_nothing_visible(before: Mesh, after: Mesh) -> Bool {
   every element in before.elements {
     has_collapsed(element.shape, before.outline(element)) or any survivor in after.elements {
       survivor == Element { ..element, corners: survivor.corners }
         and is_drawable(after, survivor)
-        and every vertex in before.vertices(element) { after.vertices(survivor).has(vertex) }
+        and is_whole(before, element, after, survivor)
     }
   }
 }

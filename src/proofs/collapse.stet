@@ -76,7 +76,7 @@ proof fn same_vertices_are_drawable(
   survivor: Element,
 ) {
   require survivor.shape == element.shape
-  require every vertex in before.vertices(element) { after.vertices(survivor).has(vertex) }
+  require is_whole(before, element, after, survivor)
   claim has_collapsed(element.shape, before.outline(element)) or is_drawable(after, survivor)
 
   prove every position in before.outline(element) { after.outline(survivor).has(position) }
@@ -90,7 +90,7 @@ proof fn survivor_is_whole(frames: [Mesh], at: Int, before: Mesh, after: Mesh, s
   require is_visible(frames, at), survivor.shape == element.shape
   require after.vertices(survivor) == without_repeats(frames, at, before.vertices(element))
 
-  claim every vertex in before.vertices(element) { after.vertices(survivor).has(vertex) }
+  claim is_whole(before, element, after, survivor)
   claim has_collapsed(element.shape, before.outline(element)) or is_drawable(after, survivor)
 
   vertices = before.vertices(element)
@@ -125,9 +125,7 @@ pub proof fn survivors_are_whole(frames: [Mesh], before: Mesh, after: Mesh) {
     element = before.elements[from]
     (has_collapsed(element.shape, before.outline(element))
         or is_drawable(after, after.elements[to]))
-      and every vertex in before.vertices(element) {
-        after.vertices(after.elements[to]).has(vertex)
-      }
+      and is_whole(before, element, after, after.elements[to])
   } by {
     survivor_is_whole(frames, from, before, after, after.elements[to])
   }
