@@ -1,6 +1,8 @@
 // Renumbers one kind of record, in all of an animation's frames at once.
 part proofs/compact
 
+import ./numbering { number_by }
+
 // One frame's records, and for each corner of the model, the one that it names.
 pub data Column<T> { records: [T], indexes: List<Size?> }
 
@@ -121,21 +123,11 @@ fn by_value<T: Key + Copy>(column: Column<T>) -> Groups {
     every b, other in result.ids { (id == other) == have_equal_records(column, a, b) }
   }
 
-  var values = Set<T>(), record_ids = List<Size>()
-  for done, record in column.records {
-    invariant record_ids.size == done
-    invariant every at, id in record_ids {
-      id < values.size and values.key_at(id) == column.records[at]
-    }
-
-    values.add(record)
-    record_ids.push(values.position(record) else panic("it was just added"))
-  }
-
-  Groups { ids: column.indexes.map(index => record_ids[try index]), count: values.size }
+  values = number_by(column.records, record => record)
+  Groups { ids: column.indexes.map(index => values.ids[try index]), count: values.distinct.size }
 }
 
-fn Groups.split_by(self, other: Groups) -> Groups {
+fn Groups.split_by(self, take other: Groups) -> Groups {
   proved require other.covers(@ids)
   claim result.covers(@ids)
   claim every a in 0..@ids.size {
@@ -144,27 +136,13 @@ fn Groups.split_by(self, other: Groups) -> Groups {
     }
   }
 
-  var pairs = Set<(Size, Size?)>(), ids = List<Size?>()
-  for corner, id in @ids {
-    invariant ids.size == corner
-    invariant every done, new_id in ids {
-      if @ids[done] is some(group) {
-        new_id is some(at) and at < pairs.size and pairs.key_at(at) == (group, other.ids[done])
-      } else {
-        new_id is none
-      }
-    }
+  // This is the usual case, and includes every model with no records of this kind.
+  if other.ids == @ids { return other }
 
-    if id is some(group) {
-      pair = (group, other.ids[corner])
-      pairs.add(pair)
-      ids.push(pairs.position(pair) else panic("it was just added"))
-    } else {
-      ids.push(none)
-    }
-  }
-
-  Groups { ids, count: pairs.size }
+  pairs = List.filled_by(@ids.size, corner => (@ids[corner], other.ids[corner]))
+  groups = number_by(pairs, pair => pair)
+  ids = List.filled_by(@ids.size, corner => @ids[corner].map(_ => groups.ids[corner]))
+  Groups { ids, count: groups.distinct.size }
 }
 
 // Gives each corner the place that its group's first corner has in `firsts`.

@@ -5,6 +5,7 @@ part proofs/edges
 import graph { UnionFind }
 import ./grid { Step }
 import ./mesh { Element, Mesh, Position, has_edge, sides }
+import ./numbering { Numbering, number_by }
 import ./rotation { is_rotation }
 
 // `line_number` is where the edge's one face is in the input, or the first of its twins that's
@@ -252,8 +253,8 @@ fn kept_first_indexes(original: Mesh, trimmed: Mesh) -> List<Size> {
 }
 
 // Returns the faces that come after a twin, when the elements are taken in that order.
-fn redrawn_faces(model: Mesh, order: [Size], numbering: Numbering) -> LineNumbers {
-  proved require model.is_sound() and is_numbering(model, numbering.positions, numbering.ids)
+fn redrawn_faces(model: Mesh, order: [Size], numbering: Numbering<Position>) -> LineNumbers {
+  proved require model.is_sound() and is_numbering(model, numbering.distinct, numbering.ids)
   proved require every at in order { at < model.elements.size }
 
   spec elements = in_order(model, order)
@@ -290,13 +291,17 @@ type Edge = (Int, Int)
 data Users { faces: Int, first: Size }
 
 // Returns the open edges, and for each element, a number that stands for its piece.
-fn survey(model: Mesh, redrawn: LineNumbers, numbering: Numbering) -> (List<OpenEdge>, List<Size>) {
-  proved require model.is_sound() and is_numbering(model, numbering.positions, numbering.ids)
+fn survey(
+  model: Mesh,
+  redrawn: LineNumbers,
+  numbering: Numbering<Position>,
+) -> (List<OpenEdge>, List<Size>) {
+  proved require model.is_sound() and is_numbering(model, numbering.distinct, numbering.ids)
   claim are_open_edges(model, redrawn, result.0)
   claim lists_each_once(result.0)
   claim are_pieces(model, redrawn, result.1)
 
-  Numbering { positions, ids: position_ids } = numbering
+  Numbering { distinct: positions, ids: position_ids } = numbering
   (users_by_edge, pieces) = count_users(model.elements, redrawn, position_ids)
   proof finest_groups_are_pieces(model, redrawn, positions, position_ids, pieces)
   open = users_by_edge.filter_map(((from, to), users) => {
@@ -330,31 +335,18 @@ fn survey(model: Mesh, redrawn: LineNumbers, numbering: Numbering) -> (List<Open
   (open, pieces)
 }
 
-// Each different position, and for each point, the index of its position in that list.
-data Numbering { positions: List<Position>, ids: List<Int> }
+// Has an id for each point.
+fn number_positions(model: Mesh) -> Numbering<Position> {
+  claim is_numbering(model, result.distinct, result.ids)
 
-fn number_positions(model: Mesh) -> Numbering {
-  claim is_numbering(model, result.positions, result.ids)
-
-  var positions = Set<Position>(), position_ids = List<Int>()
-  for done, point in model.points {
-    invariant position_ids.size == done
-    invariant every at, id in position_ids {
-      0 <= id < positions.size and positions.key_at(id) == model.points[at].position
-    }
-
-    positions.add(point.position)
-    position_ids.push(positions.position(point.position) else panic("it was just added"))
-  }
-
-  Numbering { positions: positions.into_list(), ids: position_ids }
+  number_by(model.points, point => point.position)
 }
 
 // Also joins the faces into pieces, since looking each edge up is the slow part of both jobs.
 fn count_users(
   elements: [Element],
   redrawn: LineNumbers,
-  position_ids: [Int],
+  position_ids: [Size],
 ) -> (Map<Edge, Users>, List<Size>) {
   claim every edge: Edge {
     faces_at(result.0, edge) == faces_with(elements, redrawn, position_ids, edge)
@@ -415,7 +407,7 @@ fn count_users(
 }
 
 // A side that the face also walks the other way doesn't bound it, and so can't close a gap.
-fn edges_of(face: Element, position_ids: [Int]) -> List<Edge> {
+fn edges_of(face: Element, position_ids: [Size]) -> List<Edge> {
   claim result.all_distinct(edge => edge)
   claim every edge: Edge {
     result.has(edge)

@@ -1,7 +1,7 @@
 // The code in edges.stet finds edges, pieces and twins by ids. This ties those to positions.
 part of edges
 
-spec fn is_numbering(model: Mesh, positions: [Position], ids: [Int]) -> Bool {
+spec fn is_numbering(model: Mesh, positions: [Position], ids: [Size]) -> Bool {
   positions.all_distinct(position => position)
     and ids.size == model.points.size
     and every at, id in ids {
@@ -9,7 +9,7 @@ spec fn is_numbering(model: Mesh, positions: [Position], ids: [Int]) -> Bool {
     }
 }
 
-spec fn id_outline(element: Element, ids: [Int]) -> [Int] {
+spec fn id_outline(element: Element, ids: [Size]) -> [Int] {
   element.corners.map(corner => ids.get(corner.point) else 0)
 }
 
@@ -21,7 +21,7 @@ spec fn net_walks_along(walked: [(Int, Int)], edge: Edge) -> Int {
   }
 }
 
-spec fn is_user(element: Element, redrawn: LineNumbers, ids: [Int], edge: Edge) -> Bool {
+spec fn is_user(element: Element, redrawn: LineNumbers, ids: [Size], edge: Edge) -> Bool {
   opaque
   element.shape == :face
     and not redrawn.has(element.line_number)
@@ -29,7 +29,7 @@ spec fn is_user(element: Element, redrawn: LineNumbers, ids: [Int], edge: Edge) 
     and has_edge(id_outline(element, ids), edge.0, edge.1)
 }
 
-spec fn faces_with(elements: [Element], redrawn: LineNumbers, ids: [Int], edge: Edge) -> Int {
+spec fn faces_with(elements: [Element], redrawn: LineNumbers, ids: [Size], edge: Edge) -> Int {
   elements.count(element => is_user(element, redrawn, ids, edge))
 }
 
@@ -40,7 +40,7 @@ spec fn faces_at(users_by_edge: Map<Edge, Users>, edge: Edge) -> Int {
 spec fn has_first_user(
   elements: [Element],
   redrawn: LineNumbers,
-  ids: [Int],
+  ids: [Size],
   edge: Edge,
   users: Users,
 ) -> Bool {
@@ -71,7 +71,7 @@ spec fn has_ends(edge: Edge, positions: [Position], a: Position, b: Position) ->
 // `a` and `b` are corners of the face.
 spec fn edge_between(
   model: Mesh,
-  ids: [Int],
+  ids: [Size],
   face: Element,
   a: Position,
   b: Position,
@@ -101,7 +101,7 @@ proof fn same_walks(
   }
 }
 
-proof fn outline_by_ids(model: Mesh, positions: [Position], ids: [Int], element: Element) {
+proof fn outline_by_ids(model: Mesh, positions: [Position], ids: [Size], element: Element) {
   require model.is_sound(), is_numbering(model, positions, ids), model.elements.has(element)
   claim every at, id in id_outline(element, ids) {
     0 <= id < positions.size and positions[id] == model.outline(element)[at]
@@ -112,7 +112,7 @@ proof fn user_has_the_edge(
   model: Mesh,
   redrawn: LineNumbers,
   positions: [Position],
-  ids: [Int],
+  ids: [Size],
   element: Element,
   edge: Edge,
 ) {
@@ -133,7 +133,7 @@ proof fn same_face_count(
   model: Mesh,
   redrawn: LineNumbers,
   positions: [Position],
-  ids: [Int],
+  ids: [Size],
   edge: Edge,
 ) {
   require model.is_sound(), is_numbering(model, positions, ids)
@@ -154,7 +154,7 @@ proof fn counted_edge_is_real(
   model: Mesh,
   redrawn: LineNumbers,
   positions: [Position],
-  ids: [Int],
+  ids: [Size],
   edge: Edge,
   users: Users,
 ) {
@@ -182,7 +182,7 @@ proof fn open_edge_is_counted(
   model: Mesh,
   redrawn: LineNumbers,
   positions: [Position],
-  ids: [Int],
+  ids: [Size],
   users_by_edge: Map<Edge, Users>,
   a: Position,
   b: Position,
@@ -207,7 +207,7 @@ proof fn open_edge_is_counted(
 spec fn keeps_users_together(
   elements: [Element],
   redrawn: LineNumbers,
-  ids: [Int],
+  ids: [Size],
   groups: [Size],
 ) -> Bool {
   opaque
@@ -236,7 +236,7 @@ spec fn is_with_first_user(
 spec fn joins_no_more(
   elements: [Element],
   redrawn: LineNumbers,
-  ids: [Int],
+  ids: [Size],
   pieces: UnionFind,
 ) -> Bool {
   every groups: List<Size> {
@@ -249,7 +249,7 @@ spec fn joins_no_more(
 spec fn are_finest_groups(
   elements: [Element],
   redrawn: LineNumbers,
-  ids: [Int],
+  ids: [Size],
   pieces: [Size],
 ) -> Bool {
   keeps_users_together(elements, redrawn, ids, pieces) and every groups: List<Size> {
@@ -271,7 +271,7 @@ proof fn neighbors_by_ids(
   model: Mesh,
   redrawn: LineNumbers,
   positions: [Position],
-  ids: [Int],
+  ids: [Size],
   face: Element,
   other: Element,
 ) {
@@ -312,7 +312,7 @@ proof fn finest_groups_are_pieces(
   model: Mesh,
   redrawn: LineNumbers,
   positions: [Position],
-  ids: [Int],
+  ids: [Size],
   pieces: List<Size>,
 ) {
   require model.is_sound(), is_numbering(model, positions, ids)
@@ -506,7 +506,7 @@ proof fn new_unless_in_set(
   }
 }
 
-spec fn are_outlines_of(elements: [Element], ids: [Int], outlines: Set<List<Int>>) -> Bool {
+spec fn are_outlines_of(elements: [Element], ids: [Size], outlines: Set<List<Int>>) -> Bool {
   (every face in elements {
     face.shape != :face
       or any outline in outlines { rotation.is_least(id_outline(face, ids), outline) }
@@ -518,16 +518,16 @@ spec fn are_outlines_of(elements: [Element], ids: [Int], outlines: Set<List<Int>
     })
 }
 
-spec fn stands_for(ids: [Int], outline: [Position], positions: [Position]) -> Bool {
+spec fn stands_for(ids: [Size], outline: [Position], positions: [Position]) -> Bool {
   ids.size == outline.size
     and every at, id in ids { 0 <= id < positions.size and positions[id] == outline[at] }
 }
 
 proof fn same_rotations(
   positions: [Position],
-  a_ids: [Int],
+  a_ids: [Size],
   a: [Position],
-  b_ids: [Int],
+  b_ids: [Size],
   b: [Position],
 ) {
   require positions.all_distinct(position => position)
@@ -535,7 +535,7 @@ proof fn same_rotations(
   claim is_rotation(a_ids, b_ids) == is_rotation(a, b)
 }
 
-proof fn twins_by_ids(model: Mesh, positions: [Position], ids: [Int], a: Element, b: Element) {
+proof fn twins_by_ids(model: Mesh, positions: [Position], ids: [Size], a: Element, b: Element) {
   require model.is_sound(), is_numbering(model, positions, ids)
   require model.elements.has(a), model.elements.has(b)
   claim go_round_alike(id_outline(a, ids), id_outline(b, ids))
@@ -555,13 +555,13 @@ const no_element = Element { shape: :dots, corners: [], directives_before: 0, li
 proof fn twin_was_seen(
   model: Mesh,
   elements: [Element],
-  numbering: Numbering,
+  numbering: Numbering<Position>,
   at: Int,
   outlines: Set<List<Int>>,
   forward: List<Int>,
   backward: List<Int>,
 ) {
-  require model.is_sound(), is_numbering(model, numbering.positions, numbering.ids)
+  require model.is_sound(), is_numbering(model, numbering.distinct, numbering.ids)
   require every element in elements { model.elements.has(element) }
   require 0 <= at < elements.size, elements[at].shape == :face
   require are_outlines_of(elements[..at], numbering.ids, outlines)
@@ -580,7 +580,7 @@ proof fn twin_was_seen(
       }
     }
   } by {
-    twins_by_ids(model, numbering.positions, numbering.ids, elements[above], elements[at])
+    twins_by_ids(model, numbering.distinct, numbering.ids, elements[above], elements[at])
     rotation.same_least(id_outline(elements[above], numbering.ids), seen, outline, forward)
 
     // The twin may also go round the other way.
