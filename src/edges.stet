@@ -5,8 +5,8 @@ part proofs/edges
 import graph { UnionFind }
 import ./grid { Step }
 import ./mesh { Element, Mesh, Position, has_edge, sides }
-import ./numbering { Numbering, number_by }
-import ./rotation { is_rotation }
+import ./numbering { Numbering, id_outline, is_numbering, number_positions, outline_by_ids }
+import ./twins { LineNumbers }
 
 // `line_number` is where the edge's one face is in the input, or the first of its twins that's
 // kept.
@@ -15,40 +15,6 @@ pub data OpenEdge { from: Position, to: Position, line_number: Int }
 spec fn OpenEdge.joins(self, a: Position, b: Position) -> Bool {
   @from == a and @to == b or @from == b and @to == a
 }
-
-// The outlines have the same corners in the same order or the reverse, starting at any one.
-spec fn go_round_alike<T: Exact + Equal>(a: [T], b: [T]) -> Bool {
-  is_rotation(a, b) or is_rotation(a, b.reversed())
-}
-
-spec fn are_twins(model: Mesh, a: Element, b: Element) -> Bool {
-  opaque
-  a.shape == :face and b.shape == :face and go_round_alike(model.outline(a), model.outline(b))
-}
-
-// The first of some twins stands for them all. In an animation it may be removed while another is
-// kept, since they needn't be twins in every frame. So the kept elements count as coming first.
-spec fn kept_first(original: Mesh, trimmed: Mesh) -> [Element] {
-  original.elements.filter(element => is_kept(trimmed, element))
-    + original.elements.filter(element => not is_kept(trimmed, element))
-}
-
-spec fn is_kept(trimmed: Mesh, element: Element) -> Bool {
-  any survivor in trimmed.elements { survivor.line_number == element.line_number }
-}
-
-spec fn has_twin_above(model: Mesh, elements: [Element], at: Int) -> Bool {
-  0 <= at < elements.size and any above in 0..at { are_twins(model, elements[above], elements[at]) }
-}
-
-spec fn is_redrawn(model: Mesh, elements: [Element], line_number: Int) -> Bool {
-  any at, face in elements {
-    face.line_number == line_number and has_twin_above(model, elements, at)
-  }
-}
-
-// Some faces, known by their lines in the input, which they keep when they're trimmed.
-type LineNumbers = Set<Int>
 
 // Twins count as one face, so only the one that stands for them has edges.
 spec fn is_edge_of(
@@ -150,10 +116,10 @@ pub fn newly_opened(original: Mesh, trimmed: Mesh, step: Step?) -> List<OpenEdge
   }
 
   // Twins are found in the input, since faces that only snapping makes alike close each other.
-  spec redrawn =
-    redrawn_faces(original, kept_first_indexes(original, trimmed), number_positions(original))
+  spec redrawn = twins.redrawn_faces(original, trimmed, number_positions(original))
   claim every line_number: Int {
-    redrawn.has(line_number) == is_redrawn(original, kept_first(original, trimmed), line_number)
+    redrawn.has(line_number)
+      == twins.is_redrawn(original, twins.kept_first(original, trimmed), line_number)
   }
 
   // No newly opened edge is missed.
@@ -184,7 +150,7 @@ pub fn newly_opened(original: Mesh, trimmed: Mesh, step: Step?) -> List<OpenEdge
   claim lists_each_once(result)
 
   numbering = number_positions(original)
-  other_twins = redrawn_faces(original, kept_first_indexes(original, trimmed), numbering)
+  other_twins = twins.redrawn_faces(original, trimmed, numbering)
   (old_edges, pieces) = survey(original, other_twins, numbering)
   proof lines_only_rise(original.elements)
   var was_open = Set<Landing>()
@@ -231,57 +197,6 @@ fn piece_of(elements: [Element], pieces: [Size], line_number: Int) -> Size {
   index = elements.partition_point(element => element.line_number < line_number)
   if elements[index].line_number != line_number { panic("every face comes from the input") }
   pieces[index]
-}
-
-fn kept_first_indexes(original: Mesh, trimmed: Mesh) -> List<Size> {
-  claim every at in result { at < original.elements.size }
-  claim in_order(original, result) == kept_first(original, trimmed)
-
-  kept_lines = Set.of(trimmed.elements.map(element => element.line_number))
-  var kept = List<Size>(), removed = List<Size>()
-  for at, element in original.elements {
-    invariant in_order(original, kept)
-      == original.elements[..at].filter(each => is_kept(trimmed, each))
-    invariant in_order(original, removed)
-      == original.elements[..at].filter(each => not is_kept(trimmed, each))
-
-    prove kept_lines.has(element.line_number) == is_kept(trimmed, element)
-    if kept_lines.has(element.line_number) { kept.push(at) } else { removed.push(at) }
-  }
-
-  kept + removed
-}
-
-// Returns the faces that come after a twin, when the elements are taken in that order.
-fn redrawn_faces(model: Mesh, order: [Size], numbering: Numbering<Position>) -> LineNumbers {
-  proved require model.is_sound() and is_numbering(model, numbering.distinct, numbering.ids)
-  proved require every at in order { at < model.elements.size }
-
-  spec elements = in_order(model, order)
-  claim every line_number: Int {
-    result.has(line_number) == is_redrawn(model, elements, line_number)
-  }
-
-  var outlines = Set<List<Int>>(), redrawn = Set<Int>()
-  for done, index in order {
-    // `outlines` has the least rotation of each face so far, in the direction that it's drawn.
-    invariant are_outlines_of(elements[..done], numbering.ids, outlines)
-    invariant every line_number: Int {
-      redrawn.has(line_number) == any at in 0..done {
-        elements[at].line_number == line_number and has_twin_above(model, elements, at)
-      }
-    }
-
-    face = model.elements[index]
-    if face.shape != :face { continue }
-    outline = face.corners.map(corner => numbering.ids[corner.point])
-    (forward, backward) = (rotation.least(outline), rotation.least(outline.reversed()))
-    proof twin_was_seen(model, elements, numbering, done, outlines, forward, backward)
-    if outlines.has(forward) or outlines.has(backward) { redrawn.add(face.line_number) }
-    outlines.put(forward)
-  }
-
-  redrawn
 }
 
 // The ids of two positions, with the lower one first.
@@ -333,13 +248,6 @@ fn survey(
   }
 
   (open, pieces)
-}
-
-// Has an id for each point.
-fn number_positions(model: Mesh) -> Numbering<Position> {
-  claim is_numbering(model, result.distinct, result.ids)
-
-  number_by(model.points, point => point.position)
 }
 
 // Also joins the faces into pieces, since looking each edge up is the slow part of both jobs.

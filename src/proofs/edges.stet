@@ -1,17 +1,5 @@
-// The code in edges.stet finds edges, pieces and twins by ids. This ties those to positions.
+// The code in edges.stet finds edges and pieces by ids. This ties those to positions.
 part of edges
-
-spec fn is_numbering(model: Mesh, positions: [Position], ids: [Size]) -> Bool {
-  positions.all_distinct(position => position)
-    and ids.size == model.points.size
-    and every at, id in ids {
-      0 <= id < positions.size and positions[id] == model.points[at].position
-    }
-}
-
-spec fn id_outline(element: Element, ids: [Size]) -> [Int] {
-  element.corners.map(corner => ids.get(corner.point) else 0)
-}
 
 spec fn net_walks_along(walked: [(Int, Int)], edge: Edge) -> Int {
   if edge.0 < edge.1 {
@@ -98,13 +86,6 @@ proof fn same_walks(
 
   if id_sides.size > 0 {
     same_walks(id_sides[..id_sides.size - 1], real_sides[..id_sides.size - 1], by_id, real)
-  }
-}
-
-proof fn outline_by_ids(model: Mesh, positions: [Position], ids: [Size], element: Element) {
-  require model.is_sound(), is_numbering(model, positions, ids), model.elements.has(element)
-  claim every at, id in id_outline(element, ids) {
-    0 <= id < positions.size and positions[id] == model.outline(element)[at]
   }
 }
 
@@ -503,92 +484,5 @@ proof fn new_unless_in_set(
     } by {
       borders_its_own_piece(model, redrawn, pieces, open.line_number, edge)
     }
-  }
-}
-
-spec fn are_outlines_of(elements: [Element], ids: [Size], outlines: Set<List<Int>>) -> Bool {
-  (every face in elements {
-    face.shape != :face
-      or any outline in outlines { rotation.is_least(id_outline(face, ids), outline) }
-  })
-    and (every outline in outlines {
-      any face in elements {
-        face.shape == :face and rotation.is_least(id_outline(face, ids), outline)
-      }
-    })
-}
-
-spec fn stands_for(ids: [Size], outline: [Position], positions: [Position]) -> Bool {
-  ids.size == outline.size
-    and every at, id in ids { 0 <= id < positions.size and positions[id] == outline[at] }
-}
-
-proof fn same_rotations(
-  positions: [Position],
-  a_ids: [Size],
-  a: [Position],
-  b_ids: [Size],
-  b: [Position],
-) {
-  require positions.all_distinct(position => position)
-  require stands_for(a_ids, a, positions), stands_for(b_ids, b, positions)
-  claim is_rotation(a_ids, b_ids) == is_rotation(a, b)
-}
-
-proof fn twins_by_ids(model: Mesh, positions: [Position], ids: [Size], a: Element, b: Element) {
-  require model.is_sound(), is_numbering(model, positions, ids)
-  require model.elements.has(a), model.elements.has(b)
-  claim go_round_alike(id_outline(a, ids), id_outline(b, ids))
-    == go_round_alike(model.outline(a), model.outline(b))
-
-  (a_ids, b_ids) = (id_outline(a, ids), id_outline(b, ids))
-  same_rotations(positions, a_ids, model.outline(a), b_ids, model.outline(b))
-  same_rotations(positions, a_ids, model.outline(a), b_ids.reversed(), model.outline(b).reversed())
-}
-
-spec fn in_order(model: Mesh, order: [Size]) -> [Element] {
-  order.map(at => model.elements.get(at) else no_element)
-}
-
-const no_element = Element { shape: :dots, corners: [], directives_before: 0, line_number: 0 }
-
-proof fn twin_was_seen(
-  model: Mesh,
-  elements: [Element],
-  numbering: Numbering<Position>,
-  at: Int,
-  outlines: Set<List<Int>>,
-  forward: List<Int>,
-  backward: List<Int>,
-) {
-  require model.is_sound(), is_numbering(model, numbering.distinct, numbering.ids)
-  require every element in elements { model.elements.has(element) }
-  require 0 <= at < elements.size, elements[at].shape == :face
-  require are_outlines_of(elements[..at], numbering.ids, outlines)
-
-  spec outline = id_outline(elements[at], numbering.ids)
-
-  require rotation.is_least(outline, forward), rotation.is_least(outline.reversed(), backward)
-
-  claim has_twin_above(model, elements, at) == (outlines.has(forward) or outlines.has(backward))
-
-  prove every above in 0..at {
-    every seen in outlines {
-      twin = elements[above]
-      if twin.shape == :face and rotation.is_least(id_outline(twin, numbering.ids), seen) {
-        are_twins(model, twin, elements[at]) == (seen == forward or seen == backward)
-      }
-    }
-  } by {
-    twins_by_ids(model, numbering.distinct, numbering.ids, elements[above], elements[at])
-    rotation.same_least(id_outline(elements[above], numbering.ids), seen, outline, forward)
-
-    // The twin may also go round the other way.
-    rotation.same_least(
-      id_outline(elements[above], numbering.ids),
-      seen,
-      outline.reversed(),
-      backward,
-    )
   }
 }
