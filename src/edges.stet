@@ -2,10 +2,10 @@
 // its ends, so a seam between duplicate points is closed.
 part proofs/edges
 
-import graph { UnionFind }
 import ./grid { Step }
 import ./mesh { Element, Mesh, Position, has_edge, sides }
 import ./numbering { Numbering, id_outline, is_numbering, number_positions, outline_by_ids }
+import ./pieces { are_pieces, find_pieces, in_one_piece }
 import ./twins { LineNumbers }
 
 // `line_number` is where the edge's one face is in the input, or the first of its twins that's
@@ -17,7 +17,7 @@ spec fn OpenEdge.joins(self, a: Position, b: Position) -> Bool {
 }
 
 // Twins count as one face, so only the one that stands for them has edges.
-spec fn is_edge_of(
+pub spec fn is_edge_of(
   model: Mesh,
   redrawn: LineNumbers,
   element: Element,
@@ -38,32 +38,6 @@ spec fn is_open(model: Mesh, redrawn: LineNumbers, a: Position, b: Position) -> 
 spec fn names_its_face(model: Mesh, redrawn: LineNumbers, edge: OpenEdge) -> Bool {
   any face in model.elements {
     face.line_number == edge.line_number and is_edge_of(model, redrawn, face, edge.from, edge.to)
-  }
-}
-
-spec fn share_an_edge(model: Mesh, redrawn: LineNumbers, first: Element, second: Element) -> Bool {
-  any a: Position {
-    any b: Position {
-      is_edge_of(model, redrawn, first, a, b) and is_edge_of(model, redrawn, second, a, b)
-    }
-  }
-}
-
-// `groups` has a number for each element.
-spec fn keeps_neighbors_together(model: Mesh, redrawn: LineNumbers, groups: [Size]) -> Bool {
-  opaque
-  groups.size == model.elements.size and every at, face in model.elements {
-    every other_at, other in model.elements {
-      if share_an_edge(model, redrawn, face, other) { groups[at] == groups[other_at] }
-    }
-  }
-}
-
-// The faces at these indexes can't be parted without parting two faces that share an edge.
-spec fn in_one_piece(model: Mesh, redrawn: LineNumbers, first: Int, second: Int) -> Bool {
-  opaque
-  every groups: List<Size> {
-    if keeps_neighbors_together(model, redrawn, groups) { groups.get(first) == groups.get(second) }
   }
 }
 
@@ -151,7 +125,9 @@ pub fn newly_opened(original: Mesh, trimmed: Mesh, step: Step?) -> List<OpenEdge
 
   numbering = number_positions(original)
   other_twins = twins.redrawn_faces(original, trimmed, numbering)
-  (old_edges, pieces) = survey(original, other_twins, numbering)
+  edge_table = EdgeTable(original, other_twins, numbering)
+  old_edges = edge_table.open_edges()
+  pieces = find_pieces(edge_table)
   proof lines_only_rise(original.elements)
   var was_open = Set<Landing>()
   for done, edge in old_edges {
@@ -171,7 +147,7 @@ pub fn newly_opened(original: Mesh, trimmed: Mesh, step: Step?) -> List<OpenEdge
     new_unless_in_set(original, redrawn, pieces, step, old_edges, was_open, edge)
   }
 
-  (open_now, _) = survey(trimmed, other_twins, number_positions(trimmed))
+  open_now = EdgeTable(trimmed, other_twins, number_positions(trimmed)).open_edges()
   prove every open: OpenEdge {
     if is_open(trimmed, redrawn, open.from, open.to) and names_its_face(trimmed, redrawn, open) {
       any edge in open_now {
@@ -200,36 +176,92 @@ fn piece_of(elements: [Element], pieces: [Size], line_number: Int) -> Size {
 }
 
 // The ids of two positions, with the lower one first.
-type Edge = (Int, Int)
+pub type Edge = (Int, Int)
 
-// `first` is an index into the elements.
+// How many faces have an edge, and the index of the first among the elements.
 data Users { faces: Int, first: Size }
 
-// Returns the open edges, and for each element, a number that stands for its piece.
-fn survey(
+// The indexes of two faces that share an edge.
+pub type Neighbors = (Size, Size)
+
+// Which of a model's faces have each edge. `neighbors` pairs an edge's first face with each of its
+// others. A list of faces for each edge would be simpler, but makes a whole run up to 7% slower.
+pub type EdgeTable {
+  pub readonly model: read Mesh,
+  pub readonly redrawn: read LineNumbers,
+  pub readonly numbering: read Numbering<Position>,
+  users_by_edge: Map<Edge, Users>,
+  pub readonly neighbors: List<Neighbors>,
+}
+  claim @model.is_sound() and is_numbering(@model, @numbering.distinct, @numbering.ids)
+  claim counts_users(@model.elements, @redrawn, @numbering.ids, @users_by_edge)
+  claim every pair in @neighbors {
+    are_neighbors(@model.elements, @redrawn, @numbering.ids, pair)
+  }
+  claim are_all_paired(@model.elements, @redrawn, @numbering.ids, @users_by_edge, @neighbors)
+
+pub fn EdgeTable.new(
   model: Mesh,
   redrawn: LineNumbers,
   numbering: Numbering<Position>,
-) -> (List<OpenEdge>, List<Size>) {
+) -> EdgeTable {
   proved require model.is_sound() and is_numbering(model, numbering.distinct, numbering.ids)
-  claim are_open_edges(model, redrawn, result.0)
-  claim lists_each_once(result.0)
-  claim are_pieces(model, redrawn, result.1)
+  claim identical(result.model, model) and identical(result.redrawn, redrawn)
 
-  Numbering { distinct: positions, ids: position_ids } = numbering
-  (users_by_edge, pieces) = count_users(model.elements, redrawn, position_ids)
-  proof finest_groups_are_pieces(model, redrawn, positions, position_ids, pieces)
-  open = users_by_edge.filter_map(((from, to), users) => {
+  elements = model.elements
+  ids = numbering.ids
+  var users_by_edge = Map<Edge, Users>(), neighbors = List<Neighbors>()
+  for done, element in elements {
+    invariant counts_users(elements[..done], redrawn, ids, users_by_edge)
+    invariant every pair in neighbors { are_neighbors(elements, redrawn, ids, pair) }
+    invariant are_all_paired(elements[..done], redrawn, ids, users_by_edge, neighbors)
+
+    if element.shape != :face or redrawn.has(element.line_number) { continue }
+    edges = edges_of(element, ids)
+    spec before = users_by_edge
+    for edges_done, edge in edges {
+      invariant every any_edge: Edge {
+        faces_at(users_by_edge, any_edge)
+          == faces_at(before, any_edge) + Int(edges[..edges_done].has(any_edge))
+      }
+
+      invariant every known, users in users_by_edge {
+        has_first_user(elements[..done + 1], redrawn, ids, known, users)
+      }
+
+      invariant every pair in neighbors { are_neighbors(elements, redrawn, ids, pair) }
+      invariant are_all_paired(elements[..done], redrawn, ids, users_by_edge, neighbors)
+      invariant every known in edges[..edges_done] {
+        is_paired(users_by_edge, neighbors, done, known)
+      }
+
+      edit users = users_by_edge.get_or_insert(edge, Users { faces: 0, first: done })
+      users.faces += 1
+      if users.first != done { neighbors.push((users.first, done)) }
+    }
+  }
+
+  EdgeTable { model, redrawn, numbering, users_by_edge, neighbors }
+}
+
+pub fn EdgeTable.open_edges(self) -> List<OpenEdge> {
+  claim are_open_edges(@model, @redrawn, result)
+  claim lists_each_once(result)
+
+  positions = @numbering.distinct
+  open = @users_by_edge.filter_map(((from, to), users) => {
     if users.faces > 1 { return none }
-    line_number = model.elements[users.first].line_number
+    line_number = @model.elements[users.first].line_number
     OpenEdge { from: positions[from], to: positions[to], line_number }
   })
 
-  prove every edge, users in users_by_edge { is_real(model, redrawn, positions, edge, users) } by {
-    counted_edge_is_real(model, redrawn, positions, position_ids, edge, users)
+  prove every edge, users in @users_by_edge {
+    is_real(@model, @redrawn, positions, edge, users)
+  } by {
+    counted_edge_is_real(@model, @redrawn, positions, @numbering.ids, edge, users)
   }
 
-  prove every edge, users in users_by_edge {
+  prove every edge, users in @users_by_edge {
     if users.faces == 1 {
       any listed in open {
         listed.from == positions[edge.0] and listed.to == positions[edge.1]
@@ -239,79 +271,15 @@ fn survey(
 
   prove every a: Position {
     every b: Position {
-      if is_open(model, redrawn, a, b) {
-        any edge, users in users_by_edge { users.faces == 1 and has_ends(edge, positions, a, b) }
+      if is_open(@model, @redrawn, a, b) {
+        any edge, users in @users_by_edge { users.faces == 1 and has_ends(edge, positions, a, b) }
       }
     }
   } by {
-    open_edge_is_counted(model, redrawn, positions, position_ids, users_by_edge, a, b)
+    open_edge_is_counted(@model, @redrawn, positions, @numbering.ids, @users_by_edge, a, b)
   }
 
-  (open, pieces)
-}
-
-// Also joins the faces into pieces, since looking each edge up is the slow part of both jobs.
-fn count_users(
-  elements: [Element],
-  redrawn: LineNumbers,
-  position_ids: [Size],
-) -> (Map<Edge, Users>, List<Size>) {
-  claim every edge: Edge {
-    faces_at(result.0, edge) == faces_with(elements, redrawn, position_ids, edge)
-  }
-
-  claim every edge, users in result.0 {
-    has_first_user(elements, redrawn, position_ids, edge, users)
-  }
-
-  claim are_finest_groups(elements, redrawn, position_ids, result.1)
-
-  var users_by_edge = Map<Edge, Users>(), pieces = UnionFind.new()
-  for done, element in elements {
-    invariant every edge: Edge {
-      faces_at(users_by_edge, edge) == faces_with(elements[..done], redrawn, position_ids, edge)
-    }
-
-    invariant every known, users in users_by_edge {
-      has_first_user(elements, redrawn, position_ids, known, users)
-    }
-
-    invariant joins_no_more(elements, redrawn, position_ids, pieces)
-
-    if element.shape != :face or redrawn.has(element.line_number) { continue }
-    no_users = Users { faces: 0, first: done }
-    edges = edges_of(element, position_ids)
-    spec before = users_by_edge
-    for edges_done, edge in edges {
-      invariant every any_edge: Edge {
-        faces_at(users_by_edge, any_edge)
-          == faces_at(before, any_edge) + Int(edges[..edges_done].has(any_edge))
-      }
-
-      invariant every known, users in users_by_edge {
-        has_first_user(elements, redrawn, position_ids, known, users)
-      }
-
-      invariant joins_no_more(elements, redrawn, position_ids, pieces)
-      invariant every at in 0..done {
-        every known: Edge {
-          if is_user(elements[at], redrawn, position_ids, known) {
-            is_with_first_user(pieces, users_by_edge, at, known)
-          }
-        }
-      }
-
-      invariant every known in edges[..edges_done] {
-        is_with_first_user(pieces, users_by_edge, done, known)
-      }
-
-      edit users = users_by_edge.get_or_insert(edge, no_users)
-      users.faces += 1
-      _ = pieces.union(users.first, done)
-    }
-  }
-
-  (users_by_edge, pieces.labels(elements.size))
+  open
 }
 
 // A side that the face also walks the other way doesn't bound it, and so can't close a gap.

@@ -1,4 +1,4 @@
-// The code in edges.stet finds edges and pieces by ids. This ties those to positions.
+// The code in edges.stet finds edges by ids. This ties those to positions.
 part of edges
 
 spec fn net_walks_along(walked: [(Int, Int)], edge: Edge) -> Int {
@@ -9,7 +9,7 @@ spec fn net_walks_along(walked: [(Int, Int)], edge: Edge) -> Int {
   }
 }
 
-spec fn is_user(element: Element, redrawn: LineNumbers, ids: [Size], edge: Edge) -> Bool {
+pub spec fn is_user(element: Element, redrawn: LineNumbers, ids: [Size], edge: Edge) -> Bool {
   opaque
   element.shape == :face
     and not redrawn.has(element.line_number)
@@ -37,6 +37,52 @@ spec fn has_first_user(
     and is_user(elements[users.first], redrawn, ids, edge)
 }
 
+spec fn counts_users(
+  elements: [Element],
+  redrawn: LineNumbers,
+  ids: [Size],
+  users_by_edge: Map<Edge, Users>,
+) -> Bool {
+  (every edge: Edge {
+    faces_at(users_by_edge, edge) == faces_with(elements, redrawn, ids, edge)
+  }) and every edge, users in users_by_edge { has_first_user(elements, redrawn, ids, edge, users) }
+}
+
+spec fn are_neighbors(
+  elements: [Element],
+  redrawn: LineNumbers,
+  ids: [Size],
+  pair: Neighbors,
+) -> Bool {
+  pair.0 < elements.size and pair.1 < elements.size and any edge: Edge {
+    is_user(elements[pair.0], redrawn, ids, edge) and is_user(elements[pair.1], redrawn, ids, edge)
+  }
+}
+
+// The face at that index is the edge's first, or is paired with the one that is.
+spec fn is_paired(
+  users_by_edge: Map<Edge, Users>,
+  neighbors: [Neighbors],
+  at: Size,
+  edge: Edge,
+) -> Bool {
+  users_by_edge.get(edge) is some(users) and (users.first == at or neighbors.has((users.first, at)))
+}
+
+spec fn are_all_paired(
+  elements: [Element],
+  redrawn: LineNumbers,
+  ids: [Size],
+  users_by_edge: Map<Edge, Users>,
+  neighbors: [Neighbors],
+) -> Bool {
+  every at, element in elements {
+    every edge: Edge {
+      if is_user(element, redrawn, ids, edge) { is_paired(users_by_edge, neighbors, at, edge) }
+    }
+  }
+}
+
 spec fn is_real(
   model: Mesh,
   redrawn: LineNumbers,
@@ -57,7 +103,7 @@ spec fn has_ends(edge: Edge, positions: [Position], a: Position, b: Position) ->
 }
 
 // `a` and `b` are corners of the face.
-spec fn edge_between(
+pub spec fn edge_between(
   model: Mesh,
   ids: [Size],
   face: Element,
@@ -69,7 +115,7 @@ spec fn edge_between(
   (min(a_id, b_id), max(a_id, b_id))
 }
 
-proof fn edge_ends_are_corners<T: Exact + Equal>(outline: [T], a: T, b: T) {
+pub proof fn edge_ends_are_corners<T: Exact + Equal>(outline: [T], a: T, b: T) {
   require has_edge(outline, a, b)
   claim outline.has(a) and outline.has(b) and a != b
 }
@@ -89,7 +135,7 @@ proof fn same_walks(
   }
 }
 
-proof fn user_has_the_edge(
+pub proof fn user_has_the_edge(
   model: Mesh,
   redrawn: LineNumbers,
   positions: [Position],
@@ -182,137 +228,6 @@ proof fn open_edge_is_counted(
     open_both_ways(model, redrawn, a, b)
     same_face_count(model, redrawn, positions, ids, edge)
     prove faces_at(users_by_edge, edge) == 1
-  }
-}
-
-spec fn keeps_users_together(
-  elements: [Element],
-  redrawn: LineNumbers,
-  ids: [Size],
-  groups: [Size],
-) -> Bool {
-  opaque
-  groups.size == elements.size and every at, face in elements {
-    every other_at, other in elements {
-      every edge: Edge {
-        if is_user(face, redrawn, ids, edge) and is_user(other, redrawn, ids, edge) {
-          groups[at] == groups[other_at]
-        }
-      }
-    }
-  }
-}
-
-spec fn is_with_first_user(
-  pieces: UnionFind,
-  users_by_edge: Map<Edge, Users>,
-  at: Int,
-  edge: Edge,
-) -> Bool {
-  users_by_edge.get(edge) is some(users)
-    and pieces.smallest_in_set(users.first) == pieces.smallest_in_set(at)
-}
-
-// Faces have been joined only if shared edges force them together.
-spec fn joins_no_more(
-  elements: [Element],
-  redrawn: LineNumbers,
-  ids: [Size],
-  pieces: UnionFind,
-) -> Bool {
-  every groups: List<Size> {
-    if keeps_users_together(elements, redrawn, ids, groups) {
-      every at in 0..elements.size { groups.get(pieces.smallest_in_set(at)) == groups.get(at) }
-    }
-  }
-}
-
-spec fn are_finest_groups(
-  elements: [Element],
-  redrawn: LineNumbers,
-  ids: [Size],
-  pieces: [Size],
-) -> Bool {
-  keeps_users_together(elements, redrawn, ids, pieces) and every groups: List<Size> {
-    if keeps_users_together(elements, redrawn, ids, groups) {
-      every at, piece in pieces { groups.get(piece) == groups.get(at) }
-    }
-  }
-}
-
-spec fn are_pieces(model: Mesh, redrawn: LineNumbers, pieces: [Size]) -> Bool {
-  pieces.size == model.elements.size and every at, piece in pieces {
-    every other_at, other in pieces {
-      (piece == other) == in_one_piece(model, redrawn, at, other_at)
-    }
-  }
-}
-
-proof fn neighbors_by_ids(
-  model: Mesh,
-  redrawn: LineNumbers,
-  positions: [Position],
-  ids: [Size],
-  face: Element,
-  other: Element,
-) {
-  require model.is_sound(), is_numbering(model, positions, ids)
-  require model.elements.has(face), model.elements.has(other)
-
-  spec share_by_ids = any edge: Edge {
-    is_user(face, redrawn, ids, edge) and is_user(other, redrawn, ids, edge)
-  }
-
-  claim share_an_edge(model, redrawn, face, other) == share_by_ids
-
-  outline_by_ids(model, positions, ids, face)
-  prove every edge: Edge {
-    if is_user(face, redrawn, ids, edge) and is_user(other, redrawn, ids, edge) {
-      share_an_edge(model, redrawn, face, other)
-    }
-  } by {
-    edge_ends_are_corners(id_outline(face, ids), edge.0, edge.1)
-    user_has_the_edge(model, redrawn, positions, ids, face, edge)
-    user_has_the_edge(model, redrawn, positions, ids, other, edge)
-  }
-
-  prove every a: Position {
-    every b: Position {
-      if is_edge_of(model, redrawn, face, a, b) and is_edge_of(model, redrawn, other, a, b) {
-        share_by_ids
-      }
-    }
-  } by {
-    edge_ends_are_corners(model.outline(face), a, b)
-    user_has_the_edge(model, redrawn, positions, ids, face, edge_between(model, ids, face, a, b))
-    user_has_the_edge(model, redrawn, positions, ids, other, edge_between(model, ids, face, a, b))
-  }
-}
-
-proof fn finest_groups_are_pieces(
-  model: Mesh,
-  redrawn: LineNumbers,
-  positions: [Position],
-  ids: [Size],
-  pieces: List<Size>,
-) {
-  require model.is_sound(), is_numbering(model, positions, ids)
-  require are_finest_groups(model.elements, redrawn, ids, pieces)
-  claim are_pieces(model, redrawn, pieces)
-
-  prove every face in model.elements {
-    every other in model.elements {
-      share_an_edge(model, redrawn, face, other) == any edge: Edge {
-        is_user(face, redrawn, ids, edge) and is_user(other, redrawn, ids, edge)
-      }
-    }
-  } by {
-    neighbors_by_ids(model, redrawn, positions, ids, face, other)
-  }
-
-  prove every groups: List<Size> {
-    keeps_neighbors_together(model, redrawn, groups)
-      == keeps_users_together(model.elements, redrawn, ids, groups)
   }
 }
 
