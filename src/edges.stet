@@ -2,17 +2,15 @@
 // its ends, so a seam between duplicate points is closed.
 part proofs/edges
 
-import ./grid { Step }
 import ./mesh { Element, Mesh, Position, has_edge, sides }
-import ./numbering { Numbering, id_outline, is_numbering, number_positions, outline_by_ids }
-import ./pieces { are_pieces, find_pieces, in_one_piece }
+import ./numbering { Numbering, id_outline, is_numbering, outline_by_ids }
 import ./twins { LineNumbers }
 
 // `line_number` is where the edge's one face is in the input, or the first of its twins that's
 // kept.
 pub data OpenEdge { from: Position, to: Position, line_number: Int }
 
-spec fn OpenEdge.joins(self, a: Position, b: Position) -> Bool {
+pub spec fn OpenEdge.joins(self, a: Position, b: Position) -> Bool {
   @from == a and @to == b or @from == b and @to == a
 }
 
@@ -30,149 +28,34 @@ pub spec fn is_edge_of(
     and has_edge(model.outline(element), a, b)
 }
 
-spec fn is_open(model: Mesh, redrawn: LineNumbers, a: Position, b: Position) -> Bool {
+pub spec fn is_open(model: Mesh, redrawn: LineNumbers, a: Position, b: Position) -> Bool {
   opaque
   model.elements.count(element => is_edge_of(model, redrawn, element, a, b)) == 1
 }
 
-spec fn names_its_face(model: Mesh, redrawn: LineNumbers, edge: OpenEdge) -> Bool {
+pub spec fn names_its_face(model: Mesh, redrawn: LineNumbers, edge: OpenEdge) -> Bool {
   any face in model.elements {
     face.line_number == edge.line_number and is_edge_of(model, redrawn, face, edge.from, edge.to)
   }
 }
 
-// It's an open edge of the piece that has the face on that line.
-spec fn is_border(
-  model: Mesh,
-  redrawn: LineNumbers,
-  line_number: Int,
-  a: Position,
-  b: Position,
-) -> Bool {
-  opaque
-  is_open(model, redrawn, a, b) and any at, face in model.elements {
-    face.line_number == line_number and any other_at, other in model.elements {
-      in_one_piece(model, redrawn, at, other_at) and is_edge_of(model, redrawn, other, a, b)
+pub spec fn are_open_edges(model: Mesh, redrawn: LineNumbers, edges: [OpenEdge]) -> Bool {
+  (every edge in edges {
+    is_open(model, redrawn, edge.from, edge.to) and names_its_face(model, redrawn, edge)
+  })
+    and every from: Position {
+      every to: Position {
+        if is_open(model, redrawn, from, to) {
+          any edge in edges { edge.joins(from, to) }
+        }
+      }
     }
-  }
 }
 
-spec fn is_closed(model: Mesh, redrawn: LineNumbers, line_number: Int) -> Bool {
-  every a: Position {
-    every b: Position { not is_border(model, redrawn, line_number, a, b) }
-  }
-}
-
-// No open edge of its own face's piece was snapped onto this one.
-spec fn is_new(original: Mesh, redrawn: LineNumbers, step: Step?, edge: OpenEdge) -> Bool {
-  opaque
-  every from: Position {
-    every to: Position {
-      not (is_border(original, redrawn, edge.line_number, from, to)
-        and grid.is_snapped(from, edge.from, step)
-        and grid.is_snapped(to, edge.to, step))
-    }
-  }
-}
-
-spec fn lists_each_once(edges: [OpenEdge]) -> Bool {
+pub spec fn lists_each_once(edges: [OpenEdge]) -> Bool {
   every later, edge in edges {
     every earlier in 0..later { not edges[earlier].joins(edge.from, edge.to) }
   }
-}
-
-pub fn newly_opened(original: Mesh, trimmed: Mesh, step: Step?) -> List<OpenEdge> {
-  proved require original.is_sound() and trimmed.is_sound()
-
-  // A trimmed face is traced back to the input by its line number.
-  require every at in 1..original.elements.size {
-    original.elements[at - 1].line_number < original.elements[at].line_number
-  }
-
-  // Twins are found in the input, since faces that only snapping makes alike close each other.
-  spec redrawn = twins.redrawn_faces(original, trimmed, number_positions(original))
-  claim every line_number: Int {
-    redrawn.has(line_number)
-      == twins.is_redrawn(original, twins.kept_first(original, trimmed), line_number)
-  }
-
-  // No newly opened edge is missed.
-  claim every open: OpenEdge {
-    if is_open(trimmed, redrawn, open.from, open.to)
-        and names_its_face(trimmed, redrawn, open)
-        and is_new(original, redrawn, step, open) {
-      any edge in result { edge.joins(open.from, open.to) }
-    }
-  }
-
-  // Whatever else is in the model, a piece that was closed has all of its open edges listed.
-  claim every open: OpenEdge {
-    if is_open(trimmed, redrawn, open.from, open.to)
-        and names_its_face(trimmed, redrawn, open)
-        and is_closed(original, redrawn, open.line_number) {
-      any edge in result { edge.joins(open.from, open.to) }
-    }
-  }
-
-  // There's no false alarm, and each edge comes with the input line of its one face.
-  claim every edge in result {
-    is_open(trimmed, redrawn, edge.from, edge.to)
-      and is_new(original, redrawn, step, edge)
-      and names_its_face(trimmed, redrawn, edge)
-  }
-
-  claim lists_each_once(result)
-
-  numbering = number_positions(original)
-  other_twins = twins.redrawn_faces(original, trimmed, numbering)
-  edge_table = EdgeTable(original, other_twins, numbering)
-  old_edges = edge_table.open_edges()
-  pieces = find_pieces(edge_table)
-  proof lines_only_rise(original.elements)
-  var was_open = Set<Landing>()
-  for done, edge in old_edges {
-    invariant are_snapped_edges(original.elements, pieces, old_edges[..done], was_open, step)
-
-    piece = piece_of(original.elements, pieces, edge.line_number)
-    was_open.add((piece, grid.snap(edge.from, step), grid.snap(edge.to, step)))
-  }
-
-  prove every edge: OpenEdge {
-    if piece_on(original.elements, pieces, edge.line_number) is some(piece) {
-      is_new(original, redrawn, step, edge)
-        == (not was_open.has((piece, edge.from, edge.to))
-          and not was_open.has((piece, edge.to, edge.from)))
-    }
-  } by {
-    new_unless_in_set(original, redrawn, pieces, step, old_edges, was_open, edge)
-  }
-
-  open_now = EdgeTable(trimmed, other_twins, number_positions(trimmed)).open_edges()
-  prove every open: OpenEdge {
-    if is_open(trimmed, redrawn, open.from, open.to) and names_its_face(trimmed, redrawn, open) {
-      any edge in open_now {
-        edge.joins(open.from, open.to) and edge.line_number == open.line_number
-      }
-    }
-  } by {
-    listed_with_its_line(trimmed, redrawn, open_now, open)
-  }
-
-  open_now.filter(edge => {
-    piece = piece_of(original.elements, pieces, edge.line_number)
-    not was_open.has((piece, edge.from, edge.to)) and not was_open.has((piece, edge.to, edge.from))
-  })
-}
-
-// A piece, and where the ends of one of its open edges were snapped to.
-type Landing = (Size, Position, Position)
-
-fn piece_of(elements: [Element], pieces: [Size], line_number: Int) -> Size {
-  claim if has_own_lines(elements) { piece_on(elements, pieces, line_number) == result }
-
-  index = elements.partition_point(element => element.line_number < line_number)
-  if elements[index].line_number != line_number { panic("every face comes from the input") }
-  pieces[index]
 }
 
 // The ids of two positions, with the lower one first.

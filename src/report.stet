@@ -1,5 +1,6 @@
 // Tells the user what trimming did.
 import printf
+import ./cracks
 import ./edges { OpenEdge }
 import ./grid { Step }
 import ./mesh { Mesh, Shape }
@@ -20,12 +21,12 @@ pub fn examine(
 
   // Both measurements are of this frame, and are passed on as they are.
   claim movement.largest(original, step) returned result.largest
-  claim edges.newly_opened(original, trimmed, step) returned result.opened
+  claim cracks.newly_opened(original, trimmed, step) returned result.opened
 
   Findings {
     sizes: sizes(original, trimmed, bytes_in, bytes_out),
     largest: movement.largest(original, step),
-    opened: edges.newly_opened(original, trimmed, step),
+    opened: cracks.newly_opened(original, trimmed, step),
   }
 }
 
