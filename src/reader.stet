@@ -1,7 +1,7 @@
 // Reads OBJ text as a mesh.
 import ./mesh { Corner, Directive, DirectiveKind, Element, Mesh, Numbers, Point, Position, Shape }
 import ./number { Number }
-import ./statements
+import ./statements { Statement }
 
 pub table Problem | message: LogLine {
   unsupported     | "this kind of statement isn't supported, and may hold indexes to correct"
@@ -34,9 +34,9 @@ pub fn read(text: [u8]) -> Mesh {
   }
 
   var model = Mesh {}
-  statements.for_each(text, (lines, line_number) => {
-    add_statement(edit model, lines, line_number) catch problem {
-      fail InvalidLine { line_number, problem }
+  statements.for_each(text, statement => {
+    add_statement(edit model, statement) catch problem {
+      fail InvalidLine { line_number: statement.line_number, problem }
     }
   })
 
@@ -64,7 +64,7 @@ spec fn statement_count(model: Mesh) -> Int {
     + model.elements.size
 }
 
-fn add_statement(edit model: Mesh, lines: [[u8]], line_number: Int) {
+fn add_statement(edit model: Mesh, statement: Statement) {
   // Nothing that has been read is changed or moved, so an index goes on meaning what it did.
   claim (old model).points.is_prefix_of(model.points)
     and (old model).textures.is_prefix_of(model.textures)
@@ -77,16 +77,16 @@ fn add_statement(edit model: Mesh, lines: [[u8]], line_number: Int) {
 
   // A new element comes under all the directives so far.
   claim every element in model.elements[(old model).elements.size..] {
-    element.directives_before == (old model).directives.size and element.line_number == line_number
+    element.directives_before == (old model).directives.size
+      and element.line_number == statement.line_number
   }
 
   // A name takes in no other line.
   claim every directive in model.directives[(old model).directives.size..] {
-    lines.size == 1 and directive.statement == lines[0]
+    directive.statement == statement.first_line and directive.statement == statement.text
   }
 
-  statement = lines.join(" ")
-  before_comment = without_comment(statement)
+  before_comment = without_comment(statement.text)
   words = before_comment.words().list()
   keyword = words.first() else fail Problem.unsupported
   arguments = words[1..]
@@ -101,12 +101,20 @@ fn add_statement(edit model: Mesh, lines: [[u8]], line_number: Int) {
     if corners.size < shape.min_corners { fail Problem.too_few_corners }
     if is_mixed(corners) { fail Problem.mixed_corners }
     directives_before = model.directives.size
-    model.elements.push(Element { shape, corners, directives_before, line_number })
+    model.elements.push(Element {
+      shape,
+      corners,
+      directives_before,
+      line_number: statement.line_number,
+    })
   } else {
-    // The whole statement is kept, since a name may have a #, as in `usemtl Material #25`.
     kind = DirectiveKind.from_name(keyword) else fail Problem.unsupported
-    if lines.size != 1 or statement.ends_with("\\") { fail Problem.final_backslash }
-    model.directives.push(Directive { kind, statement })
+
+    // A name's final backslash may end a Windows path or continue the line, and nothing says which.
+    if statement.first_line.ends_with("\\") { fail Problem.final_backslash }
+
+    // The whole line is kept, since a name may have a #, as in `usemtl Material #25`.
+    model.directives.push(Directive { kind, statement: statement.first_line })
   }
 }
 
