@@ -564,7 +564,8 @@ test "a file that's cut inside its last corner is refused, even with --no-uv" wi
   })
 }
 
-test "a name doesn't swallow an unsupported statement" with scenarios {
+test "a name that ends in a backslash is refused, even above an unsupported statement"
+    with scenarios {
   with_tool(() => {
     expect refusal_of(["{three_points}usemtl red\\\ncurv 0 1 1 2 3\nf 1 2 3\n"])
       .starts_with("meshtrim: line 4: ")
@@ -573,7 +574,7 @@ test "a name doesn't swallow an unsupported statement" with scenarios {
   })
 }
 
-test "a name with a # can't end in a backslash either" with scenarios {
+test "a name that has a # and ends in a backslash is refused" with scenarios {
   with_tool(() => {
     expect refusal_of(["o C:\\Scene #2\\\n\n{three_points}f 1 2 3\n"])
       .starts_with("meshtrim: line 1: ")

@@ -34,11 +34,6 @@ test "a default value makes no difference to a record" {
   expect model.textures == ["0.5 0", "0.5 0", "0.5 0 1"]
 }
 
-test "a name keeps its bytes" {
-  statement = concat(["usemtl Gr", [0xfc], "n #25"])
-  expect read(statement).directives == [Directive { kind: :usemtl, statement }]
-}
-
 fn problem_with(line: Str) -> Problem? {
   _ = read("{three_points}{line}\n") catch invalid {
     expect invalid.line_number == 4
@@ -84,26 +79,27 @@ test "a statement is read just if its corners all have the same kinds of index" 
   expect problem == if kinds.size == 1 { none } else { some(Problem.mixed_corners) }
 }
 
-test "a name that ends in a backslash doesn't swallow the next line" {
-  next = each("f 1 2 3", "v 9 9 9", "vt 0", "vn 0 0 1", "usemtl steel", "# a comment", "")
-  expect read("{three_points}o C:\\models\\\n{next}\nf -3 -2 -1\n") fails InvalidLine {
-    line_number: 4,
-    problem: :final_backslash,
-  }
-}
-
-test "no backslash is left to swallow the next line of the output" {
-  text = each("g a\\", "g a\\\n", "g a\\ \\\n\n")
-  expect read(text) fails InvalidLine { line_number: 1, problem: :final_backslash }
-}
-
 test "a statement with no name may be continued by a blank line or a comment" {
   expect points_named("{three_points}f 1 2 3 \\{each("", "\n\n", "\n# a")}") == "[[0, 1, 2]]"
 }
 
-test "a name keeps the backslashes that don't end its line" {
-  statement = `mtllib a\ \\art\b c`
-  expect read(statement).directives == [Directive { kind: :mtllib, statement: statement.bytes }]
+test "a name keeps its bytes, with any backslashes that don't end its line" {
+  (kind, statement) = each(
+    (DirectiveKind.usemtl, concat(["usemtl Gr", [0xfc], "n #25"])),
+    (DirectiveKind.mtllib, concat([`mtllib a\ \\art\b c`])),
+  )
+
+  expect read(statement).directives == [Directive { kind, statement }]
+}
+
+test "a name that ends in a backslash is refused, whatever is below it" {
+  (above, line_number) = each(("", 1), (three_points, 4))
+  name = each("o C:\\models\\", "g a\\", "g a\\ \\", "o C:\\Scene #2\\")
+  next = each("f 1 2 3", "v 9 9 9", "vt 0", "vn 0 0 1", "usemtl steel", "# a comment", "")
+  for below in ["", "\n", "\n\n", "\n{next}\nf -3 -2 -1\n"] {
+    expect read("{above}{name}{below}") fails InvalidLine(invalid)
+      and invalid == InvalidLine { line_number, problem: :final_backslash }
+  }
 }
 
 table NamePart | text: Str {
@@ -147,7 +143,9 @@ test "each line means what it would alone, or the model is refused" (drawn: [Lin
     == lines.filter(line => line is :named(..)).map(line => "{line.text().trim()}")
 }
 
-test "a list of names can't be continued" (names: [([NamePart; 2], Bool); 3]) {
+test "a list of names is kept if it's on one line, and refused if it's continued" (
+  names: [([NamePart; 2], Bool); 3],
+) {
   var one_line = "mtllib", continued = "mtllib"
   for (parts, starts_line) in names {
     name = "{parts.map(part => part.text.trim()).join("")}.mtl"
