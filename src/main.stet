@@ -41,12 +41,23 @@ fn Options.frame_count(self) -> Size { max(@files.size, 1) }
 // Returns none for standard input.
 fn Options.input_path(self, at: Size) -> Path? { try @files.get(at)?.path() }
 
-// Returns none if there's no --out-dir, or the frame has no file name, as with `..`.
-fn Options.path_in_out_dir(self, at: Size) -> Path? {
-  folder = try @out_dir?.path()
-  name = try @input_path(at)?.name()
-  "{folder}/{name}"
+// Where a frame is written. In --out-dir, `file` is none if the frame's input has no file name, as
+// with `..`. Such an input can't be read, so nothing is ever written for it.
+type Destination = nowhere | standard_output | out(Path) | out_dir(folder: Path, file: Path?)
+
+// Returns one for each frame.
+fn Options.destinations(self) -> List<Destination> {
+  List.filled_by(@frame_count(), at => {
+    if @out_dir?.path() is some(folder) {
+      return :out_dir(folder, path_in(folder, @input_path(at)))
+    }
+
+    if (@frame else 1) != at + 1 { return :nowhere }
+    if @out?.path() is some(path) { :out(path) } else { :standard_output }
+  })
 }
+
+fn path_in(folder: Path, input: Path?) -> Path? { "{folder}/{try input?.name()}" }
 
 // Returns the bytes that were typed, which needn't be UTF-8.
 fn Options.plain_materials(self) -> List<materials.Name> {
@@ -82,21 +93,22 @@ fn is_standard_input(file: cli.FileOrDash) -> Bool {
 }
 
 // Trimming loses detail for good, so no original is replaced. A pipe hides which file that is.
-fn replaced_input(options: Options) -> LogLine? {
-  if options.out is none and options.out_dir is none { return none }
+fn replaced_input(options: Options, destinations: [Destination]) -> LogLine? {
+  if destinations.all(destination => destination is :nowhere | :standard_output) { return none }
   ids = List.filled_by(options.frame_count(), at => input_id(options.input_path(at)))
   inputs = Set.of(ids.filter_map(id => id))
   if inputs.is_empty() { return none }
-  if options.out?.path() is some(output) and is_among(output, inputs) {
-    return "--out is the input file"
-  }
 
-  for at in 0..options.files.size {
-    output = options.path_in_out_dir(at) else continue
-
-    // If the folder can't be searched, that's reported when the write fails.
-    is_there = io.exists(output) catch _ { false }
-    if is_there and is_among(output, inputs) { return "{output} is an input file" }
+  for destination in destinations {
+    match destination {
+      :out(file) => if is_among(file, inputs) { return "--out is the input file" }
+      :out_dir(_, some(file)) => {
+        // If the folder can't be searched, that's reported when the write fails.
+        is_there = io.exists(file) catch _ { false }
+        if is_there and is_among(file, inputs) { return "{file} is an input file" }
+      }
+      :nowhere | :standard_output | :out_dir(_, none) => {}
+    }
   }
 
   none
@@ -156,21 +168,24 @@ fn report_bad_frame(options: Options, bad: BadFrame) -> u8 {
   io.report(exit_bad_model, "meshtrim: {file_name}: {bad.message}")
 }
 
-// Writes the frame at that index, if the user asked for it.
-fn save_frame(options: Options, at: Size, output: [u8]) {
-  if options.out_dir is some(folder) {
-    if at == 0 { io.make_folders(folder.path()) }
-    io.save(options.path_in_out_dir(at) else panic("a file that was read has a name"), output)
-  } else if (options.frame else 1) == at + 1 {
-    io.save_or_print(options.out?.path(), add => add(output))
+// `output` is the text of the frame at that index.
+fn save_frame(destination: Destination, at: Size, output: [u8]) {
+  match destination {
+    :nowhere => {}
+    :standard_output => io.save_or_print(none, add => add(output))
+    :out(file) => io.save_or_print(file, add => add(output))
+    :out_dir(folder, file) => {
+      if at == 0 { io.make_folders(folder) }
+      io.save(file else panic("a file that was read has a name"), output)
+    }
   }
 }
 
 // The error may be the folder's, so it doesn't always name the file.
-fn report_lost_frame(options: Options, at: Size, error: io.Error) -> u8 {
+fn report_lost_frame(destination: Destination, error: io.Error) -> u8 {
   claim result == exit_write_failed
 
-  what: LogLine = if options.path_in_out_dir(at) is some(path) { "{path}" } else { "the model" }
+  what: LogLine = if destination is :out_dir(_, some(file)) { "{file}" } else { "the model" }
   io.report(exit_write_failed, "meshtrim: couldn't write {what}: {error}")
 }
 
@@ -236,8 +251,9 @@ fn main() -> u8 {
   options = cli.read<Options>("meshtrim") catch e { return cli.report(e) }
   if options.misuse() is some(message) { return cli.report(cli.invalid("meshtrim", message)) }
 
+  destinations = options.destinations()
   (originals, byte_counts) = {
-    if replaced_input(options) is some(message) {
+    if replaced_input(options, destinations) is some(message) {
       return cli.report(cli.invalid("meshtrim", message))
     }
 
@@ -262,7 +278,9 @@ fn main() -> u8 {
     invariant if at >= (options.frame else 1) { io.save_or_print returned _ or io.save returned _ }
 
     output = writer.write(trimmed)
-    save_frame(options, at, output) catch e { return report_lost_frame(options, at, e) }
+    save_frame(destinations[at], at, output) catch e {
+      return report_lost_frame(destinations[at], e)
+    }
 
     findings.push(
       report.examine(originals[at], trimmed, options.grid, byte_counts[at], output.size)
