@@ -12,6 +12,7 @@ import ./trim { trim }
 import ./writer
 
 const exit_bad_model: u8 = 1
+const exit_wrong_option: u8 = 2  // This is the code that `cli.report` gives.
 const exit_read_failed: u8 = 2
 const exit_write_failed: u8 = 3
 
@@ -38,7 +39,7 @@ Options is cli.Cli {
 // There's a frame for each FILE, and one if there's none.
 fn Options.frame_count(self) -> Size { max(@files.size, 1) }
 
-// Returns none for standard input.
+// Returns none for `-`, or if there's no FILE. Any other name is opened, even `/dev/stdin`.
 fn Options.input_path(self, at: Size) -> Path? { try @files.get(at)?.path() }
 
 // Where a frame is written. In --out-dir, `file` is none if the frame's input has no file name, as
@@ -71,13 +72,13 @@ fn Options.misuse(self) -> LogLine? {
 
   if @files.size > 1 {
     if @frame is none and @out_dir is none { return "several FILEs need --out-dir or --frame" }
-    if @files.any(is_standard_input) { return "standard input can't be one of several FILEs" }
+    if @files.any(names_standard_input) { return "standard input can't be one of several FILEs" }
   }
 
   if @out_dir is not none {
     if @frame is not none { return "--out-dir can't be used with --frame" }
     if @out is not none { return "--out-dir can't be used with --out" }
-    if @files.is_empty() or @files.any(is_standard_input) {
+    if @files.is_empty() or @files.any(names_standard_input) {
       return "--out-dir can't be used with standard input"
     }
 
@@ -88,8 +89,16 @@ fn Options.misuse(self) -> LogLine? {
   none
 }
 
-fn is_standard_input(file: cli.FileOrDash) -> Bool {
+// This is wider than `input_path`'s test. `/dev/stdin` can be opened by its name, but like `-` it
+// may give its text only once, and that name isn't one to save a frame under.
+fn names_standard_input(file: cli.FileOrDash) -> Bool {
   file.text() is "-" | "/dev/stdin" | "/dev/fd/0"
+}
+
+fn report_wrong_option(message: LogLine) -> u8 {
+  claim result == exit_wrong_option
+
+  cli.report(cli.invalid("meshtrim", message))
 }
 
 // Trimming loses detail for good, so no original is replaced. A pipe hides which file that is.
@@ -131,14 +140,17 @@ fn is_among(path: Path, files: Set<FileId>) -> Bool {
 // A mistake in the frame at that index.
 data BadFrame { at: Size, message: LogLine }
 
-// Also returns the number of bytes in each.
-fn read_frames(options: Options) -> (List<Mesh>, List<Size>) {
+// `byte_counts` has the size of each frame's text. Those are kept apart, since trimming takes the
+// frames as one list.
+data Inputs { frames: List<Mesh>, byte_counts: List<Size> }
+
+fn read_inputs(options: Options) -> Inputs {
   claim if succeeds {
-    animation.is_valid(result.0) and result.0.size == options.frame_count()
+    animation.is_valid(result.frames) and result.frames.size == options.frame_count()
   }
 
   claim if succeeds {
-    every frame in result.0 { reader.read returned frame and not frame.elements.is_empty() }
+    every frame in result.frames { reader.read returned frame and not frame.elements.is_empty() }
   }
 
   var frames = List<Mesh>(), byte_counts = List<Size>()
@@ -157,7 +169,7 @@ fn read_frames(options: Options) -> (List<Mesh>, List<Size>) {
     byte_counts.push(input.size)
   }
 
-  (frames, byte_counts)
+  Inputs { frames, byte_counts }
 }
 
 fn report_bad_frame(options: Options, bad: BadFrame) -> u8 {
@@ -192,7 +204,7 @@ fn report_lost_frame(destination: Destination, error: io.Error) -> u8 {
 fn main() -> u8 {
   // The frames that are written are those that were read, trimmed with the user's options.
   claim before trim(frames, step, plain) {
-    (any read_frames(_) returned loaded { loaded.0 == frames })
+    (any read_inputs(_) returned inputs { inputs.frames == frames })
       and any cli.read<Options>(_, _, _, _, _) returned chosen {
         step == chosen.grid and plain == chosen.plain_materials()
       }
@@ -216,13 +228,13 @@ fn main() -> u8 {
 
   // Nothing is saved or printed unless every input has something to draw.
   claim before save_frame(_, _, _) {
-    any read_frames(_) returned loaded {
-      every frame in loaded.0 { not frame.elements.is_empty() }
+    any read_inputs(_) returned inputs {
+      every frame in inputs.frames { not frame.elements.is_empty() }
     }
   }
 
   // A run that's refused writes no model, and makes no folder.
-  claim if result == exit_bad_model or result == exit_read_failed {
+  claim if result == exit_bad_model or result == exit_wrong_option or result == exit_read_failed {
     io.save never called and io.save_or_print never called and io.make_folders never called
   }
 
@@ -234,14 +246,15 @@ fn main() -> u8 {
   }
 
   claim if result == 0 {
-    every read_frames(_) returned loaded {
-      writer.write.calls.size == loaded.0.size and report.examine.calls.size == loaded.0.size
+    every read_inputs(_) returned inputs {
+      writer.write.calls.size == inputs.frames.size
+        and report.examine.calls.size == inputs.frames.size
     }
   }
 
   // Nor does a run succeed if the model or the report was lost on its way out.
   claim if result == 0 {
-    after read_frames(_) returned _ {
+    after read_inputs(_) returned _ {
       Stderr.write returned :done
         and save_frame never failed
         and (io.save_or_print returned _ or io.save returned _)
@@ -249,15 +262,15 @@ fn main() -> u8 {
   }
 
   options = cli.read<Options>("meshtrim") catch e { return cli.report(e) }
-  if options.misuse() is some(message) { return cli.report(cli.invalid("meshtrim", message)) }
+  if options.misuse() is some(message) { return report_wrong_option(message) }
 
   destinations = options.destinations()
-  (originals, byte_counts) = {
+  Inputs { frames: originals, byte_counts } = {
     if replaced_input(options, destinations) is some(message) {
-      return cli.report(cli.invalid("meshtrim", message))
+      return report_wrong_option(message)
     }
 
-    read_frames(options)
+    read_inputs(options)
   } catch e {
     return match e {
       BadFrame(bad) => report_bad_frame(options, bad)
@@ -268,7 +281,7 @@ fn main() -> u8 {
   plain_materials = options.plain_materials()
   if materials.first_unknown(originals, plain_materials) is some(at) {
     name = system.unquoted_line(options.no_uv[at].text())
-    return cli.report(cli.invalid("meshtrim", "--no-uv: no usemtl has the name '{name}'"))
+    return report_wrong_option("--no-uv: no usemtl has the name '{name}'")
   }
 
   var findings = List<report.Findings>()
