@@ -1,5 +1,5 @@
 // Generates OBJ text from lines that a test draws, along with the elements that the text means.
-import ./plain { Place, PlainCorner, PlainElement, PlainFrame, Setting }
+import ./plain { Indexes, Place, PlainCorner, PlainElement, PlainFrame, Setting }
 
 // There are few values, so that they often coincide.
 pub type Few = Int where 0 <= it <= 2
@@ -103,7 +103,8 @@ pub fn exported(drawn: [Line]) -> (Text, PlainFrame) {
     all: lines.filter_map(line => if line is :normal(x, _) { x } else { none }),
   }
 
-  var text = "", settings = Map<Setting, Int>(), elements = Map<Int, PlainElement>()
+  var text = "", material: Int? = none
+  var settings = Map<Setting, Int>(), elements = Map<Int, PlainElement>()
   for line in lines {
     match line {
       :point(..) => {
@@ -120,7 +121,7 @@ pub fn exported(drawn: [Line]) -> (Text, PlainFrame) {
         text.add(if is_padded { "vn {x}.0 -0 1.00" } else { "vn {x} 0 1" })
       }
       :material(name) => {
-        settings[:usemtl] = name
+        material = name
         text.add("usemtl {name}")
       }
       :setting(setting, value) => {
@@ -146,11 +147,15 @@ pub fn exported(drawn: [Line]) -> (Text, PlainFrame) {
             extras: extras?.meant else "",
             texture: texture.map(pick => pick.1),
             normal: normal.map(pick => pick.1),
-            indexes: [number, texture.map(pick => pick.2), normal.map(pick => pick.2)],
+            indexes: Indexes {
+              point: number,
+              texture: texture.map(pick => pick.2),
+              normal: normal.map(pick => pick.2),
+            },
           })
         }
 
-        elements[line_number] = PlainElement { keyword, settings, corners }
+        elements[line_number] = PlainElement { keyword, material, settings, corners }
       }
     }
 

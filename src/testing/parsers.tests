@@ -1,5 +1,7 @@
 // Reads the program's output and its report back, in the plain model's terms.
-import ./plain { Border, Place, PlainCorner, PlainElement, Setting, undirected }
+import ./plain {
+  Border, Indexes, Place, PlainCorner, PlainElement, RecordKind, Setting, undirected,
+}
 
 fn whole(word: Str) -> Int { word.to_int() else panic("it's a whole number") }
 
@@ -11,10 +13,14 @@ fn hundredths(word: Str) -> Int {
   count
 }
 
-// Reads the output, and expects each of its records and settings to be used.
+fn count_used(corners: [PlainCorner], kind: RecordKind) -> Size {
+  Set.of(corners.filter_map(corner => corner.indexes.of(kind))).size
+}
+
+// Reads the output, and expects each of its records, materials and settings to be used.
 pub fn imported(text: Str) -> List<PlainElement> {
   var points = List<(Place, Text)>(), textures = List<Int>(), normals = List<Int>()
-  var settings = Map<Setting, Int>(), unused_settings = Set<Setting>()
+  var material: Int? = none, settings = Map<Setting, Int>(), unused_keywords = Set<Str>()
   var elements = List<PlainElement>()
   for line in text.lines() {
     words = line.words().list()
@@ -25,36 +31,41 @@ pub fn imported(text: Str) -> List<PlainElement> {
       ["vn", x, "0", "1"] => normals.push(whole(x))
       ["f" | "l" | "p", ..] => {
         corners = words[1..].map(word => {
-          indexes = "{word}//".split('/').map(part => part.to_int())
-          (place, extras) = points[(indexes[0] else panic("a corner has a point")) - 1]
+          parts = "{word}//".split('/').map(part => part.to_int())
+          indexes = Indexes { point: parts[0], texture: parts[1], normal: parts[2] }
+          (place, extras) = points[(indexes.point else panic("a corner has a point")) - 1]
           PlainCorner {
             place,
             extras,
-            texture: indexes[1].map(index => textures[index - 1]),
-            normal: indexes[2].map(index => normals[index - 1]),
-            indexes: [indexes[0], indexes[1], indexes[2]],
+            texture: indexes.texture.map(index => textures[index - 1]),
+            normal: indexes.normal.map(index => normals[index - 1]),
+            indexes,
           }
         })
 
-        elements.push(PlainElement { keyword: words[0], settings, corners })
-        unused_settings.clear()
+        elements.push(PlainElement { keyword: words[0], material, settings, corners })
+        unused_keywords.clear()
       }
       [keyword, value] => {
-        setting = Setting.from_name(keyword) else panic("it's a setting")
-        expect not unused_settings.has(setting)
-        unused_settings.add(setting)
-        settings[setting] = whole(value)
+        expect not unused_keywords.has(keyword)
+        unused_keywords.add(keyword)
+        if keyword == "usemtl" {
+          material = whole(value)
+        } else {
+          setting = Setting.from_name(keyword) else panic("it's a setting")
+          settings[setting] = whole(value)
+        }
       }
       else => panic("there's no other kind of line")
     }
   }
 
-  used = elements.flat_map(element => element.corners)
-  for kind, count in [points.size, textures.size, normals.size] {
-    expect count == Set.of(used.filter_map(corner => corner.indexes[kind])).size
-  }
+  all_corners = elements.flat_map(element => element.corners)
+  expect points.size == count_used(all_corners, :point)
+  expect textures.size == count_used(all_corners, :texture)
+  expect normals.size == count_used(all_corners, :normal)
 
-  expect unused_settings.is_empty()
+  expect unused_keywords.is_empty()
   elements
 }
 

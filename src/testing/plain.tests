@@ -5,15 +5,33 @@ import graph
 // A position, in hundredths.
 pub type Place = (Int, Int, Int)
 
-pub type Setting = usemtl | usemap | o | g | s | mg | lod | bevel | c_interp | d_interp
+// The settings other than the material.
+pub type Setting = usemap | o | g | s | mg | lod | bevel | c_interp | d_interp
 
-// `indexes` are those of its point, texture coordinates and normal, counting from 1.
-pub data PlainCorner { place: Place, extras: Text, texture: Int?, normal: Int?, indexes: [Int?; 3] }
+pub type RecordKind = point | texture | normal
 
-pub fn PlainCorner.unnumbered(self) -> PlainCorner { PlainCorner { ..self, indexes: [none; 3] } }
+// A corner's index for each kind of record, counting from 1.
+pub data Indexes { point: Int? = none, texture: Int? = none, normal: Int? = none }
 
-// `settings` has the value of each one that's in force.
-pub data PlainElement { keyword: Text, settings: Map<Setting, Int>, corners: List<PlainCorner> }
+pub fn Indexes.of(self, kind: RecordKind) -> Int? {
+  match kind {
+    :point => @point
+    :texture => @texture
+    :normal => @normal
+  }
+}
+
+pub data PlainCorner { place: Place, extras: Text, texture: Int?, normal: Int?, indexes: Indexes }
+
+pub fn PlainCorner.unnumbered(self) -> PlainCorner { PlainCorner { ..self, indexes: Indexes {} } }
+
+// `settings` has the value of each one that's in force. Those and materials are numbers here.
+pub data PlainElement {
+  keyword: Text,
+  material: Int?,
+  settings: Map<Setting, Int>,
+  corners: List<PlainCorner>,
+}
 
 // The elements, by their line numbers.
 pub type PlainFrame = Map<Int, PlainElement>
@@ -98,31 +116,35 @@ fn needed_corners(track: ElementTrack) -> List<CornerTrack> {
     .map(at => track.map(element => element.corners[at]))
 }
 
-fn values_in(track: CornerTrack, kind: Int) -> Text {
+fn values_in(track: CornerTrack, kind: RecordKind) -> Text {
   track
     .map(corner => match kind {
-      0 => "{corner.place} {corner.extras}"
-      1 => "{corner.texture else -1}"
-      else => "{corner.normal else -1}"
+      :point => "{corner.place} {corner.extras}"
+      :texture => "{corner.texture else -1}"
+      :normal => "{corner.normal else -1}"
     })
     .join(", ")
 }
 
 // Returns the values of each new record of one kind, in order.
-fn plain_records(corners: [CornerTrack], kind: Int) -> List<Text> {
+fn plain_records(corners: [CornerTrack], kind: RecordKind) -> List<Text> {
   sorted = corners
-    .filter(track => track[0].indexes[kind] is not none)
-    .sorted_by(track => track.filter_map(corner => corner.indexes[kind]))
+    .filter(track => track[0].indexes.of(kind) is not none)
+    .sorted_by(track => track.filter_map(corner => corner.indexes.of(kind)))
   Set.of(sorted.map(track => values_in(track, kind))).keys()
 }
 
-// Materials are known by their numbers. Returns the frames as if what all of them draw under one of
-// those had never had texture coordinates.
+fn new_index(records: Map<RecordKind, List<Text>>, track: CornerTrack, kind: RecordKind) -> Int? {
+  records[kind].find(values_in(track, kind)).map(at => at + 1)
+}
+
+// Returns the frames as if what all of them draw under one of those materials had never had texture
+// coordinates.
 pub fn untextured(frames: [PlainFrame], no_uv: [Int]) -> List<PlainFrame> {
   frames.map(frame => Map.of_pairs(List.filled_by(frame.size, at => {
     var element = frame.values()[at]
-    if frames.all(each => no_uv.any(name => each.values()[at].settings.get(:usemtl) == name)) {
-      for edit corner in element.corners { (corner.texture, corner.indexes[1]) = (none, none) }
+    if frames.all(each => no_uv.any(name => each.values()[at].material == name)) {
+      for edit corner in element.corners { (corner.texture, corner.indexes.texture) = (none, none) }
     }
 
     (frame.keys()[at], element)
@@ -140,12 +162,16 @@ pub fn plain_trim(frames: [PlainFrame], step: Int) -> List<PlainFrame> {
   }
 
   all = survivors.flat_map(survivor => survivor.1)
-  records = List.filled_by(3, kind => plain_records(all, kind))
+  records = Map.of(RecordKind.all, kind => (kind, plain_records(all, kind)))
   List.filled_by(frames.size, number => Map.of_pairs(survivors.map(((at, tracks)) => {
     corners = tracks.map(track => {
-      indexes =
-        List.filled_by(3, kind => records[kind].find(values_in(track, kind)).map(n => n + 1))
-      PlainCorner { ..track[number], indexes: [indexes[0], indexes[1], indexes[2]] }
+      indexes = Indexes {
+        point: new_index(records, track, :point),
+        texture: new_index(records, track, :texture),
+        normal: new_index(records, track, :normal),
+      }
+
+      PlainCorner { ..track[number], indexes }
     })
 
     (frames[number].keys()[at], PlainElement { ..frames[number].values()[at], corners })
