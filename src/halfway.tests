@@ -1,9 +1,9 @@
 import ./collapse { remove_collapsed }
 import ./reader
+import ./testing/shorthand { v_lines }
 
-// Takes points with commas between them.
 fn outline_of(points: Str) -> List<Position> {
-  reader.read("v {points.replace(",", "\nv ")}").points.map(point => point.position)
+  reader.read(v_lines(points)).points.map(point => point.position)
 }
 
 test "halfway is exact" {
@@ -28,9 +28,9 @@ test "the frames whose blend shows a triangle are tried first" {
   expect worth_blending(stretching + late)[..3] == [1, 98, 99]
 }
 
-// Each frame is its points, with commas between them.
+// Each frame is its points, as `v_lines` takes them.
 fn face_survives(face: Str, frames: [Str]) -> Bool {
-  models = frames.map(points => reader.read("v {points.replace(",", "\nv ")}\n{face}"))
+  models = frames.map(points => reader.read(v_lines(points) + face))
   not remove_collapsed(models)[0].elements.is_empty()
 }
 

@@ -1,5 +1,6 @@
 // These tests run the real main on a simulated machine.
 import server/scenarios { CommandResult, check_all_or_nothing, read_file, run_command, write_file }
+import ./testing/shorthand { v_lines }
 
 const triangle = "# Exported\nv 0.00 0.00 0.00\nv 1.04 0.00 0.00\nv 0.00 1.00 0.00\nf -3 -2 -1\n"
 const tidy_triangle = "v 0 0 0\nv 1.04 0 0\nv 0 1 0\nf 1 2 3\n"
@@ -603,7 +604,7 @@ test "frames that aren't neighbors are blended too, and aren't snapped again" wi
 
   with_tool(() => {
     for at, points in frames {
-      write_file("{at}.obj", "v {points.replace(",", "\nv ")}\nf 1 2 3\nf 4 5 6\nf 7 8 9\n")
+      write_file("{at}.obj", "{v_lines(points)}f 1 2 3\nf 4 5 6\nf 7 8 9\n")
     }
 
     ran = run_command("0.obj 1.obj 2.obj 3.obj --grid 1 --frame 4")
