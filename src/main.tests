@@ -6,7 +6,17 @@ const triangle = "# Exported\nv 0.00 0.00 0.00\nv 1.04 0.00 0.00\nv 0.00 1.00 0.
 const tidy_triangle = "v 0 0 0\nv 1.04 0 0\nv 0 1 0\nf 1 2 3\n"
 
 fn with_tool(scene: fn()) {
-  scenarios.run(main, autostart: false, files: [("in.obj", triangle), ("old.obj", "old")], scene)
+  scenarios.run(
+    main,
+    autostart: false,
+    files: [
+      ("in.obj", triangle),
+      ("old.obj", "old"),
+      ("show/a.obj", low_pyramid),
+      ("show/b.obj", high_pyramid),
+    ],
+    scene,
+  )
 }
 
 test "a model comes from a file or standard input" with scenarios {
@@ -127,6 +137,10 @@ fn opened_in(input: Str, expected_model: Str) -> Text {
 // A closed pyramid, whose first face is a sliver.
 const pyramid_points = "v 0 0 0\nv 1 0 0\nv 0 1 0\nv 0.5 0.02 0\nv 0 0 1\n"
 const pyramid_faces = "f 1 4 2\nf 2 4 3\nf 3 4 1\nf 1 2 5\nf 2 3 5\nf 3 1 5\n"
+const low_pyramid = pyramid_points + pyramid_faces
+const high_pyramid = "v 0 0 0\nv 1 0 0\nv 0 1 0\nv 0.5 0.01 0\nv 0 0 2\n" + pyramid_faces
+
+// What a grid of 0.1 leaves of the low one.
 const snapped_points = "v 0 0 0\nv 1 0 0\nv 0 1 0\nv 0.5 0 0\nv 0 0 1\n"
 const surviving_faces = "f 2 4 3\nf 3 4 1\nf 1 2 5\nf 2 3 5\nf 3 1 5\n"
 
@@ -162,7 +176,7 @@ test "a face that's drawn three times counts once" with scenarios {
   again = "f 5 2 1\nf 2 5 1\n"
   model = snapped_points + surviving_faces + again
   with_tool(() => {
-    expect opened_in(pyramid_points + pyramid_faces + again, model) == crack(7, 8, 9)
+    expect opened_in(low_pyramid + again, model) == crack(7, 8, 9)
   })
 }
 
@@ -184,14 +198,13 @@ test "a two-sided border only moves when the strip along it collapses" with scen
 test "a loose decal that collapses onto a crack doesn't hide it" with scenarios {
   decal = "v 0 0 -0.01\nv 0.5 0.02 -0.01\nv 1 0 -0.01\nf -3 -2 -1\n"
   with_tool(() => {
-    expect opened_in(pyramid_points + pyramid_faces + decal, snapped_points + surviving_faces)
-      == crack(7, 8, 9)
+    expect opened_in(low_pyramid + decal, snapped_points + surviving_faces) == crack(7, 8, 9)
   })
 }
 
 // Runs the command on frames that are named a.obj, b.obj and so on.
-fn run_frames(frames: [Str], options: Str) -> CommandResult {
-  names = ["a.obj", "b.obj", "c.obj"][..frames.size]
+fn run_frames(frames: [Text], options: Str) -> CommandResult {
+  names = List.filled_by(frames.size, at => "{Char(u8(Int('a') + at))}.obj")
   for at, name in names { write_file(name, frames[at]) }
   run_command("{names.join(" ")} {options}")
 }
@@ -256,9 +269,8 @@ test "a corner is dropped only if it repeats in every frame" with scenarios {
 }
 
 test "a sliver that another frame needs leaves no crack" with scenarios {
-  pyramid_frame = pyramid_points + pyramid_faces
   with_tool(() => {
-    ran = run_frames([pyramid_frame, pyramid_frame.replace("0.02", "0.23")], "-g 0.1 --frame 1")
+    ran = run_frames([low_pyramid, low_pyramid.replace("0.02", "0.23")], "-g 0.1 --frame 1")
     expect ran.exit_code == 0 and ran.stdout == snapped_points + pyramid_faces
     expect ran.stderr.ends_with("\nall frames: largest movement 0.03, newly opened edges 0\n")
   })
@@ -268,7 +280,7 @@ const square_points = "v 0 0 0\nv 1 0 0\nv 1 1 0\nv 0 1 0\n"
 const square = square_points + "f 1 2 3\nf 1 3 4\n"
 
 // Returns the message for frames that have to be refused, with nothing written.
-fn refusal_of(frames: [Str]) -> Text {
+fn refusal_of(frames: [Text]) -> Text {
   ran = run_frames(frames, "--frame 1 -o old.obj")
   expect ran.exit_code == 1 and ran.stdout == "" and read_file("old.obj") == "old"
   ran.stderr
@@ -341,25 +353,13 @@ test "a wrong choice of frames or outputs writes nothing" with scenarios {
   })
 }
 
-const low_pyramid = pyramid_points + pyramid_faces
-const high_pyramid = "v 0 0 0\nv 1 0 0\nv 0 1 0\nv 0.5 0.01 0\nv 0 0 2\n" + pyramid_faces
-
-fn with_show(scene: fn()) {
-  scenarios.run(
-    main,
-    autostart: false,
-    files: [("in/a.obj", low_pyramid), ("in/b.obj", high_pyramid), ("c.obj", low_pyramid)],
-    scene,
-  )
-}
-
 test "--out-dir writes each frame as --frame does, with the same report" with scenarios {
-  with_show(() => {
-    ran = run_command("in/a.obj in/b.obj --grid 0.1 --out-dir small")
+  with_tool(() => {
+    ran = run_command("show/a.obj show/b.obj --grid 0.1 --out-dir small")
     expect ran.exit_code == 0 and ran.stdout == ""
     expect ran.stderr.ends_with("\nall frames: largest movement 0.02, newly opened edges 6\n")
     for at, name in ["a", "b"] {
-      one = run_command("in/a.obj in/b.obj --grid 0.1 --frame {at + 1}")
+      one = run_command("show/a.obj show/b.obj --grid 0.1 --frame {at + 1}")
       expect read_file("small/{name}.obj") == one.stdout and one.stderr == ran.stderr
     }
 
@@ -370,47 +370,42 @@ test "--out-dir writes each frame as --frame does, with the same report" with sc
 }
 
 test "--out-dir gives one model its usual output and report" with scenarios {
-  with_show(() => {
-    alone = run_command("in/a.obj -g 0.1")
-    expect run_command("in/a.obj -g 0.1 --out-dir new/small")
+  with_tool(() => {
+    alone = run_command("show/a.obj -g 0.1")
+    expect run_command("show/a.obj -g 0.1 --out-dir new/small")
       == CommandResult { ..alone, stdout: "" }
     expect read_file("new/small/a.obj") == alone.stdout
   })
 }
 
 test "no frame is written if a later one would replace an input, or is wrong" with scenarios {
-  with_show(() => {
-    expect run_command("in/a.obj c.obj --out-dir .")
+  with_tool(() => {
+    write_file("c.obj", low_pyramid)
+    expect run_command("show/a.obj c.obj --out-dir .")
       is CommandResult { exit_code: 2, stdout: "", .. }
     expect read_file("a.obj") is none and read_file("c.obj") == low_pyramid
 
     write_file("c.obj", square)
-    expect run_command("in/a.obj in/b.obj c.obj --out-dir small").exit_code == 1
+    expect run_command("show/a.obj show/b.obj c.obj --out-dir small").exit_code == 1
     expect read_file("small/a.obj") is none
   })
 }
 
 test "a frame that can't be written is named" with scenarios {
-  with_show(() => {
-    ran = run_command("in/a.obj in/b.obj --out-dir c.obj")
-    expect ran.exit_code == 3 and ran.stderr.contains("c.obj/a.obj")
+  with_tool(() => {
+    ran = run_command("show/a.obj show/b.obj --out-dir old.obj")
+    expect ran.exit_code == 3 and ran.stderr.contains("old.obj/a.obj")
   })
 }
 
 test "whatever fails, a file in --out-dir is the old one or the new one" with scenarios {
-  with_show(() => {
-    expect run_command("in/a.obj in/b.obj --out-dir small").exit_code == 0
-    check_all_or_nothing("in/b.obj -g 0.1 --out-dir small")
+  with_tool(() => {
+    expect run_command("show/a.obj show/b.obj --out-dir small").exit_code == 0
+    check_all_or_nothing("show/b.obj -g 0.1 --out-dir small")
   })
 }
 
 const three_points = "v 0 0 0\nv 1 0 0\nv 0 1 0\n"
-
-// `counts` are the report's numbers of texture coordinates.
-fn expect_model(ran: CommandResult, model: Str, counts: Str) {
-  expect ran.exit_code == 0 and ran.stdout == model
-  expect ran.stderr.contains("texture coordinates: {counts}\n")
-}
 
 test "--no-uv removes the records that only its material used" with scenarios {
   points = "{three_points}v 1 1 0\n"
@@ -418,7 +413,13 @@ test "--no-uv removes the records that only its material used" with scenarios {
     + "usemtl paint\nf 1/1/1 2/2/1 3/3/1\nusemtl logo\nf 2/2/1 4/-1/1 3/3/1\n"
   model = "{points}vt 1 0\nvt 0 1\nvt 1 1\nvn 0 0 1\n"
     + "usemtl paint\nf 1//1 2//1 3//1\nusemtl logo\nf 2/1/1 4/3/1 3/2/1\n"
-  with_tool(() => expect_model(run_command("--no-uv paint", input: input), model, "4 -> 3"))
+  with_tool(
+    () => expect_trimmed(
+      run_command("--no-uv paint", input: input),
+      model,
+      "texture coordinates: 4 -> 3\n",
+    )
+  )
 }
 
 test "--no-uv takes several names, which have to be exact" with scenarios {
@@ -430,14 +431,14 @@ test "--no-uv takes several names, which have to be exact" with scenarios {
     + "usemtl wire\nl 2 3\np 1\nusemtl dull\nf 1/2 3/2 2/2\n"
   with_tool(() => {
     ran = run_command("--no-uv 'dull red' --no-uv wire --no-uv wire", input: input)
-    expect_model(ran, model, "3 -> 2")
+    expect_trimmed(ran, model, "texture coordinates: 3 -> 2\n")
   })
 }
 
 test "a material's name may look like an option" with scenarios {
   with_tool(() => {
     ran = run_command("--no-uv -glow", input: "v 0 0 0\nvt 0 0\nusemtl -glow\np 1/1\n")
-    expect_model(ran, "v 0 0 0\nusemtl -glow\np 1\n", "1 -> 0")
+    expect_trimmed(ran, "v 0 0 0\nusemtl -glow\np 1\n", "texture coordinates: 1 -> 0\n")
   })
 }
 
@@ -446,7 +447,7 @@ test "a corner goes if only its dropped texture coordinates set it apart" with s
     + "usemtl paint\nf 1/1 2/2 3/3 4/4\nusemtl spare\n"
   with_tool(() => {
     ran = run_command("--grid 0.1 --no-uv paint --no-uv spare", input: input)
-    expect_model(ran, "{three_points}usemtl paint\nf 1 2 3\n", "4 -> 0")
+    expect_trimmed(ran, "{three_points}usemtl paint\nf 1 2 3\n", "texture coordinates: 4 -> 0\n")
     expect ran.stderr.contains("bytes: {input.size} -> {ran.stdout.size}\n")
   })
 }
@@ -458,7 +459,11 @@ test "--no-uv works on frames" with scenarios {
     + "usemtl paint\nf 1/2 2/2 3/2\nusemtl logo\nf 2/1 4/1 3/1\n"
   model = "{three_points}v 1 1 1\nvt 0.5 1\nusemtl paint\nf 1 2 3\nusemtl logo\nf 2/1 4/1 3/1\n"
   with_tool(() => {
-    expect_model(run_frames([first, second], "--no-uv paint --frame 2"), model, "2 -> 1")
+    expect_trimmed(
+      run_frames([first, second], "--no-uv paint --frame 2"),
+      model,
+      "texture coordinates: 2 -> 1\n",
+    )
     expect run_frames([first, second], "--no-uv paint --out-dir small").exit_code == 0
     expect read_file("small/b.obj") == model
   })
@@ -472,12 +477,20 @@ test "a face that changes its material keeps its texture unless both are named" 
   (day, night) = (triangle_under("day"), triangle_under("night"))
   with_tool(() => {
     for name in ["day", "night"] {
-      expect_model(run_frames([day, night], "--no-uv {name} --frame 1"), day, "1 -> 1")
-      expect_model(run_frames([day, night], "--no-uv {name} --frame 2"), night, "1 -> 1")
+      expect_trimmed(
+        run_frames([day, night], "--no-uv {name} --frame 1"),
+        day,
+        "texture coordinates: 1 -> 1\n",
+      )
+      expect_trimmed(
+        run_frames([day, night], "--no-uv {name} --frame 2"),
+        night,
+        "texture coordinates: 1 -> 1\n",
+      )
     }
 
     ran = run_frames([day, night], "--no-uv day --no-uv night --frame 2")
-    expect_model(ran, "{three_points}usemtl night\nf 1 2 3\n", "1 -> 0")
+    expect_trimmed(ran, "{three_points}usemtl night\nf 1 2 3\n", "texture coordinates: 1 -> 0\n")
   })
 }
 
@@ -595,21 +608,17 @@ test "a face that only shows halfway is kept, and reported like any other" with 
 }
 
 test "frames that aren't neighbors are blended too, and aren't snapped again" with scenarios {
-  frames = [
+  poses = [
     "0 0 0,0 0 0,0 0 0,0 0 5,0 0 5,1 0 5,0 0 9,1 0 9,3 0 9",
     "1 0 0,0 0 0,0 0 0,0 0 5,0 0 5,0 1 5,0 0 9,2 0 9,3 0 9",
     "0 0 0,0 0 0,0 0 0,0 0 5,0.1 0 5,0 0 6,0 1 9,0 1 9,3 1 9",
     "1 0 0,1 0 0,1 1 0,1 0 5,1 0 5,2 2 5,0 0 9,3 0 9,3 0 9",
   ]
 
+  frames = poses.map(points => "{v_lines(points)}f 1 2 3\nf 4 5 6\nf 7 8 9\n")
   with_tool(() => {
-    for at, points in frames {
-      write_file("{at}.obj", "{v_lines(points)}f 1 2 3\nf 4 5 6\nf 7 8 9\n")
-    }
-
-    ran = run_command("0.obj 1.obj 2.obj 3.obj --grid 1 --frame 4")
-    expect ran.exit_code == 0 and ran.stdout == "v 1 0 0\nv 1 0 0\nv 1 1 0\nf 1 2 3\n"
-    expect ran.stderr.contains("faces: 3 -> 1")
+    ran = run_frames(frames, "--grid 1 --frame 4")
+    expect_trimmed(ran, "v 1 0 0\nv 1 0 0\nv 1 1 0\nf 1 2 3\n", "faces: 3 -> 1")
   })
 }
 
