@@ -2,8 +2,25 @@
 import server/scenarios { CommandResult, check_all_or_nothing, read_file, run_command, write_file }
 import ./testing/shorthand { v_lines }
 
+// ---- Models and helpers that several topics use ----
+
 const triangle = "# Exported\nv 0.00 0.00 0.00\nv 1.04 0.00 0.00\nv 0.00 1.00 0.00\nf -3 -2 -1\n"
 const tidy_triangle = "v 0 0 0\nv 1.04 0 0\nv 0 1 0\nf 1 2 3\n"
+
+const three_points = "v 0 0 0\nv 1 0 0\nv 0 1 0\n"
+
+const square_points = "v 0 0 0\nv 1 0 0\nv 1 1 0\nv 0 1 0\n"
+const square = square_points + "f 1 2 3\nf 1 3 4\n"
+
+// A closed pyramid, whose first face is a sliver.
+const pyramid_points = "v 0 0 0\nv 1 0 0\nv 0 1 0\nv 0.5 0.02 0\nv 0 0 1\n"
+const pyramid_faces = "f 1 4 2\nf 2 4 3\nf 3 4 1\nf 1 2 5\nf 2 3 5\nf 3 1 5\n"
+const low_pyramid = pyramid_points + pyramid_faces
+const high_pyramid = "v 0 0 0\nv 1 0 0\nv 0 1 0\nv 0.5 0.01 0\nv 0 0 2\n" + pyramid_faces
+
+// What a grid of 0.1 leaves of the low one.
+const snapped_points = "v 0 0 0\nv 1 0 0\nv 0 1 0\nv 0.5 0 0\nv 0 0 1\n"
+const surviving_faces = "f 2 4 3\nf 3 4 1\nf 1 2 5\nf 2 3 5\nf 3 1 5\n"
 
 fn with_tool(scene: fn()) {
   scenarios.run(
@@ -18,6 +35,28 @@ fn with_tool(scene: fn()) {
     scene,
   )
 }
+
+// Runs the command on frames that are named a.obj, b.obj and so on.
+fn run_frames(frames: [Text], options: Str) -> CommandResult {
+  names = List.filled_by(frames.size, at => "{Char(u8(Int('a') + at))}.obj")
+  for at, name in names { write_file(name, frames[at]) }
+  run_command("{names.join(" ")} {options}")
+}
+
+// Expects a run that writes this model, and has this in its report.
+fn expect_trimmed(ran: CommandResult, model: Str, in_report: Str) {
+  expect ran.exit_code == 0 and ran.stdout == model
+  expect ran.stderr.contains(in_report)
+}
+
+// Returns the message for frames that have to be refused, with nothing written.
+fn refusal_of(frames: [Text]) -> Text {
+  ran = run_frames(frames, "--frame 1 -o old.obj")
+  expect ran.exit_code == 1 and ran.stdout == "" and read_file("old.obj") == "old"
+  ran.stderr
+}
+
+// ---- Input and output ----
 
 test "a model comes from a file or standard input" with scenarios {
   with_tool(() => {
@@ -66,14 +105,6 @@ test "the input is never replaced" with scenarios {
   })
 }
 
-test "a bad model writes nothing" with scenarios {
-  with_tool(() => {
-    stderr = "meshtrim: line 2: an index names a record that doesn't exist\n"
-    expect run_command("-o old.obj", input: "\nf 1 2 3") == CommandResult { exit_code: 1, stderr }
-    expect read_file("old.obj") == "old"
-  })
-}
-
 test "a file that can't be read or written has its own exit code" with scenarios {
   with_tool(() => {
     expect run_command("x")
@@ -86,46 +117,118 @@ test "whatever fails, the output file is the old one or the new one" with scenar
   with_tool(() => check_all_or_nothing("in.obj -o old.obj"))
 }
 
-const pyramid: [u8] = embed "../examples/pyramid.obj"
+// ---- Trimming one model ----
 
-test "the README's example" with scenarios {
+test "positions are snapped exactly, and other numbers keep every digit" with scenarios {
+  input = "v 0.15 -0.15 0\nv 1.0500 0.14999999999999999999 -0.04\nv 9.05 9.05 9.05\nv 0 1e0 +.25\n"
+    + "vt 0.123456789 0.000000000001\nvn -0 0 1.000\nf 1/1/1 2/1/1 4/1/1\n"
+  model = "v 0.2 -0.2 0\nv 1.1 0.1 0\nv 0 1 0.3\n"
+    + "vt 0.123456789 1e-12\nvn 0 0 1\nf 1/1/1 2/1/1 3/1/1\n"
   with_tool(() => {
-    ran = run_command("--grid 0.1", input: pyramid.utf8_lossy())
-    expect ran.exit_code == 0
-    expect ran.stdout == """
-      mtllib show.mtl
-      v 0 0 0
-      v 1 0 0
-      v 0 1 0
-      v 0.5 0 0
-      v 0 0 1
-      vt 0 0
-      vt 1 0
-      vt 0 1
-      usemtl stone
-      f 2 4 3
-      f 3 4 1
-      usemtl gold
-      f 1/1 2/2 5/3
-      f 2/1 3/2 5/3
-      f 3/1 1/2 5/3
-
-      """
-    expect ran.stderr == """
-      points: 7 -> 5
-      texture coordinates: 4 -> 3
-      normals: 0 -> 0
-      faces: 6 -> 5
-      bytes: 481 -> 162
-      largest movement: 0.02, from (0.5 0.02 0) to (0.5 0 0)
-      newly opened edges: 3
-        (1 0 0) to (0.5 0 0), of the face on input line 14
-        (0 0 0) to (0.5 0 0), of the face on input line 15
-        (0 0 0) to (1 0 0), of the face on input line 19
-
-      """
+    expect_trimmed(run_command("--grid 0.1", input: input), model, "largest movement: 0.0812404,")
   })
 }
+
+test "records weld if they differ only in a default value, but not in color" with scenarios {
+  colored = "v 0 0 0 1 0 0\nv 0 0 0 0 1 0\n"
+  input = "{colored}v 1 0 0 1.0\nv 1 0 0\nv 0 1 0 0.50\nvt .5\nvt 0.5 0 0\nvt 1 1\n"
+    + "f 1/1 3/1 4/3 5/2\nf 2/2 4/1 3/2 5/3\nf 1 2 5\n"
+  model = "{colored}v 1 0 0\nv 0 1 0 0.5\nvt 0.5 0\nvt 1 1\nf 1/1 3/1 3/2 4/1\nf 2/1 3/1 4/2\n"
+  with_tool(() => expect_trimmed(run_command("", input: input), model, "points: 5 -> 4"))
+}
+
+test "a setting stays just if something is drawn under it, however lines end" with scenarios {
+  input = "\u{feff}mtllib a.mtl\r\nusemtl unused\r\ng lid\rusemtl Material #25\nf 1 2 3 # early\n"
+    + "s 1\nf 1 1 2\n{three_points}s off\np -1\nusemtl last\nmtllib b.mtl\n"
+  model = "mtllib a.mtl\n{three_points}g lid\nusemtl Material #25\nf 1 2 3\n"
+    + "s off\np 3\nmtllib b.mtl\n"
+  with_tool(() => expect_trimmed(run_command("", input: input), model, "point lists: 1 -> 1"))
+}
+
+test "collapsed faces and lines go, and so do repeated corners" with scenarios {
+  input = "{square_points}v 0.5 0 0\nf 1 2 1 4\nf 1 2 5 3 5\nf 1 3 2 4\nl 5 5\nl 1 1 2 1\np 3 3 4\n"
+  model = "{square_points}f 1 3 2 4\nl 1 2 1\np 3 4\n"
+  with_tool(() => expect_trimmed(run_command("", input: input), model, "lines: 2 -> 1"))
+}
+
+test "a model whose faces all collapse is still written" with scenarios {
+  with_tool(() => {
+    expect run_command("in.obj --grid 100 -o old.obj").exit_code == 0
+    expect read_file("old.obj") == ""
+  })
+}
+
+test "a backslash continues a record or a face, and is blank on a line of its own" with scenarios {
+  input = "v 0 0 0\nv 1 \\\n0 0\nv 0 1 0\n\\\nusemtl C:\\art\\red\nf 1 2 \\\n3 \\"
+  model = "{three_points}usemtl C:\\art\\red\nf 1 2 3\n"
+  with_tool(() => expect_trimmed(run_command("", input: input), model, "faces: 1 -> 1"))
+}
+
+// ---- Models that are refused ----
+
+test "a bad model writes nothing" with scenarios {
+  with_tool(() => {
+    stderr = "meshtrim: line 2: an index names a record that doesn't exist\n"
+    expect run_command("-o old.obj", input: "\nf 1 2 3") == CommandResult { exit_code: 1, stderr }
+    expect read_file("old.obj") == "old"
+  })
+}
+
+test "an empty input doesn't replace the output" with scenarios {
+  with_tool(() => {
+    write_file("good.obj", "{three_points}f 1/ 2// \\\n3 # C:\\art\\\n")
+    expect run_command("--out good.obj", input: "")
+      == CommandResult { exit_code: 1, stderr: "meshtrim: nothing to draw\n" }
+
+    kept = run_command("good.obj")
+    expect kept.exit_code == 0 and kept.stdout == "{three_points}f 1 2 3\n"
+    expect kept.stderr.contains("faces: 1 -> 1")
+  })
+}
+
+test "having nothing to draw comes after a wrong line, and before an unknown name" with scenarios {
+  with_tool(() => {
+    expect refusal_of(["v 0 0 0\nv 1"]).starts_with("meshtrim: line 2: ")
+    expect run_command("--no-uv paint", input: "mtllib a.mtl\n{three_points}# f 1 2 3\n")
+      == CommandResult { exit_code: 1, stderr: "meshtrim: nothing to draw\n" }
+  })
+}
+
+test "a file that's cut inside its last corner is refused, even with --no-uv" with scenarios {
+  (records, face) = ("{three_points}vt 0 0\nvn 0 0 1\n", "f 1/1/1 2/1/1 3/")
+  with_tool(() => {
+    expect refusal_of([records + face]).starts_with("meshtrim: line 6: ")
+
+    ran = run_command("--no-uv paint", input: "{records}usemtl paint\nf 1/1 2/1 3")
+    expect ran.exit_code == 1 and ran.stdout == "" and ran.stderr.contains("line 7:")
+  })
+}
+
+test "a name that ends in a backslash is refused, even above an unsupported statement"
+    with scenarios {
+  with_tool(() => {
+    expect refusal_of(["{three_points}usemtl red\\\ncurv 0 1 1 2 3\nf 1 2 3\n"])
+      .starts_with("meshtrim: line 4: ")
+    expect refusal_of(["o C:\\models\\\ncall lid.obj\n{triangle}"])
+      .starts_with("meshtrim: line 1: ")
+  })
+}
+
+test "a name that has a # and ends in a backslash is refused" with scenarios {
+  with_tool(() => {
+    expect refusal_of(["o C:\\Scene #2\\\n\n{three_points}f 1 2 3\n"])
+      .starts_with("meshtrim: line 1: ")
+  })
+}
+
+test "a name can't end in a backslash at the end of the input" with scenarios {
+  with_tool(() => {
+    ran = run_command("", input: "{three_points}f 1 2 3\n\\\ng lid \\")
+    expect ran.exit_code == 1 and ran.stdout == "" and ran.stderr.contains("line 6:")
+  })
+}
+
+// ---- Newly opened edges ----
 
 // Returns the report from its count of opened edges on.
 fn opened_in(input: Str, expected_model: Str) -> Text {
@@ -133,16 +236,6 @@ fn opened_in(input: Str, expected_model: Str) -> Text {
   expect ran.exit_code == 0 and ran.stdout == expected_model
   ran.stderr.cut_text("newly opened edges: ").1 else panic("every report has that line")
 }
-
-// A closed pyramid, whose first face is a sliver.
-const pyramid_points = "v 0 0 0\nv 1 0 0\nv 0 1 0\nv 0.5 0.02 0\nv 0 0 1\n"
-const pyramid_faces = "f 1 4 2\nf 2 4 3\nf 3 4 1\nf 1 2 5\nf 2 3 5\nf 3 1 5\n"
-const low_pyramid = pyramid_points + pyramid_faces
-const high_pyramid = "v 0 0 0\nv 1 0 0\nv 0 1 0\nv 0.5 0.01 0\nv 0 0 2\n" + pyramid_faces
-
-// What a grid of 0.1 leaves of the low one.
-const snapped_points = "v 0 0 0\nv 1 0 0\nv 0 1 0\nv 0.5 0 0\nv 0 0 1\n"
-const surviving_faces = "f 2 4 3\nf 3 4 1\nf 1 2 5\nf 2 3 5\nf 3 1 5\n"
 
 // The crack that the sliver leaves, given the input lines of the three faces around it.
 fn crack(first: Int, second: Int, third: Int) -> Text {
@@ -202,12 +295,7 @@ test "a loose decal that collapses onto a crack doesn't hide it" with scenarios 
   })
 }
 
-// Runs the command on frames that are named a.obj, b.obj and so on.
-fn run_frames(frames: [Text], options: Str) -> CommandResult {
-  names = List.filled_by(frames.size, at => "{Char(u8(Int('a') + at))}.obj")
-  for at, name in names { write_file(name, frames[at]) }
-  run_command("{names.join(" ")} {options}")
-}
+// ---- Trimming frames together ----
 
 test "what collapses in one frame is kept for another" with scenarios {
   rest = "f 2 4 3\nf 1 5 3\nl 2 4\nl 1 5\n"
@@ -276,15 +364,42 @@ test "a sliver that another frame needs leaves no crack" with scenarios {
   })
 }
 
-const square_points = "v 0 0 0\nv 1 0 0\nv 1 1 0\nv 0 1 0\n"
-const square = square_points + "f 1 2 3\nf 1 3 4\n"
-
-// Returns the message for frames that have to be refused, with nothing written.
-fn refusal_of(frames: [Text]) -> Text {
-  ran = run_frames(frames, "--frame 1 -o old.obj")
-  expect ran.exit_code == 1 and ran.stdout == "" and read_file("old.obj") == "old"
-  ran.stderr
+test "a face that only shows halfway is kept, and reported like any other" with scenarios {
+  rest = "v 0 -2 -1\nv 3 1 -1\nv -2 1 -1\n"
+    + "f 1 2 3\nf 2 1 4\nf 3 2 5\nf 1 3 6\nf 2 4 5\nf 3 5 6\nf 1 6 4\nf 4 6 5\n"
+  first = "v 0 0 0\nv 0.02 0 0\nv 0 1 0\n{rest}"
+  second = "v 0 0 0\nv 1 0 0\nv 0 0.02 0\n{rest}"
+  with_tool(() => {
+    ran = run_frames([first, second], "--grid 0.1 --frame 1")
+    expect ran.exit_code == 0 and ran.stdout == "v 0 0 0\nv 0 0 0\nv 0 1 0\n{rest}"
+    expect ran.stderr.count("faces: 8 -> 8") == 2 and ran.stderr.ends_with("opened edges 0\n")
+  })
 }
+
+test "frames that aren't neighbors are blended too, and aren't snapped again" with scenarios {
+  poses = [
+    "0 0 0,0 0 0,0 0 0,0 0 5,0 0 5,1 0 5,0 0 9,1 0 9,3 0 9",
+    "1 0 0,0 0 0,0 0 0,0 0 5,0 0 5,0 1 5,0 0 9,2 0 9,3 0 9",
+    "0 0 0,0 0 0,0 0 0,0 0 5,0.1 0 5,0 0 6,0 1 9,0 1 9,3 1 9",
+    "1 0 0,1 0 0,1 1 0,1 0 5,1 0 5,2 2 5,0 0 9,3 0 9,3 0 9",
+  ]
+
+  frames = poses.map(points => "{v_lines(points)}f 1 2 3\nf 4 5 6\nf 7 8 9\n")
+  with_tool(() => {
+    ran = run_frames(frames, "--grid 1 --frame 4")
+    expect_trimmed(ran, "v 1 0 0\nv 1 0 0\nv 1 1 0\nf 1 2 3\n", "faces: 3 -> 1")
+  })
+}
+
+test "a folded quad stays only if its fold moves to other corners" with scenarios {
+  elements = "f 1 2 3 4\nf 5 6 7 8\nl 5 7\n"
+  first = "v 0 0 0\nv 2 0 0\nv 0 0 0\nv 0 2 0\nv 0 0 5\nv 1 0 5\nv 0 0 5\nv 0 1 5\n{elements}"
+  second = "v 0 0 0\nv 2 0 0\nv 2 2 0\nv 2 0 0\nv 1 0 5\nv 0 0 6\nv 1 0 5\nv 3 1 5\n{elements}"
+  model = "v 0 0 0\nv 2 0 0\nv 2 2 0\nv 2 0 0\nf 1 2 3 4\n"
+  with_tool(() => expect_trimmed(run_frames([first, second], "--frame 2"), model, "faces: 2 -> 1"))
+}
+
+// ---- Frames that are refused ----
 
 test "the first frame that differs is named, with its line" with scenarios {
   other_way = "# split the other way\n{square_points}f 1 2 4\nf 2 3 4\n"
@@ -312,6 +427,16 @@ test "any other mistake names its file, if there are several" with scenarios {
     expect refusal_of(["p 1"]) == "meshtrim: {mistake}"
   })
 }
+
+test "a frame with nothing to draw is named, and isn't compared with frame 1" with scenarios {
+  with_tool(() => {
+    expect refusal_of([triangle, three_points]) == "meshtrim: b.obj: nothing to draw\n"
+    expect refusal_of([three_points, triangle]) == "meshtrim: a.obj: nothing to draw\n"
+    expect refusal_of(["", ""]) == "meshtrim: a.obj: nothing to draw\n"
+  })
+}
+
+// ---- Choosing where frames go ----
 
 test "--frame 1 changes nothing for one model" with scenarios {
   with_tool(() => {
@@ -405,7 +530,11 @@ test "whatever fails, a file in --out-dir is the old one or the new one" with sc
   })
 }
 
-const three_points = "v 0 0 0\nv 1 0 0\nv 0 1 0\n"
+// ---- Plain materials ----
+
+fn triangle_under(material: Str) -> Text {
+  "{three_points}vt 0 0\nusemtl {material}\nf 1/1 2/1 3/1\n"
+}
 
 test "--no-uv removes the records that only its material used" with scenarios {
   points = "{three_points}v 1 1 0\n"
@@ -469,10 +598,6 @@ test "--no-uv works on frames" with scenarios {
   })
 }
 
-fn triangle_under(material: Str) -> Text {
-  "{three_points}vt 0 0\nusemtl {material}\nf 1/1 2/1 3/1\n"
-}
-
 test "a face that changes its material keeps its texture unless both are named" with scenarios {
   (day, night) = (triangle_under("day"), triangle_under("night"))
   with_tool(() => {
@@ -533,159 +658,54 @@ test "frames have to match before their texture coordinates are dropped" with sc
   })
 }
 
-test "an empty input doesn't replace the output" with scenarios {
-  with_tool(() => {
-    write_file("good.obj", "{three_points}f 1/ 2// \\\n3 # C:\\art\\\n")
-    expect run_command("--out good.obj", input: "")
-      == CommandResult { exit_code: 1, stderr: "meshtrim: nothing to draw\n" }
-
-    kept = run_command("good.obj")
-    expect kept.exit_code == 0 and kept.stdout == "{three_points}f 1 2 3\n"
-    expect kept.stderr.contains("faces: 1 -> 1")
-  })
-}
-
-test "a frame with nothing to draw is named, and isn't compared with frame 1" with scenarios {
-  with_tool(() => {
-    expect refusal_of([triangle, three_points]) == "meshtrim: b.obj: nothing to draw\n"
-    expect refusal_of([three_points, triangle]) == "meshtrim: a.obj: nothing to draw\n"
-    expect refusal_of(["", ""]) == "meshtrim: a.obj: nothing to draw\n"
-  })
-}
-
-test "having nothing to draw comes after a wrong line, and before an unknown name" with scenarios {
-  with_tool(() => {
-    expect refusal_of(["v 0 0 0\nv 1"]).starts_with("meshtrim: line 2: ")
-    expect run_command("--no-uv paint", input: "mtllib a.mtl\n{three_points}# f 1 2 3\n")
-      == CommandResult { exit_code: 1, stderr: "meshtrim: nothing to draw\n" }
-  })
-}
-
-test "a model whose faces all collapse is still written" with scenarios {
-  with_tool(() => {
-    expect run_command("in.obj --grid 100 -o old.obj").exit_code == 0
-    expect read_file("old.obj") == ""
-  })
-}
-
-test "a file that's cut inside its last corner is refused, even with --no-uv" with scenarios {
-  (records, face) = ("{three_points}vt 0 0\nvn 0 0 1\n", "f 1/1/1 2/1/1 3/")
-  with_tool(() => {
-    expect refusal_of([records + face]).starts_with("meshtrim: line 6: ")
-
-    ran = run_command("--no-uv paint", input: "{records}usemtl paint\nf 1/1 2/1 3")
-    expect ran.exit_code == 1 and ran.stdout == "" and ran.stderr.contains("line 7:")
-  })
-}
-
-test "a name that ends in a backslash is refused, even above an unsupported statement"
-    with scenarios {
-  with_tool(() => {
-    expect refusal_of(["{three_points}usemtl red\\\ncurv 0 1 1 2 3\nf 1 2 3\n"])
-      .starts_with("meshtrim: line 4: ")
-    expect refusal_of(["o C:\\models\\\ncall lid.obj\n{triangle}"])
-      .starts_with("meshtrim: line 1: ")
-  })
-}
-
-test "a name that has a # and ends in a backslash is refused" with scenarios {
-  with_tool(() => {
-    expect refusal_of(["o C:\\Scene #2\\\n\n{three_points}f 1 2 3\n"])
-      .starts_with("meshtrim: line 1: ")
-  })
-}
-
-test "a face that only shows halfway is kept, and reported like any other" with scenarios {
-  rest = "v 0 -2 -1\nv 3 1 -1\nv -2 1 -1\n"
-    + "f 1 2 3\nf 2 1 4\nf 3 2 5\nf 1 3 6\nf 2 4 5\nf 3 5 6\nf 1 6 4\nf 4 6 5\n"
-  first = "v 0 0 0\nv 0.02 0 0\nv 0 1 0\n{rest}"
-  second = "v 0 0 0\nv 1 0 0\nv 0 0.02 0\n{rest}"
-  with_tool(() => {
-    ran = run_frames([first, second], "--grid 0.1 --frame 1")
-    expect ran.exit_code == 0 and ran.stdout == "v 0 0 0\nv 0 0 0\nv 0 1 0\n{rest}"
-    expect ran.stderr.count("faces: 8 -> 8") == 2 and ran.stderr.ends_with("opened edges 0\n")
-  })
-}
-
-test "frames that aren't neighbors are blended too, and aren't snapped again" with scenarios {
-  poses = [
-    "0 0 0,0 0 0,0 0 0,0 0 5,0 0 5,1 0 5,0 0 9,1 0 9,3 0 9",
-    "1 0 0,0 0 0,0 0 0,0 0 5,0 0 5,0 1 5,0 0 9,2 0 9,3 0 9",
-    "0 0 0,0 0 0,0 0 0,0 0 5,0.1 0 5,0 0 6,0 1 9,0 1 9,3 1 9",
-    "1 0 0,1 0 0,1 1 0,1 0 5,1 0 5,2 2 5,0 0 9,3 0 9,3 0 9",
-  ]
-
-  frames = poses.map(points => "{v_lines(points)}f 1 2 3\nf 4 5 6\nf 7 8 9\n")
-  with_tool(() => {
-    ran = run_frames(frames, "--grid 1 --frame 4")
-    expect_trimmed(ran, "v 1 0 0\nv 1 0 0\nv 1 1 0\nf 1 2 3\n", "faces: 3 -> 1")
-  })
-}
-
-// Expects a run that writes this model, and has this in its report.
-fn expect_trimmed(ran: CommandResult, model: Str, in_report: Str) {
-  expect ran.exit_code == 0 and ran.stdout == model
-  expect ran.stderr.contains(in_report)
-}
-
-test "positions are snapped exactly, and other numbers keep every digit" with scenarios {
-  input = "v 0.15 -0.15 0\nv 1.0500 0.14999999999999999999 -0.04\nv 9.05 9.05 9.05\nv 0 1e0 +.25\n"
-    + "vt 0.123456789 0.000000000001\nvn -0 0 1.000\nf 1/1/1 2/1/1 4/1/1\n"
-  model = "v 0.2 -0.2 0\nv 1.1 0.1 0\nv 0 1 0.3\n"
-    + "vt 0.123456789 1e-12\nvn 0 0 1\nf 1/1/1 2/1/1 3/1/1\n"
-  with_tool(() => {
-    expect_trimmed(run_command("--grid 0.1", input: input), model, "largest movement: 0.0812404,")
-  })
-}
-
-test "records weld if they differ only in a default value, but not in color" with scenarios {
-  colored = "v 0 0 0 1 0 0\nv 0 0 0 0 1 0\n"
-  input = "{colored}v 1 0 0 1.0\nv 1 0 0\nv 0 1 0 0.50\nvt .5\nvt 0.5 0 0\nvt 1 1\n"
-    + "f 1/1 3/1 4/3 5/2\nf 2/2 4/1 3/2 5/3\nf 1 2 5\n"
-  model = "{colored}v 1 0 0\nv 0 1 0 0.5\nvt 0.5 0\nvt 1 1\nf 1/1 3/1 3/2 4/1\nf 2/1 3/1 4/2\n"
-  with_tool(() => expect_trimmed(run_command("", input: input), model, "points: 5 -> 4"))
-}
-
-test "a setting stays just if something is drawn under it, however lines end" with scenarios {
-  input = "\u{feff}mtllib a.mtl\r\nusemtl unused\r\ng lid\rusemtl Material #25\nf 1 2 3 # early\n"
-    + "s 1\nf 1 1 2\n{three_points}s off\np -1\nusemtl last\nmtllib b.mtl\n"
-  model = "mtllib a.mtl\n{three_points}g lid\nusemtl Material #25\nf 1 2 3\n"
-    + "s off\np 3\nmtllib b.mtl\n"
-  with_tool(() => expect_trimmed(run_command("", input: input), model, "point lists: 1 -> 1"))
-}
-
-test "collapsed faces and lines go, and so do repeated corners" with scenarios {
-  input = "{square_points}v 0.5 0 0\nf 1 2 1 4\nf 1 2 5 3 5\nf 1 3 2 4\nl 5 5\nl 1 1 2 1\np 3 3 4\n"
-  model = "{square_points}f 1 3 2 4\nl 1 2 1\np 3 4\n"
-  with_tool(() => expect_trimmed(run_command("", input: input), model, "lines: 2 -> 1"))
-}
-
-test "a folded quad stays only if its fold moves to other corners" with scenarios {
-  elements = "f 1 2 3 4\nf 5 6 7 8\nl 5 7\n"
-  first = "v 0 0 0\nv 2 0 0\nv 0 0 0\nv 0 2 0\nv 0 0 5\nv 1 0 5\nv 0 0 5\nv 0 1 5\n{elements}"
-  second = "v 0 0 0\nv 2 0 0\nv 2 2 0\nv 2 0 0\nv 1 0 5\nv 0 0 6\nv 1 0 5\nv 3 1 5\n{elements}"
-  model = "v 0 0 0\nv 2 0 0\nv 2 2 0\nv 2 0 0\nf 1 2 3 4\n"
-  with_tool(() => expect_trimmed(run_frames([first, second], "--frame 2"), model, "faces: 2 -> 1"))
-}
-
-test "a backslash continues a record or a face, and is blank on a line of its own" with scenarios {
-  input = "v 0 0 0\nv 1 \\\n0 0\nv 0 1 0\n\\\nusemtl C:\\art\\red\nf 1 2 \\\n3 \\"
-  model = "{three_points}usemtl C:\\art\\red\nf 1 2 3\n"
-  with_tool(() => expect_trimmed(run_command("", input: input), model, "faces: 1 -> 1"))
-}
-
-test "a name can't end in a backslash at the end of the input" with scenarios {
-  with_tool(() => {
-    ran = run_command("", input: "{three_points}f 1 2 3\n\\\ng lid \\")
-    expect ran.exit_code == 1 and ran.stdout == "" and ran.stderr.contains("line 6:")
-  })
-}
-
 test "a frame that ends too soon comes before an unknown name" with scenarios {
   (long, short) = ("{three_points}f 1 2 3\np 1\n", "{three_points}f -3 -2 -1\n")
   with_tool(() => {
     stderr = "meshtrim: b.obj: the number of f, l and p statements is 1, but in frame 1 it's 2\n"
     expect run_frames([long, short], "--frame 1 --no-uv unknown")
       == CommandResult { exit_code: 1, stderr }
+  })
+}
+
+// ---- The README's examples ----
+
+const example_pyramid: [u8] = embed "../examples/pyramid.obj"
+
+test "the README's example" with scenarios {
+  with_tool(() => {
+    ran = run_command("--grid 0.1", input: example_pyramid.utf8_lossy())
+    expect ran.exit_code == 0
+    expect ran.stdout == """
+      mtllib show.mtl
+      v 0 0 0
+      v 1 0 0
+      v 0 1 0
+      v 0.5 0 0
+      v 0 0 1
+      vt 0 0
+      vt 1 0
+      vt 0 1
+      usemtl stone
+      f 2 4 3
+      f 3 4 1
+      usemtl gold
+      f 1/1 2/2 5/3
+      f 2/1 3/2 5/3
+      f 3/1 1/2 5/3
+
+      """
+    expect ran.stderr == """
+      points: 7 -> 5
+      texture coordinates: 4 -> 3
+      normals: 0 -> 0
+      faces: 6 -> 5
+      bytes: 481 -> 162
+      largest movement: 0.02, from (0.5 0.02 0) to (0.5 0 0)
+      newly opened edges: 3
+        (1 0 0) to (0.5 0 0), of the face on input line 14
+        (0 0 0) to (0.5 0 0), of the face on input line 15
+        (0 0 0) to (1 0 0), of the face on input line 19
+
+      """
   })
 }
