@@ -670,8 +670,10 @@ test "a frame that ends too soon comes before an unknown name" with scenarios {
 // ---- The README's examples ----
 
 const example_pyramid: [u8] = embed "../examples/pyramid.obj"
+const example_frame_1: [u8] = embed "../examples/show/a.obj"
+const example_frame_2: [u8] = embed "../examples/show/b.obj"
 
-test "the README's example" with scenarios {
+test "the README's model" with scenarios {
   with_tool(() => {
     ran = run_command("--grid 0.1", input: example_pyramid.utf8_lossy())
     expect ran.exit_code == 0
@@ -707,5 +709,22 @@ test "the README's example" with scenarios {
         (0 0 0) to (1 0 0), of the face on input line 19
 
       """
+  })
+}
+
+test "the README's animation" with scenarios {
+  frames = [example_frame_1.utf8_lossy(), example_frame_2.utf8_lossy()]
+  with_tool(() => {
+    ran = run_frames(frames, "--grid 0.05 --frame 2")
+    expect ran.exit_code == 0
+    expect ran.stderr.ends_with("\nall frames: largest movement 0.02, newly opened edges 6\n")
+  })
+}
+
+test "the README's plain material" with scenarios {
+  input = example_pyramid.utf8_lossy()
+  with_tool(() => {
+    expect run_command("", input: input).stdout.contains("\nf 1/1 2/2 5/3\n")
+    expect run_command("--no-uv gold", input: input).stdout.contains("\nf 1 2 5\n")
   })
 }
