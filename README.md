@@ -109,19 +109,22 @@ hold for every run that finishes, and don't rule out a crash or running out of m
 - Every index names a record, and no record is left that's unused or equals another in every frame.
   This starts from a check, made on every run, that each of the input's indexes names a record.
 - Each coordinate goes to the nearest multiple of the grid's step. With no grid, nothing moves.
-- A face or a line is removed just when it has collapsed in every frame and, if it's a face, also
-  halfway between every two. The rest keep their order, and their place among statements such as
-  `usemtl`.
+- After snapping, a face or a line is removed just when it has collapsed in every frame and, if it's
+  a face, also halfway between every two. The rest keep their order, and their place among
+  statements such as `usemtl`.
 - Corners keep their order, colors and normals, and one is dropped only if it repeats the next.
 - Texture coordinates are lost only where every frame uses a material that `--no-uv` names.
 - All the frames get the same number of each record, and the same `f`, `l` and `p` statements.
 - No point that's drawn moves farther than the largest movement that's found for the report.
-- The edges that are found for the report are just the newly opened ones, each once.
+- The edges that are found for the report are just the newly opened ones, each once, with one of
+  each set of twins standing for the rest.
 
 It's also proved that a run writes no model if it exits with 1 or 2, or if an input has nothing to
 draw.
 
 ## What's only tested
+
+These rules have tests, but no proof.
 
 - The text is read and written correctly, down to the digits of each number and the material above
   each face. Only a few of the reader's steps are proved.
