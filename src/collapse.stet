@@ -4,7 +4,7 @@ part proofs/collapse
 import ./animation
 import ./geometry
 import ./halfway
-import ./mesh { Element, Mesh, Position, Shape, Vertex, following }
+import ./mesh { Element, Mesh, Position, Shape, following }
 import ./outline { has_collapsed, is_collapsed }
 import ./repeats { is_needed, is_repeated, needed_indexes, run_has_an_end, without_repeats }
 

@@ -73,7 +73,7 @@ pub fn has_visible_blend(outlines: [List<Position>]) -> Bool {
   false
 }
 
-// If it isn't, nor is the blend of any two outlines that are just these moved elsewhere.
+// The answer would be the same if either outline were moved, so one blend can stand for many.
 fn blend_is_visible(a: [Position], b: [Position]) -> Bool {
   claim if result {
     is_visible_between(a, b)

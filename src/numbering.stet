@@ -28,6 +28,7 @@ pub fn number_by<T, K: Key + Copy>(items: [T], key: fn(T) -> read K) -> Numberin
   Numbering { distinct: seen.into_list(), ids }
 }
 
+// `positions` has no repeats, and `ids` has the index there of each point's position.
 pub spec fn is_numbering(model: Mesh, positions: [Position], ids: [Size]) -> Bool {
   positions.all_distinct(position => position)
     and ids.size == model.points.size
@@ -36,7 +37,6 @@ pub spec fn is_numbering(model: Mesh, positions: [Position], ids: [Size]) -> Boo
     }
 }
 
-// Has an id for each point.
 pub fn number_positions(model: Mesh) -> Numbering<Position> {
   claim is_numbering(model, result.distinct, result.ids)
 
