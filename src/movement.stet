@@ -49,7 +49,6 @@ pub fn largest(original: Mesh, step: Step?) -> Movement? {
     invariant every earlier in original.elements[..done] { all_seen(earlier.corners, seen) }
 
     for corner in element.corners {
-      invariant has_measured(original, seen, largest_square, step)
       invariant if farthest is some(from) {
         is_drawn(original, from)
       } else {

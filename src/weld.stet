@@ -162,12 +162,7 @@ fn lay_out(elements: [Element]) -> Layout {
     invariant Layout { slots, starts }.fits(elements[..at])
 
     starts.push(slots.size)
-    spec earlier = slots
-    for corner in 0..element.corners.size {
-      invariant slots.size == earlier.size + corner
-
-      slots.push(Slot { element: at, corner })
-    }
+    for corner in 0..element.corners.size { slots.push(Slot { element: at, corner }) }
   }
 
   Layout { slots, starts }
